@@ -1,0 +1,26 @@
+# Notes
+
+## Open questions
+- **What if the segment limit is below the current layout's count, and nothing within it is as
+  cheap?** The spec asks for both the limit and "never costs more". The service keeps both, and
+  proposes nothing (409). So an operator can't trade cost for fewer segments, except by raising the
+  charge per fetch.
+- **Which requests are "the recorded requests", when edges go on reporting?** All that are recorded
+  at the moment of asking. A proposal is costed again whenever it's shown or published, and is
+  refused (409) while it costs more than the current layout.
+- **May a file be replaced or deleted?** The spec doesn't say, and either would break the promise
+  about older segments. So neither is offered, and a new version takes a new name.
+- **Should a segment have a largest size?** The spec gives none, so a long stretch that nobody has
+  read becomes one long segment.
+
+## Rules that must always hold
+1. The segments of any layout, joined in order, are exactly the file that I uploaded.
+2. A layout that's proposed to me, or that I publish, never costs more than the current one on the
+   recorded requests.
+3. An older layout's segments keep the same bytes until the retirement that was announced, and that
+   time never moves.
+4. A proposal is the cheapest layout within my segment limit, and is cut only at observed endpoints.
+5. An upload, a report or a publication that was acknowledged survives a crash, and a report that's
+   retried under its idempotency key counts once.
+6. Only I upload under my name, and no other publisher sees my files. Only edges report requests,
+   and only operators change layouts.

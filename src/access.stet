@@ -1,0 +1,67 @@
+// Who may do what. A handler learns which file it's about only from one of the callers here.
+import error
+import settings
+import server/auth
+import server/config
+import server/http { SignedIn }
+import server/verbs { NoDatabase }
+import ./state { FileKey, Name }
+
+// Roles aren't ranked: an operator can't upload or report.
+table Role  | number: Int {
+  publisher | 1
+  edge      | 2
+  operator  | 3
+}
+
+pub type Tokens { lists: List<(Role, config.Tokens)> }
+
+pub fn tokens_from_env() -> Tokens {
+  publishers = config.tokens_from_env("PUBLISHER_TOKENS")
+  edges = config.tokens_from_env("EDGE_TOKENS")
+  operators = config.tokens_from_env("OPERATOR_TOKENS")
+  if publishers.names().any(name => Name.of(name) is none) {
+    fail settings.invalid("PUBLISHER_TOKENS", "has a name that can't be part of a file's path")
+  }
+
+  if have_any_in_common(edges, publishers) {
+    fail settings.invalid("EDGE_TOKENS", "shares a name or a token with another role")
+  }
+
+  if have_any_in_common(operators, publishers) or have_any_in_common(operators, edges) {
+    fail settings.invalid("OPERATOR_TOKENS", "shares a name or a token with another role")
+  }
+
+  Tokens { lists: [(:publisher, publishers), (:edge, edges), (:operator, operators)] }
+}
+
+fn have_any_in_common(some_tokens: config.Tokens, others: config.Tokens) -> Bool {
+  some_tokens.overlaps(others) or some_tokens.names().any(name => others.has(name))
+}
+
+pub fn sign_in(request: http.SignInRequest, tokens: Tokens) -> auth.SignIn<Text> {
+  for (role, list) in tokens.lists {
+    if auth.verify_token(request.bearer(), list) is some(proof) {
+      return auth.by_proof(proof, role.number)
+    }
+  }
+
+  :unknown
+}
+
+fn require_role(by: SignedIn<Text>, role: Role) {
+  if by.role != role.number { fail error.forbidden("your role may not do that") }
+}
+
+// The publisher whose name is in the path.
+pub check Owner { pub by: SignedIn<Text>, pub key: FileKey }
+
+pub Owner is verbs.Caller<Text> {
+  checks = ["publisher", "owner"]
+
+  fn admit(take by: SignedIn<Text>, given: FileKey, edit _tx: NoDatabase) -> Owner {
+    require_role(by, :publisher)
+    if by.id != given.publisher { fail error.forbidden("upload under your own name") }
+    Owner { by, key: given }
+  }
+}

@@ -1,0 +1,58 @@
+// The routes for files.
+import error
+import json { Json }
+import server/http { Request, Response }
+import server/verbs { Verbs }
+import ./access { Owner }
+import ./contents
+import ./state { database, max_file_size, Content, File, FileKey, State }
+
+const max_files_per_publisher = 100_000
+const max_bytes_per_publisher = 1 << 40
+
+pub fn add_routes(edit router: http.Router<Text>) {
+  uploads = http.Options { max_body: max_file_size, stream_body: true, time_limit: 12h }
+  router.with(uploads, group => group.write_stream("PUT /files/:publisher/:name", upload))
+}
+
+data FileView is Json { publisher: Text, name: Text, size: Int, sha256: Text }
+
+fn view(key: FileKey, content: Content) -> FileView {
+  FileView { publisher: key.publisher, name: key.name, size: content.size, sha256: content.sha256 }
+}
+
+fn upload(owner: Owner, edit stream: http.Stream, request: Request) {
+  content = contents.receive(request, edit stream)
+
+  // An idempotency key would be compared without the body. A repeat is told by its hash instead.
+  is_new = database.change(
+    owner.by,
+    (state, _) => add_file(edit state, owner.key, content),
+  ) catch e {
+    if e.had_no_effect() { contents.discard(content) }
+    fail e
+  }
+
+  if not is_new { contents.discard(content) }
+  stream.send(http.json_of(if is_new { 201 } else { 200 }, view(owner.key, content)))
+}
+
+// Returns false if the same bytes already have this name.
+fn add_file(edit state: State, key: FileKey, content: Content) -> Bool {
+  if state.files.get(key) is some(file) {
+    if file.content.sha256 == content.sha256 { return false }
+    fail error.conflict(
+      "that name has other bytes, and a file is never replaced",
+      code: "name_taken",
+    )
+  }
+
+  if state.files.count_by(it => it.publisher, key.publisher) >= max_files_per_publisher
+      or state.files.sum_by(it => it.publisher, key.publisher)
+        > max_bytes_per_publisher - content.size {
+    fail error.forbidden("you have stored as much as a publisher may", code: "over_quota")
+  }
+
+  state.files.insert(key, File { content })
+  true
+}

@@ -1,0 +1,47 @@
+// An origin store that cuts each file into segments where people read it. NOTES.md lists the rules
+// that must always hold, and README.md says what checks each of them.
+
+import cores
+import settings
+import system
+import server/config
+import server/http
+import server/saved_state
+import ./access
+import ./contents
+import ./files
+import ./state { database }
+
+fn add_routes(edit router: http.Router<Text>) {
+  files.add_routes(edit router)
+  router.health("/healthz", () => true)
+}
+
+fn main() {
+  system.private_file_modes()  // so that this machine's other users can't read what it saves
+  host = settings.host("HOST") else "127.0.0.1"
+  port = settings.port("PORT") else 8080
+  http_config = http.Config { max_body: 65_536, logged_params: ["publisher", "name"] }
+
+  // Check the settings first, since opening the data may upgrade it, and that can't be undone.
+  http_config.validate(host)
+  tokens = access.tokens_from_env()
+  with saved_state.Store = database.open() {
+    // No upload is under way yet, and the open store keeps other processes out.
+    contents.remove_all_except(
+      Set.of(database.state().files.all().map(row => row.value().content.id))
+    )
+
+    cores.each(config.core_count(port), _ => {
+      http.serve(
+        host,
+        port,
+        http_config,
+        request => access.sign_in(request, tokens),
+        http.coded_errors,
+        add_routes,
+        store: database.upkeep(),
+      )
+    })
+  }
+}

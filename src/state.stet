@@ -1,0 +1,55 @@
+// The stored data, and the rules that every change to it follows.
+import server/saved_state { Tx }
+import server/store
+
+pub const max_file_size = 16 << 30
+pub type FileSize = Int where 0 <= it <= max_file_size
+
+// A name goes into a URL's path as it is.
+pub type Name = Text
+  where is_name(it),
+    "must be 1 to 200 letters, digits, dots, dashes or underscores, and not begin with a dot"
+
+fn is_name(text: Str) -> Bool {
+  1 <= text.size <= 200
+    and not text.starts_with(".")
+    and text.bytes.all(byte => byte.is_letter() or byte.is_digit() or byte is '.' | '-' | '_')
+}
+
+pub data FileKey { publisher: Name, name: Name }
+pub FileKey is Ordered
+
+// `id` names the bytes in contents.stet.
+pub data Content { id: Text, size: FileSize, sha256: Text }
+
+pub data File { content: Content }
+
+pub data FileIndexes { publisher: store.Index<Text> }
+
+pub FileIndexes is store.Indexes<FileKey, File> {
+  fn add_keys(edit self, key: FileKey, file: File) {
+    @publisher.add_amount(key.publisher, file.content.size)
+  }
+}
+
+pub type State {
+  pub files: store.Table<FileKey, File, store.InMemory, FileIndexes> = store.Table(),
+}
+
+pub State is store.Tables
+
+pub const database = saved_state.Database<State>.new()
+
+pub State is saved_state.Stored {
+  fn rules(before: State, after: State, edit tx: Tx) {
+    State { files } = after  // A new table won't compile until it's listed here.
+
+    same_contents = files.all_changes(before.files, (_, old_file, new_file) => {
+      was = old_file else return true
+      new_file is some(file) and file.content == was.content
+    })
+
+    kept_contents = tx.keeps_rule("a file is never replaced or removed", same_contents)
+    proved require kept_contents
+  }
+}

@@ -4,13 +4,13 @@ import codec
 import io
 import sha256
 import server/http
-import ./state { database, Content, FileSize }
+import ./state { database, Content }
 
 fn folder() -> Path { "{database.upload_folder().path}/contents" }
 
 fn path_of(id: Str) -> Path { "{folder()}/{id}" }
 
-// Saves the request's body. The route's `max_body` has to keep it within FileSize.
+// Saves the request's body. The route's `max_body` has to keep it within `max_file_size`.
 pub fn receive(request: http.Request, edit stream: http.Stream) -> Content {
   id = codec.hex(Random.bytes(16))
   var hash = sha256.Sha256.new()

@@ -5,7 +5,8 @@ import server/http { Request, Response }
 import server/verbs { Verbs }
 import ./access { Owner }
 import ./contents
-import ./state { database, max_file_size, Content, File, FileKey, State }
+import ./layout { max_file_size }
+import ./state { database, Content, File, FileKey, State }
 
 const max_files_per_publisher = 100_000
 const max_bytes_per_publisher = 1 << 40

@@ -1,9 +1,7 @@
 // The stored data, and the rules that every change to it follows.
 import server/saved_state { Tx }
 import server/store
-
-pub const max_file_size = 16 << 30
-pub type FileSize = Int where 0 <= it <= max_file_size
+import ./layout { Offset }
 
 // A name goes into a URL's path as it is.
 pub type Name = Text
@@ -20,7 +18,7 @@ pub data FileKey { publisher: Name, name: Name }
 pub FileKey is Ordered
 
 // `id` names the bytes in contents.stet.
-pub data Content { id: Text, size: FileSize, sha256: Text }
+pub data Content { id: Text, size: Offset, sha256: Text }
 
 pub data File { content: Content }
 

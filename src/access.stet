@@ -65,3 +65,20 @@ pub Owner is verbs.Caller<Text> {
     Owner { by, key: given }
   }
 }
+
+// An edge, an operator or the file's own publisher. To other publishers, the file doesn't exist.
+pub check Reader { pub key: FileKey }
+
+pub Reader is verbs.Caller<Text> {
+  checks = ["not another publisher"]
+  may_write = false
+
+  fn admit(take by: SignedIn<Text>, given: FileKey, edit _tx: NoDatabase) -> Reader {
+    if not sees_every_file(by) and by.id != given.publisher { fail error.not_found() }
+    Reader { key: given }
+  }
+}
+
+pub fn sees_every_file(by: SignedIn<Text>) -> Bool {
+  by.role == Role.edge.number or by.role == Role.operator.number
+}

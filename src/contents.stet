@@ -1,9 +1,11 @@
 // The bytes of uploaded files. Each upload is written once, to a file with a random name in
 // DATA/contents, and is on the disk before any row refers to it.
 import codec
+import error
 import io
 import sha256
 import server/http
+import ./layout { Offset }
 import ./state { database, Content }
 
 fn folder() -> Path { "{database.upload_folder().path}/contents" }
@@ -35,4 +37,44 @@ pub fn remove_all_except(kept_ids: Set<Text>) {
   for id in io.list_names(folder()) {
     if not kept_ids.has(id) { io.remove(path_of(id)) }
   }
+}
+
+// Sends the bytes from `start` up to `end` as a resource of their own, in which the client may ask
+// for a range.
+pub fn send(
+  request: http.Request,
+  edit stream: http.Stream,
+  content: Content,
+  start: Offset,
+  end: Offset,
+) {
+  require start <= end <= content.size
+
+  size = end - start
+  version = http.Version { tag: "{content.sha256}-{start}-{end}", size }
+  wanted = request.check_preconditions(version)
+  (first, upto) = match wanted {
+    :full => (0, size)
+    :partial(from, to) => (from, to)
+    :not_modified => return stream.send(cacheable(wanted.empty_response(version)))
+    :precondition_failed | :unsatisfiable => return stream.send(wanted.empty_response(version))
+  }
+
+  file = io.open(path_of(content.id))
+  if file.size() != content.size { fail error.other("a stored file has the wrong size") }
+
+  head = http.bytes(200, "application/octet-stream", [])
+    .header("etag", version.etag())
+    .header("accept-ranges", "bytes")
+
+  stream.send_with(cacheable(head), body => {
+    if wanted is :full { body.set_length(size) } else { body.set_range(first, upto, size) }
+    file.read_with(at: start + first, max_bytes: upto - first, chunk => body.add(chunk))
+  })
+}
+
+// An address never has other bytes. It's private because a cache that doesn't check tokens mustn't
+// hand it on.
+fn cacheable(take response: http.Response) -> http.Response {
+  response.header("cache-control", "private, max-age=31536000, immutable")
 }

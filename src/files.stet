@@ -1,9 +1,9 @@
 // The routes for files.
 import error
 import json { Json }
-import server/http { Request, Response }
+import server/http { Request, SignedIn }
 import server/verbs { Verbs }
-import ./access { Owner }
+import ./access { Owner, Reader }
 import ./contents
 import ./layout { max_file_size }
 import ./state { database, Content, File, FileKey, State }
@@ -14,12 +14,44 @@ const max_bytes_per_publisher = 1 << 40
 pub fn add_routes(edit router: http.Router<Text>) {
   uploads = http.Options { max_body: max_file_size, stream_body: true, time_limit: 12h }
   router.with(uploads, group => group.write_stream("PUT /files/:publisher/:name", upload))
+  router.read("GET /files", list)
+  router.read("GET /files/:publisher/:name", show)
+  router.stream("GET /files/:publisher/:name/content", download)
 }
 
 data FileView is Json { publisher: Text, name: Text, size: Int, sha256: Text }
 
 fn view(key: FileKey, content: Content) -> FileView {
   FileView { publisher: key.publisher, name: key.name, size: content.size, sha256: content.sha256 }
+}
+
+type PageSize = Int where 1 <= it <= 200
+data Wanted is http.Query { from: Text = "", limit: PageSize = 50 }
+
+data FilesView { files: List<FileView>, next: Text? }
+FilesView is Json { writes_null = true }
+
+fn list(caller: SignedIn<Text>, request: Request, wanted: Wanted) -> FilesView {
+  database.read(request, state => {
+    all_files = state.files.all_by(it => it.publisher)
+    visible = if access.sees_every_file(caller) {
+      all_files
+    } else {
+      all_files.from(caller.id).through(caller.id)
+    }
+
+    page = visible.page(wanted.from, wanted.limit, (key, file) => some(view(key, file.content)))
+    FilesView { files: page.items, next: page.next }
+  })
+}
+
+fn show(reader: Reader, request: Request) -> FileView {
+  database.read(request, state => view(reader.key, state.file(reader.key).content))
+}
+
+fn download(reader: Reader, edit stream: http.Stream, request: Request) {
+  content = database.read(request, state => state.file(reader.key).content)
+  contents.send(request, edit stream, content, 0, content.size)
 }
 
 fn upload(owner: Owner, edit stream: http.Stream, request: Request) {
@@ -54,6 +86,6 @@ fn add_file(edit state: State, key: FileKey, content: Content) -> Bool {
     fail error.forbidden("you have stored as much as a publisher may", code: "over_quota")
   }
 
-  state.files.insert(key, File { content })
+  state.files.insert(key, File { content, layout: layout.evenly_cut(content.size) })
   true
 }

@@ -75,3 +75,85 @@ test "a start removes what an interrupted upload left" {
     expect count_files_containing("the whole film") == 1
   })
 }
+
+// Fetches each segment that a layout lists, as an edge would, and joins them.
+fn fetch_all(layout: Reply) -> List<u8> {
+  var joined = List<u8>()
+  for i in 0..layout.int_at("segments.size") {
+    segment = client("edge").get(layout.text_at("segments.{i}.url"))
+    expect segment.status() == 200
+    joined.extend(segment.bytes())
+  }
+
+  joined
+}
+
+fn current_layout() -> Reply { client("edge").get("{film}/layout") }
+
+test "a new file's segments join into the file" {
+  (size, segment_count) = each((0, 0), (1, 1), ((4 << 20) + 5, 2))
+  with_server(() => {
+    bytes = sample_bytes(size)
+    expect upload(bytes).status() == 201
+    expect current_layout().int_at("segments.size") == segment_count
+    expect fetch_all(current_layout()) == bytes
+    expect client("ann").get("{film}/content").bytes() == bytes
+  })
+}
+
+test "only whole segments have addresses" {
+  with_server(() => {
+    _ = upload("0123456789")
+    for place in [
+      "0/9", "1/10", "0/11", "10/11", "10/0", "0/0", "-1/10", "0/99999999999999999999",
+    ] {
+      expect client("edge").get("{film}/segments/{place}").status() == 404
+    }
+  })
+}
+
+test "a segment can be revalidated, or fetched in part" {
+  with_server(() => {
+    _ = upload("0123456789")
+    (edge, url) = (client("edge"), "{film}/segments/0/10")
+    whole = edge.get(url)
+    expect whole.header("cache-control").contains("immutable")
+    expect edge.with_header("if-none-match", whole.header("etag")).get(url).status() == 304
+
+    part = edge.with_header("range", "bytes=2-4").get(url)
+    expect part.status() == 206 and part.body == "234"
+    expect part.header("content-range") == "bytes 2-4/10"
+    expect edge.with_header("range", "bytes=10-").get(url).status() == 416
+  })
+}
+
+test "a publisher sees only their own files" {
+  with_server(() => {
+    _ = upload("0123456789")
+    expect client("bo").put("/files/bo/song", "la", :text).status() == 201
+    for path in [film, "{film}/content", "{film}/layout", "{film}/segments/0/10"] {
+      for name in ["ann", "edge", "olga"] { expect client(name).get(path).status() == 200 }
+      expect client("bo").get(path).status() == 404 and anonymous().get(path).status() == 401
+    }
+
+    own = client("bo").get("/files")
+    expect own.int_at("files.size") == 1 and own.text_at("files.0.name") == "song"
+
+    first = client("olga").get("/files?limit=1")
+    second = client("olga").get("/files?limit=1&from={first.text_at("next")}")
+    expect first.text_at("files.0.name") == "film" and second.text_at("files.0.name") == "song"
+  })
+}
+
+// This runs many times, with a crash, a power loss or a disk fault at each write and sync in turn.
+test "whatever fails, a file is either whole or absent, and is there if it was acknowledged" {
+  with_server(() => {
+    bytes = sample_bytes(100_000)
+    reply = simulate(() => upload(bytes))
+    saved = client("ann").get("{film}/content")
+    if reply.end is :status(201) or saved.status() != 404 { expect saved.bytes() == bytes }
+
+    expect upload(bytes).status() == if saved.status() == 404 { 201 } else { 200 }
+    expect fetch_all(current_layout()) == bytes
+  })
+}

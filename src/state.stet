@@ -1,7 +1,8 @@
 // The stored data, and the rules that every change to it follows.
+import error
 import server/saved_state { Tx }
 import server/store
-import ./layout { Offset }
+import ./layout { Layout, Offset }
 
 // A name goes into a URL's path as it is.
 pub type Name = Text
@@ -20,7 +21,7 @@ pub FileKey is Ordered
 // `id` names the bytes in contents.stet.
 pub data Content { id: Text, size: Offset, sha256: Text }
 
-pub data File { content: Content }
+pub data File { content: Content, layout: Layout } where layout.file_size() == content.size
 
 pub data FileIndexes { publisher: store.Index<Text> }
 
@@ -37,6 +38,9 @@ pub type State {
 pub State is store.Tables
 
 pub const database = saved_state.Database<State>.new()
+
+// Fails with 404 if there's no such file.
+pub fn State.file(self, key: FileKey) -> File { error.found(@files.get(key)) }
 
 pub State is saved_state.Stored {
   fn rules(before: State, after: State, edit tx: Tx) {

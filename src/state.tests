@@ -2,7 +2,9 @@
 
 const key = FileKey { publisher: "ann", name: "film" }
 
-fn file_with(id: Str) -> File { File { content: Content { id, size: 10, sha256: "hash" } } }
+fn file_with(id: Str) -> File {
+  File { content: Content { id, size: 10, sha256: "hash" }, layout: layout.evenly_cut(10) }
+}
 
 // Returns whether the rules allow this edit to a State that has one file.
 fn is_allowed(make_edit: fn(edit State)) -> Bool {

@@ -82,3 +82,25 @@ pub Reader is verbs.Caller<Text> {
 pub fn sees_every_file(by: SignedIn<Text>) -> Bool {
   by.role == Role.edge.number or by.role == Role.operator.number
 }
+
+pub check Edge { pub by: SignedIn<Text>, pub key: FileKey }
+
+pub Edge is verbs.Caller<Text> {
+  checks = ["edge"]
+
+  fn admit(take by: SignedIn<Text>, given: FileKey, edit _tx: NoDatabase) -> Edge {
+    require_role(by, :edge)
+    Edge { by, key: given }
+  }
+}
+
+pub check Operator { pub by: SignedIn<Text>, pub key: FileKey }
+
+pub Operator is verbs.Caller<Text> {
+  checks = ["operator"]
+
+  fn admit(take by: SignedIn<Text>, given: FileKey, edit _tx: NoDatabase) -> Operator {
+    require_role(by, :operator)
+    Operator { by, key: given }
+  }
+}

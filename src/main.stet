@@ -10,12 +10,14 @@ import server/saved_state
 import ./access
 import ./contents
 import ./files
+import ./reports
 import ./segments
 import ./state { database }
 
 fn add_routes(edit router: http.Router<Text>) {
   files.add_routes(edit router)
   segments.add_routes(edit router)
+  reports.add_routes(edit router)
   router.health("/healthz", () => true)
 }
 

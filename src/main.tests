@@ -157,3 +157,66 @@ test "whatever fails, a file is either whole or absent, and is there if it was a
     expect fetch_all(current_layout()) == bytes
   })
 }
+
+// Each range is a start, an end and a count.
+fn report_by(sender: TestClient, ranges: [(Int, Int, Int)]) -> Reply {
+  items =
+    ranges.map(((start, end, count)) => "\{\"start\":{start},\"end\":{end},\"count\":{count}}")
+  sender.post("{film}/requests", "\{\"ranges\":[{items.join(",")}]}")
+}
+
+fn report(ranges: [(Int, Int, Int)]) -> Reply { report_by(client("edge"), ranges) }
+
+fn recorded_requests() -> Int { client("olga").get("{film}/requests").int_at("requests") }
+
+test "reports add up, until an operator clears them" {
+  with_server(() => {
+    expect report([(0, 1, 1)]).status() == 404
+    _ = upload("0123456789")
+    _ = report([(0, 4, 2), (9, 10, 1), (0, 4, 1)])
+    totals = client("edge").post("{film}/requests", `{"ranges":[{"start":0,"end":4}]}`)
+    expect totals.int_at("requests") == 5 and totals.int_at("distinct_ranges") == 2
+
+    expect client("olga").delete("{film}/requests").status() == 204
+    expect recorded_requests() == 0
+  })
+}
+
+test "a report with a bad range records nothing" {
+  with_server(() => {
+    _ = upload("0123456789")
+    for bad in [(0, 11, 1), (4, 4, 1), (5, 4, 1), (-1, 4, 1), (0, 4, 0), (0, 4, 100_000_001)] {
+      expect report([(0, 1, 1), bad]).status() == 400
+    }
+
+    expect report([(0, 1, 1), (0, 1, 100_000_000)]).text_at("error") == "record_full"
+    expect recorded_requests() == 0
+    expect report([(0, 1, 100_000_000)]).status() == 200
+  })
+}
+
+test "only edges report, and only operators see or clear the record" {
+  with_server(() => {
+    _ = upload("0123456789")
+    for name in ["ann", "olga"] { expect report_by(client(name), [(0, 1, 1)]).status() == 403 }
+    for name in ["ann", "edge"] {
+      expect client(name).get("{film}/requests").status() == 403
+      expect client(name).delete("{film}/requests").status() == 403
+    }
+  })
+}
+
+fn report_with_key(i: Int) -> Reply {
+  report_by(client("edge").with_header("idempotency-key", "key-{i}"), [(0, 4, 1)])
+}
+
+test "whatever fails, reports that are sent together and retried each count once" {
+  with_server(() => {
+    _ = upload("0123456789")
+    replies = simulate(() => tasks.map_index(3, report_with_key))
+    expect recorded_requests() >= replies.count(reply => reply.end is :status(200))
+
+    for i in 0..3 { expect report_with_key(i).status() == 200 }
+    expect recorded_requests() == 3
+  })
+}

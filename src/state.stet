@@ -2,6 +2,7 @@
 import error
 import server/saved_state { Tx }
 import server/store
+import ./cost { RequestCount }
 import ./layout { Layout, Offset }
 
 // A name goes into a URL's path as it is.
@@ -31,8 +32,21 @@ pub FileIndexes is store.Indexes<FileKey, File> {
   }
 }
 
+// The most distinct ranges that are recorded for one file.
+pub const max_ranges = 100_000
+
+// A file, and the start and end of a range in it.
+pub type RangeKey = (FileKey, Offset, Offset)
+
+pub data RequestIndexes { file: store.Index<FileKey> }
+
+pub RequestIndexes is store.Indexes<RangeKey, RequestCount> {
+  fn add_keys(edit self, key: RangeKey, count: RequestCount) { @file.add_amount(key.0, count) }
+}
+
 pub type State {
   pub files: store.Table<FileKey, File, store.InMemory, FileIndexes> = store.Table(),
+  pub requests: store.Table<RangeKey, RequestCount, store.InMemory, RequestIndexes> = store.Table(),
 }
 
 pub State is store.Tables
@@ -44,7 +58,7 @@ pub fn State.file(self, key: FileKey) -> File { error.found(@files.get(key)) }
 
 pub State is saved_state.Stored {
   fn rules(before: State, after: State, edit tx: Tx) {
-    State { files } = after  // A new table won't compile until it's listed here.
+    State { files, requests: _ } = after  // A new table won't compile until it's listed here.
 
     same_contents = files.all_changes(before.files, (_, old_file, new_file) => {
       was = old_file else return true

@@ -1,0 +1,75 @@
+// The routes by which edges report the ranges that people asked for, and operators look at them.
+import error
+import json { Json }
+import server/http { Request, Response }
+import server/verbs { Verbs }
+import ./access { Edge, Operator }
+import ./cost { max_requests, RequestCount }
+import ./layout { Offset }
+import ./state { database, max_ranges, FileKey, State }
+
+pub fn add_routes(edit router: http.Router<Text>) {
+  router.with(http.Options { max_body: 1 << 20 }, group => {
+    group.write("POST /files/:publisher/:name/requests", report)
+  })
+
+  router.read("GET /files/:publisher/:name/requests", show)
+  router.write("DELETE /files/:publisher/:name/requests", clear)
+}
+
+data ReportedRange is Json { start: Offset, end: Offset, count: RequestCount = 1 }
+  where start < end, "must end after it starts"
+
+type ReportedRanges = List<ReportedRange> where 1 <= it.size <= 10_000
+data Report is Json { ranges: ReportedRanges }
+
+data Totals is Json { requests: Int, distinct_ranges: Int }
+
+fn totals(state: State, key: FileKey) -> Totals {
+  Totals {
+    requests: state.requests.sum_by(it => it.file, key),
+    distinct_ranges: state.requests.count_under(key),
+  }
+}
+
+fn report(edge: Edge, request: Request, sent: Report) -> Response {
+  database.write(request, edge.by, (state, _) => {
+    record(edit state, edge.key, sent.ranges)
+    http.json_of(200, totals(state, edge.key))
+  })
+}
+
+// If this fails, the change has to be abandoned, since part of the report may have been added.
+fn record(edit state: State, key: FileKey, ranges: [ReportedRange]) {
+  size = state.file(key).content.size
+  if ranges.any(range => range.end > size) {
+    fail error.bad_request("a range ends after the file does", code: "outside_file")
+  }
+
+  if totals(state, key).requests + ranges.sum(range => range.count) > max_requests { fail full() }
+  for range in ranges {
+    place = (key, range.start, range.end)
+    state.requests.put(place, (state.requests.get(place) else 0) + range.count)
+  }
+
+  if totals(state, key).distinct_ranges > max_ranges { fail full() }
+}
+
+fn full() -> error.Error {
+  error.conflict("this file's record is full until an operator clears it", code: "record_full")
+}
+
+fn show(operator: Operator, request: Request) -> Totals {
+  database.read(request, state => {
+    _ = state.file(operator.key)
+    totals(state, operator.key)
+  })
+}
+
+fn clear(operator: Operator, request: Request) -> Response {
+  database.write(request, operator.by, (state, _) => {
+    _ = state.file(operator.key)
+    _ = state.requests.remove_range(:under(operator.key))
+    http.empty(204)
+  })
+}

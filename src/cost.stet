@@ -1,10 +1,130 @@
-// What a layout costs on the requests that were recorded for its file.
-import ./layout { Span }
+// What a layout costs on the requests that were recorded for its file. A request fetches every
+// segment that it overlaps, whole. It pays for the bytes that it didn't ask for, and a charge for
+// each fetch.
+import json { Json }
+import ./layout { Layout, Span }
 
-// With the limits on a file's size, its segments and the charge, this keeps every cost in an Int.
+// With the limits on a file's size and segments, these keep every cost in an Int.
 pub const max_requests = 100_000_000
+pub const max_fetch_charge = 16 << 20
 
 pub type RequestCount = Int where 1 <= it <= max_requests
 
+// The number of wasted bytes that are as bad as one fetch.
+pub type FetchCharge = Int where 0 <= it <= max_fetch_charge
+
 // A range that people asked for, and how many times they did.
 pub data Demand { span: Span, count: RequestCount }
+
+pub data Cost is Json { wasted_bytes: Int, fetches: Int, total: Int }
+
+// This is the definition of cost, which the claims use and the code doesn't.
+pub spec fn total_cost(layout: Layout, demands: [Demand], charge: Int) -> Int {
+  demands.sum(demand => demand.count * request_cost(layout.boundaries, demand.span, charge))
+}
+
+spec fn request_cost(boundaries: [Int], wanted: Span, charge: Int) -> Int {
+  fetch_costs(boundaries, boundaries.size - 1, wanted, charge) - (wanted.end - wanted.start)
+}
+
+// The size and the charge of each of the first `count` segments that overlaps `wanted`.
+spec fn fetch_costs(boundaries: [Int], count: Int, wanted: Span, charge: Int) -> Int {
+  decreases count
+
+  if not 0 < count < boundaries.size { return 0 }
+  (start, end) = (boundaries[count - 1], boundaries[count])
+  is_fetched = start < wanted.end and wanted.start < end
+  fetch_costs(boundaries, count - 1, wanted, charge)
+    + if is_fetched { end - start + charge } else { 0 }
+}
+
+pub fn cost_of(layout: Layout, demands: [Demand], charge: FetchCharge) -> Cost {
+  claim result.total == total_cost(layout, demands, charge)
+  claim result.wasted_bytes == total_cost(layout, demands, 0)
+  claim result.total == result.wasted_bytes + charge * result.fetches
+
+  var wasted_bytes = 0, fetches = 0
+  for done, demand in demands {
+    invariant wasted_bytes == total_cost(layout, demands[..done], 0)
+    invariant wasted_bytes + charge * fetches == total_cost(layout, demands[..done], charge)
+
+    (wasted_each, fetches_each) = waste_and_fetches(layout, demand.span)
+    wasted_bytes += demand.count * wasted_each
+    fetches += demand.count * fetches_each
+  }
+
+  Cost { wasted_bytes, fetches, total: wasted_bytes + charge * fetches }
+}
+
+fn waste_and_fetches(layout: Layout, wanted: Span) -> (Int, Int) {
+  require wanted.end <= layout.file_size()
+  claim every charge: Int {
+    result.0 + charge * result.1 == request_cost(layout.boundaries, wanted, charge)
+  } by {
+    only_a_run_is_fetched(
+      layout,
+      layout.segment_count(),
+      wanted,
+      charge,
+      layout.index_at(wanted.start),
+      layout.index_at(wanted.end - 1),
+    )
+  }
+
+  claim result.0 >= 0 and result.1 >= 1
+
+  (first, last) = (layout.index_at(wanted.start), layout.index_at(wanted.end - 1))
+  fetched_bytes = layout.boundaries[last + 1] - layout.boundaries[first]
+  (fetched_bytes - (wanted.end - wanted.start), last + 1 - first)
+}
+
+// The segments that are fetched run from the one with the first byte to the one with the last.
+proof fn only_a_run_is_fetched(
+  layout: Layout,
+  count: Int,
+  wanted: Span,
+  charge: Int,
+  first: Int,
+  last: Int,
+) {
+  require 0 <= count < layout.boundaries.size, 0 <= first <= last < layout.boundaries.size - 1
+  require layout.boundaries[first] <= wanted.start < layout.boundaries[first + 1]
+  require layout.boundaries[last] < wanted.end <= layout.boundaries[last + 1]
+  claim {
+    upto = max(first, min(count, last + 1))
+    fetch_costs(layout.boundaries, count, wanted, charge)
+      == layout.boundaries[upto] - layout.boundaries[first] + charge * (upto - first)
+  }
+
+  decreases count
+
+  if count > 0 {
+    only_a_run_is_fetched(layout, count - 1, wanted, charge, first, last)
+  }
+}
+
+// What an operator weighs: `savings` on the recorded requests, against the `refill_bytes` that each
+// edge has to fetch again.
+pub data Comparison is Json { current: Cost, proposed: Cost, savings: Int, refill_bytes: Int }
+
+// Returns none if the proposed layout costs more.
+pub fn compare(
+  current: Layout,
+  proposed: Layout,
+  demands: [Demand],
+  charge: FetchCharge,
+) -> Comparison? {
+  claim (result is none)
+    == (total_cost(proposed, demands, charge) > total_cost(current, demands, charge))
+  claim if result is some(shown) {
+    shown.current.total == total_cost(current, demands, charge)
+      and shown.proposed.total == total_cost(proposed, demands, charge)
+      and shown.savings == shown.current.total - shown.proposed.total
+  }
+
+  (before, after) = (cost_of(current, demands, charge), cost_of(proposed, demands, charge))
+  if after.total > before.total { return none }
+  refill_bytes =
+    proposed.segments().sum(span => if current.has(span) { 0 } else { span.end - span.start })
+  Comparison { current: before, proposed: after, savings: before.total - after.total, refill_bytes }
+}

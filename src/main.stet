@@ -10,6 +10,7 @@ import server/saved_state
 import ./access
 import ./contents
 import ./files
+import ./proposals
 import ./reports
 import ./segments
 import ./state { database }
@@ -18,6 +19,7 @@ fn add_routes(edit router: http.Router<Text>) {
   files.add_routes(edit router)
   segments.add_routes(edit router)
   reports.add_routes(edit router)
+  proposals.add_routes(edit router)
   router.health("/healthz", () => true)
 }
 

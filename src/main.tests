@@ -1,4 +1,5 @@
 // These tests run the real server on a simulated network, disk and clock.
+import json
 import random
 import tasks
 import server/scenarios {
@@ -218,5 +219,79 @@ test "whatever fails, reports that are sent together and retried each count once
 
     for i in 0..3 { expect report_with_key(i).status() == 200 }
     expect recorded_requests() == 3
+  })
+}
+
+fn propose(max_segments: Int, fetch_charge: Int) -> Reply {
+  terms = json.object().put("max_segments", max_segments).put("fetch_charge", fetch_charge)
+  client("olga").post("{film}/proposal", terms.finish())
+}
+
+// A film of 1,000 bytes, whose header and index are read far more often than the whole of it.
+fn upload_popular_film() {
+  expect upload(sample_bytes(1000)).status() == 201
+  expect report([(0, 100, 5), (900, 1000, 4), (0, 1000, 1)]).status() == 200
+}
+
+test "a proposal is compared with the current layout, which it leaves alone" {
+  with_server(() => {
+    upload_popular_film()
+    proposal = propose(8, 10)
+    expect proposal.status() == 201 and proposal.json_at("boundaries") == "[0,100,900,1000]"
+    expect proposal.json_at("comparison.current")
+      == `{"wasted_bytes":8100,"fetches":10,"total":8200}`
+    expect proposal.json_at("comparison.proposed") == `{"wasted_bytes":0,"fetches":12,"total":120}`
+    expect proposal.int_at("comparison.savings") == 8080
+    expect proposal.int_at("comparison.refill_bytes") == 1000
+
+    expect client("olga").get("{film}/proposal").body == proposal.body
+    expect current_layout().int_at("segments.size") == 1
+    expect propose(2, 10).json_at("boundaries") == "[0,100,1000]"
+  })
+}
+
+test "a proposal needs requests, terms in range and an operator" {
+  with_server(() => {
+    expect propose(8, 10).status() == 404
+    _ = upload(sample_bytes(1000))
+    expect propose(8, 10).text_at("error") == "no_requests"
+
+    _ = report([(0, 100, 5)])
+    for (limit, charge) in [(0, 10), (4097, 10), (8, -1), (8, (16 << 20) + 1)] {
+      expect propose(limit, charge).status() == 400
+    }
+
+    expect propose(4096, 16 << 20).status() == 201
+    for name in ["ann", "edge"] {
+      expect client(name).post("{film}/proposal", `{"max_segments":8,"fetch_charge":1}`).status()
+        == 403
+      expect client(name).get("{film}/proposal").status() == 403
+    }
+
+    _ = client("olga").delete("{film}/requests")
+    expect client("olga").get("{film}/proposal").status() == 404
+  })
+}
+
+test "nothing is proposed if every layout within the limit costs more than the current one" {
+  with_server(() => {
+    _ = upload(List.filled((4 << 20) + 5, u8(0)))
+    _ = report([(0, 4 << 20, 1)])
+    expect propose(1, 0).text_at("error") == "costs_more"
+    expect client("olga").get("{film}/proposal").status() == 404
+    expect propose(2, 0).int_at("comparison.savings") == 0
+  })
+}
+
+test "a proposal isn't shown once later requests make it cost more" {
+  with_server(() => {
+    upload_popular_film()
+    _ = propose(8, 10)
+
+    // Each read of the whole film takes two more fetches than before.
+    _ = report([(0, 1000, 404)])
+    expect client("olga").get("{film}/proposal").int_at("comparison.savings") == 0
+    _ = report([(0, 1000, 1)])
+    expect client("olga").get("{film}/proposal").text_at("error") == "costs_more"
   })
 }

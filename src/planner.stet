@@ -129,9 +129,14 @@ fn route_with_penalty(points: [Point], charge: FetchCharge, penalty: Int) -> Rou
 // `right` has to have tried each of them. A later point's last segment never starts earlier, so the
 // middle point only has to try the starts between those of `left` and `right`.
 fn Search.settle(edit self, left: Int, right: Int) {
+  claim terminates
+  decreases right - left
+
   if right - left < 2 { return }
   middle = (left + right) / 2
   for start in @best[left].previous..=@best[right].previous { @try_segment(start, middle) }
+
+  // allow(deep-input): each call has half as many points.
   @settle(left, middle)
   for start in left + 1..=middle { @try_segment(start, right) }
   @settle(middle, right)

@@ -70,6 +70,7 @@ fn clear(operator: Operator, request: Request) -> Response {
   database.write(request, operator.by, (state, _) => {
     _ = state.file(operator.key)
     _ = state.requests.remove_range(:under(operator.key))
+    state.proposals.remove(operator.key)  // With no requests, any layout would look as good.
     http.empty(204)
   })
 }

@@ -2,8 +2,8 @@
 import error
 import server/saved_state { Tx }
 import server/store
-import ./cost { RequestCount }
-import ./layout { Layout, Offset }
+import ./cost { Demand, FetchCharge, RequestCount }
+import ./layout { Layout, Offset, Span }
 
 // A name goes into a URL's path as it is.
 pub type Name = Text
@@ -44,9 +44,13 @@ pub RequestIndexes is store.Indexes<RangeKey, RequestCount> {
   fn add_keys(edit self, key: RangeKey, count: RequestCount) { @file.add_amount(key.0, count) }
 }
 
+// A file has at most one proposal. Its id tells it from the one that it replaced.
+pub data Proposal { id: Text, layout: Layout, charge: FetchCharge }
+
 pub type State {
   pub files: store.Table<FileKey, File, store.InMemory, FileIndexes> = store.Table(),
   pub requests: store.Table<RangeKey, RequestCount, store.InMemory, RequestIndexes> = store.Table(),
+  pub proposals: store.Table<FileKey, Proposal> = store.Table(),
 }
 
 pub State is store.Tables
@@ -56,9 +60,17 @@ pub const database = saved_state.Database<State>.new()
 // Fails with 404 if there's no such file.
 pub fn State.file(self, key: FileKey) -> File { error.found(@files.get(key)) }
 
+pub fn State.demands(self, key: FileKey) -> List<Demand> {
+  @requests.all().under(key).map(row => {
+    (_, start, end) = row.key()
+    Demand { span: Span { start, end }, count: row.value() }
+  })
+}
+
 pub State is saved_state.Stored {
   fn rules(before: State, after: State, edit tx: Tx) {
-    State { files, requests: _ } = after  // A new table won't compile until it's listed here.
+    // A new table won't compile until it's listed here.
+    State { files, requests: _, proposals: _ } = after
 
     same_contents = files.all_changes(before.files, (_, old_file, new_file) => {
       was = old_file else return true

@@ -86,6 +86,6 @@ fn add_file(edit state: State, key: FileKey, content: Content) -> Bool {
     fail error.forbidden("you have stored as much as a publisher may", code: "over_quota")
   }
 
-  state.files.insert(key, File { content, layout: layout.evenly_cut(content.size) })
+  state.files.insert(key, File(content))
   true
 }

@@ -3,7 +3,8 @@ import json
 import random
 import tasks
 import server/scenarios {
-  Reply, TestClient, anonymous, as_user, count_files_containing, kill, start, write_file,
+  Reply, TestClient, anonymous, as_user, count_files_containing, kill, power_loss, start, wait,
+  write_file,
 }
 
 with scenarios
@@ -293,5 +294,105 @@ test "a proposal isn't shown once later requests make it cost more" {
     expect client("olga").get("{film}/proposal").int_at("comparison.savings") == 0
     _ = report([(0, 1000, 1)])
     expect client("olga").get("{film}/proposal").text_at("error") == "costs_more"
+  })
+}
+
+fn publish_by(sender: TestClient, proposal: Reply, seconds: Int) -> Reply {
+  approval =
+    json.object().put("proposal", proposal.text_at("id")).put("retire_after_seconds", seconds)
+  sender.post("{film}/layouts", approval.finish())
+}
+
+fn publish(proposal: Reply, seconds: Int = 3600) -> Reply {
+  publish_by(client("olga"), proposal, seconds)
+}
+
+fn layout_numbered(number: Int) -> Reply { client("edge").get("{film}/layouts/{number}") }
+
+test "older layouts keep their bytes until the times that were announced, through a power loss" {
+  with_server(() => {
+    upload_popular_film()
+    published = publish(propose(2, 10), 7200)
+    expect published.int_at("number") == 2 and published.is_time_near("previous_retires_at", 2h)
+    expect publish(propose(3, 10), 3600).int_at("number") == 3
+
+    power_loss()
+    start([])
+    wait(59m)
+    for number in 1..=3 {
+      expect layout_numbered(number).int_at("segments.size") == number
+      expect fetch_all(layout_numbered(number)) == sample_bytes(1000)
+    }
+
+    announced = published.text_at("previous_retires_at")
+    expect layout_numbered(1).text_at("retires_at") == announced
+    expect current_layout().text_at("retiring.0.retires_at") == announced
+    expect current_layout().json_at("retires_at") == "null"
+
+    // The second layout retires, apart from the segment that it shares with the third.
+    wait(2m)
+    expect layout_numbered(2).status() == 410 and current_layout().int_at("retiring.size") == 1
+    expect client("edge").get("{film}/segments/100/1000").status() == 404
+    for number in [1, 3] {
+      expect fetch_all(layout_numbered(number)) == sample_bytes(1000)
+    }
+
+    wait(1h)
+    expect [0, 1, 2, 3, 4].map(number => layout_numbered(number).status())
+      == [404, 410, 410, 200, 404]
+    expect client("edge").get("{film}/segments/0/1000").status() == 404
+  })
+}
+
+test "a range inside a later segment counts from that segment's start" {
+  with_server(() => {
+    upload_popular_film()
+    _ = publish(propose(3, 10))
+    part = client("edge").with_header("range", "bytes=5-9").get("{film}/segments/100/900")
+    expect part.bytes() == sample_bytes(1000)[105..110]
+    expect part.header("content-range") == "bytes 5-9/800"
+  })
+}
+
+test "only the latest proposal is published, by an operator, while it's no dearer" {
+  with_server(() => {
+    upload_popular_film()
+    (replaced, latest) = (propose(2, 10), propose(3, 10))
+    expect publish(replaced).text_at("error") == "no_such_proposal"
+    expect publish(latest, 59).status() == 400
+    for name in ["ann", "edge"] { expect publish_by(client(name), latest, 60).status() == 403 }
+
+    _ = report([(0, 1000, 405)])
+    expect publish(latest).text_at("error") == "costs_more"
+    expect publish(propose(1, 10)).text_at("error") == "unchanged"
+    expect current_layout().int_at("number") == 1
+  })
+}
+
+test "when two operators publish while an edge reports, at most one does, and at no loss" {
+  with_server(() => {
+    upload_popular_film()
+    proposal = propose(3, 10)
+    replies = simulate(only: [], () => tasks.map_index(3, i => {
+      if i == 0 { report([(0, 1000, 405)]) } else { publish(proposal) }
+    }))
+
+    published = replies.filter(reply => reply.status() == 201)
+    expect published.size <= 1 and current_layout().int_at("number") == 1 + published.size
+    for reply in published { expect reply.int_at("comparison.savings") == 8080 }
+  })
+}
+
+test "whatever fails, a publication happens once, and both layouts are whole" {
+  with_server(() => {
+    upload_popular_film()
+    (proposal, olga) = (propose(3, 10), client("olga").with_header("idempotency-key", "key"))
+    reply = simulate(() => publish_by(olga, proposal, 86_400))
+    if reply.end is :status(201) { expect current_layout().int_at("number") == 2 }
+
+    expect publish_by(olga, proposal, 86_400).int_at("number") == 2
+    for number in 1..=2 {
+      expect fetch_all(layout_numbered(number)) == sample_bytes(1000)
+    }
   })
 }

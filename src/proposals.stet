@@ -1,4 +1,5 @@
-// The routes by which operators ask for a better layout, and compare it with the current one.
+// The routes by which operators ask for a better layout, compare it with the current one, and
+// publish it.
 import error
 import json { Json }
 import server/http { Request, Response }
@@ -14,6 +15,7 @@ pub fn add_routes(edit router: http.Router<Text>) {
   })
 
   router.read("GET /files/:publisher/:name/proposal", show)
+  router.write("POST /files/:publisher/:name/layouts", publish)
 }
 
 data Terms is Json { max_segments: SegmentLimit, fetch_charge: FetchCharge }
@@ -32,10 +34,10 @@ fn review(state: State, key: FileKey, proposal: Proposal) -> ProposalView {
   claim if succeeds {
     state.files.row(key) is some(file)
       and total_cost(proposal.layout, state.demands(key), proposal.charge)
-        <= total_cost(file.layout, state.demands(key), proposal.charge)
+        <= total_cost(file.history.current.layout, state.demands(key), proposal.charge)
   }
 
-  current = state.file(key).layout
+  current = state.file(key).history.current.layout
   comparison = cost.compare(current, proposal.layout, state.demands(key), proposal.charge)
     else fail error.conflict(
       "the current layout is cheaper on the requests that are now recorded",
@@ -73,5 +75,57 @@ fn show(operator: Operator, request: Request) -> ProposalView {
   database.read(
     request,
     state => review(state, operator.key, error.found(state.proposals.get(operator.key))),
+  )
+}
+
+// From a minute to a year.
+type NoticeSeconds = Int where 60 <= it <= 365 * 86_400
+
+data Approval is Json { proposal: Text, retire_after_seconds: NoticeSeconds = 86_400 }
+data Published is Json { number: Int, previous_retires_at: Moment, comparison: Comparison }
+
+fn publish(operator: Operator, request: Request, approval: Approval) -> Response {
+  database.write(request, operator.by, (state, tx) => {
+    http.json_of(201, make_current(edit state, operator.key, approval, tx.now))
+  })
+}
+
+fn make_current(edit state: State, key: FileKey, approval: Approval, now: Moment) -> Published {
+  // What's published is the proposal that the operator named, and it costs no more than the layout
+  // that it replaces.
+  claim if succeeds {
+    (old state).proposals.row(key) is some(proposal)
+      and (old state).files.row(key) is some(before)
+      and state.files.row(key) is some(after)
+      and proposal.id == approval.proposal
+      and after.history.current.layout == proposal.layout
+      and total_cost(after.history.current.layout, (old state).demands(key), proposal.charge)
+        <= total_cost(before.history.current.layout, (old state).demands(key), proposal.charge)
+  }
+
+  var file = state.file(key)
+  proposal = state.proposals.get(key) else fail no_such_proposal()
+  if proposal.id != approval.proposal { fail no_such_proposal() }
+  comparison = review(state, key, proposal).comparison
+
+  retires_at = now + Duration.from_seconds(approval.retire_after_seconds)
+  file.history.publish(proposal.layout, now, retires_at) catch refusal {
+    fail match refusal {
+      :unchanged => error.conflict("that is the current layout", code: "unchanged")
+      :too_many_retiring =>
+        error.conflict("wait for an older layout to retire", code: "too_many_retiring")
+    }
+  }
+
+  number = file.history.current.number
+  state.files.put(key, file)
+  state.proposals.remove(key)
+  Published { number, previous_retires_at: retires_at, comparison }
+}
+
+fn no_such_proposal() -> error.Error {
+  error.conflict(
+    "that isn't this file's proposal, so it may have been replaced or published",
+    code: "no_such_proposal",
   )
 }

@@ -1,4 +1,3 @@
-import ./layout
 import ./state { Content, File }
 
 const key = FileKey { publisher: "ann", name: "film" }
@@ -6,7 +5,7 @@ const key = FileKey { publisher: "ann", name: "film" }
 test "a full record takes no new range, but still counts the ones that it has" {
   var state = State {}
   content = Content { id: "id", size: 1 << 20, sha256: "hash" }
-  state.files.insert(key, File { content, layout: layout.evenly_cut(content.size) })
+  state.files.insert(key, File(content))
   record(edit state, key, List.filled_by(max_ranges, i => ReportedRange { start: i, end: i + 1 }))
 
   record(edit state, key, [ReportedRange { start: 0, end: 1 }])

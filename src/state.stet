@@ -3,6 +3,7 @@ import error
 import server/saved_state { Tx }
 import server/store
 import ./cost { Demand, FetchCharge, RequestCount }
+import ./history { History }
 import ./layout { Layout, Offset, Span }
 
 // A name goes into a URL's path as it is.
@@ -22,7 +23,12 @@ pub FileKey is Ordered
 // `id` names the bytes in contents.stet.
 pub data Content { id: Text, size: Offset, sha256: Text }
 
-pub data File { content: Content, layout: Layout } where layout.file_size() == content.size
+pub data File { content: Content, history: History }
+  where history.current.layout.file_size() == content.size
+
+pub fn File.new(content: Content) -> File {
+  File { content, history: History(layout.evenly_cut(content.size)) }
+}
 
 pub data FileIndexes { publisher: store.Index<Text> }
 
@@ -79,5 +85,20 @@ pub State is saved_state.Stored {
 
     kept_contents = tx.keeps_rule("a file is never replaced or removed", same_contents)
     proved require kept_contents
+
+    promises_stand = files.all_changes(before.files, (_, old_file, new_file) => {
+      (some(was), some(file)) = (old_file, new_file) else return true
+      keeps_promises(was.history, file.history, tx.now)
+    })
+
+    kept_promises = tx.keeps_rule("a layout stays until its announced retirement", promises_stand)
+    proved require kept_promises
   }
+}
+
+// A layout that's replaced gets a retirement in the future, and until then neither of them changes.
+fn keeps_promises(before: History, after: History, now: Moment) -> Bool {
+  before.retiring.all(older => older.retires_at <= now or after.retiring.has(older))
+    and (after.current == before.current
+      or after.retiring.any(older => older.edition == before.current and now < older.retires_at))
 }

@@ -2,6 +2,7 @@
 import error
 import json { Json }
 import server/http { Request, SignedIn }
+import server/slots
 import server/verbs { Verbs }
 import ./access { Owner, Reader }
 import ./contents
@@ -10,6 +11,10 @@ import ./state { database, Content, File, FileKey, State }
 
 const max_files_per_publisher = 100_000
 const max_bytes_per_publisher = 1 << 40
+
+// An upload counts against the quota only once it has all arrived, so this limits the disk that one
+// publisher's unfinished uploads can take.
+const uploads_at_once = slots.Limit { name: "uploads", max_per_key: 8 }
 
 pub fn add_routes(edit router: http.Router<Text>) {
   uploads = http.Options { max_body: max_file_size, stream_body: true, time_limit: 12h }
@@ -55,7 +60,10 @@ fn download(reader: Reader, edit stream: http.Stream, request: Request) {
 }
 
 fn upload(owner: Owner, edit stream: http.Stream, request: Request) {
-  content = contents.receive(request, edit stream)
+  received =
+    slots.try_run(uploads_at_once, owner.by.id, () => contents.receive(request, edit stream))
+  content = received
+    else fail error.new(429, "you have too many uploads under way", code: "too_many_uploads")
 
   // An idempotency key would be compared without the body. A repeat is told by its hash instead.
   is_new = database.change(

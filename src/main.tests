@@ -3,8 +3,8 @@ import json
 import random
 import tasks
 import server/scenarios {
-  Reply, TestClient, anonymous, as_user, count_files_containing, kill, power_loss, start, wait,
-  write_file,
+  Reply, TestClient, anonymous, as_user, count_files_containing, kill, power_loss, set_disk_fault,
+  start, wait, write_file,
 }
 
 with scenarios
@@ -394,5 +394,23 @@ test "whatever fails, a publication happens once, and both layouts are whole" {
     for number in 1..=2 {
       expect fetch_all(layout_numbered(number)) == sample_bytes(1000)
     }
+  })
+}
+
+test "a publisher has at most eight uploads under way" {
+  with_server(() => {
+    slow = client("ann").with_slow_body(5s)
+    statuses = tasks.map_index(9, i => slow.put("{film}-{i}", "a".repeat(1000), :text).status())
+    expect statuses.count(status => status == 201) == 8 and statuses.has(429)
+    expect upload("abc").status() == 201
+  })
+}
+
+test "an upload to a full disk is refused, and works once there's room" {
+  with_server(() => {
+    set_disk_fault(:full)
+    expect upload("abc").status() == 507
+    set_disk_fault(:ok)
+    expect upload("abc").status() == 201
   })
 }

@@ -2,16 +2,19 @@
 import json
 import random
 import tasks
+import server/access_test { Customer }
+import server/request_search
 import server/scenarios {
-  Reply, TestClient, anonymous, as_user, count_files_containing, kill, power_loss, set_disk_fault,
-  start, wait, write_file,
+  Reply, TestClient, anonymous, as_user, checkpoint, count_files_containing, kill, power_loss,
+  set_disk_fault, start, wait, write_file,
 }
 
 with scenarios
 
 fn with_server(scene: fn()) {
+  publishers = ["ann", "bo", access_test.names[0], access_test.names[1]]
   tokens = [
-    "PUBLISHER_TOKENS=ann:[REDACTED],bo:bo-0123456789abcdef",
+    "PUBLISHER_TOKENS={publishers.map(name => "{name}:{name}-0123456789abcdef").join(",")}",
     "EDGE_TOKENS=edge:edge-0123456789abcdef",
     "OPERATOR_TOKENS=olga:olga-0123456789abcdef",
   ]
@@ -413,4 +416,51 @@ test "an upload to a full disk is refused, and works once there's room" {
     set_disk_fault(:ok)
     expect upload("abc").status() == 201
   })
+}
+
+test "the server won't start if a token or a name has two roles" {
+  with_server(() => {
+    kill()
+    since = checkpoint()
+    start([
+      each("EDGE_TOKENS=other:[REDACTED]", "OPERATOR_TOKENS=ann:other-0123456789abcdef"),
+    ])
+    expect since.exit_codes() == [2]
+  })
+}
+
+// Takes a file through every state, for the search to replay in other orders and with other values.
+fn set_up_publisher(name: Str) -> Customer {
+  (publisher, edge, olga) = (client(name), client("edge"), client("olga"))
+  file = "/files/{name}/film"
+  _ = publisher.put(file, "0123456789", :text)
+  _ = edge.post(
+    "{file}/requests",
+    `{"ranges":[{"start":0,"end":2,"count":2},{"start":8,"end":10}]}`,
+  )
+  proposal = olga.post("{file}/proposal", `{"max_segments":2,"fetch_charge":1}`)
+  approval = json.object().put("proposal", proposal.text_at("id")).put("retire_after_seconds", 60)
+  _ = olga.post("{file}/layouts", approval.finish())
+  _ = olga.post("{file}/proposal", `{"max_segments":3,"fetch_charge":1}`)
+  _ = edge.get("{file}/segments/0/2")
+  _ = olga.get("{file}/proposal")
+  _ = olga.get("{file}/requests")
+  staff_only: List<Text> = [
+    "/files/:publisher/:name/requests",
+    "/files/:publisher/:name/proposal",
+    "POST /files/:publisher/:name/layouts",
+  ]
+
+  Customer { people: [publisher], staff: [edge, olga], staff_only }
+}
+
+// This sends thousands of generated requests, and fails if one breaks a rule in state.stet, causes
+// a panic or gets a 500.
+test "no sequence of requests breaks a rule" (seed: request_search.Seed) {
+  request_search.run(with_server, seed, set_up_publisher)
+}
+
+test "each route keeps publishers apart" {
+  set_time_limit(5m)
+  access_test.run(with_server, set_up_publisher)
 }

@@ -464,3 +464,20 @@ test "each route keeps publishers apart" {
   set_time_limit(5m)
   access_test.run(with_server, set_up_publisher)
 }
+
+test "each file has its own record, even if one's name begins another's" {
+  with_server(() => {
+    upload_popular_film()
+    for other in ["/files/ann/film2", "/files/bo/film"] {
+      _ = client(if other.contains("/bo/") { "bo" } else { "ann" }).put(other, "0123456789", :text)
+      expect client("edge")
+          .post("{other}/requests", `{"ranges":[{"start":3,"end":7}]}`)
+          .int_at("requests")
+        == 1
+    }
+
+    expect propose(8, 0).json_at("boundaries") == "[0,100,900,1000]"
+    _ = client("olga").delete("{film}/requests")
+    expect client("olga").get("/files/ann/film2/requests").int_at("requests") == 1
+  })
+}

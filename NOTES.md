@@ -24,3 +24,19 @@
    retried under its idempotency key counts once.
 6. Only I upload under my name, and no other publisher sees my files. Only edges report requests,
    and only operators change layouts.
+
+## Other rules
+- Of several cheapest layouts, the one with the fewest segments is proposed.
+- A file with no recorded requests gets no proposal (409 `no_requests`).
+- A file has one proposal at a time. A new one replaces it, and publishing it or clearing the record
+  removes it. Publishing any other id gets 409 `no_such_proposal`.
+- A proposal that saves nothing may be published, unless it is the current layout (409 `unchanged`).
+- Publishing keeps the recorded requests. Only reports add to them, and fetches from this server don't.
+- A segment's address is its place in the file, so one that layouts share lasts as long as any of
+  them. After that it gets 404.
+- Segments are sent as private and immutable, so an edge has to be told to keep them.
+- An empty file has a layout with no segments.
+- Another publisher's file gets 404, as if it weren't there.
+- The server won't start if a name or a token is listed for two roles.
+- A repeat under an idempotency key gets its first reply, so a proposal in it has the costs of that
+  time.

@@ -33,8 +33,11 @@ fn review(state: State, key: FileKey, proposal: Proposal) -> ProposalView {
   claim if succeeds { result.boundaries == proposal.layout.boundaries }
   claim if succeeds {
     state.files.row(key) is some(file)
-      and total_cost(proposal.layout, state.demands(key), proposal.charge)
-        <= total_cost(file.history.current.layout, state.demands(key), proposal.charge)
+      and result.comparison.proposed.total
+        == total_cost(proposal.layout, state.demands(key), proposal.charge)
+      and result.comparison.current.total
+        == total_cost(file.history.current.layout, state.demands(key), proposal.charge)
+      and result.comparison.proposed.total <= result.comparison.current.total
   }
 
   current = state.file(key).history.current.layout

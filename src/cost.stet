@@ -44,10 +44,7 @@ pub fn cost_of(layout: Layout, demands: [Demand], charge: FetchCharge) -> Cost {
   claim result.total == result.wasted_bytes + charge * result.fetches
 
   var wasted_bytes = 0, fetches = 0
-  for done, demand in demands {
-    invariant wasted_bytes == total_cost(layout, demands[..done], 0)
-    invariant wasted_bytes + charge * fetches == total_cost(layout, demands[..done], charge)
-
+  for demand in demands {
     (wasted_each, fetches_each) = waste_and_fetches(layout, demand.span)
     wasted_bytes += demand.count * wasted_each
     fetches += demand.count * fetches_each

@@ -12,6 +12,9 @@
   about older segments. So neither is offered, and a new version takes a new name.
 - **Should a segment have a largest size?** The spec gives none, so a long stretch that nobody has
   read becomes one long segment.
+- **Who removes stored bytes that no row refers to?** The server can't tell an upload that crashed
+  just before its row was saved from one whose row is in a store that hasn't been restored yet. So it
+  keeps both, and each start logs their paths for whoever runs it to remove.
 
 ## Rules that must always hold
 1. The segments of any layout, joined in order, are exactly the file that I uploaded.
@@ -21,7 +24,8 @@
    time never moves.
 4. A proposal is the cheapest layout within my segment limit, and is cut only at observed endpoints.
 5. An upload, a report or a publication that was acknowledged survives a crash, and a report that's
-   retried under its idempotency key counts once.
+   retried under its idempotency key counts once. A start never removes an acknowledged upload's
+   bytes, even if the store is missing or older.
 6. Only I upload under my name, and no other publisher sees my files. Only edges report requests,
    and only operators change layouts.
 

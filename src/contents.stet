@@ -2,6 +2,7 @@
 // DATA/contents, and is on the disk before any row refers to it.
 import codec
 import error
+import file_changes
 import io
 import sha256
 import server/http
@@ -24,18 +25,25 @@ pub fn receive(request: http.Request, edit stream: http.Stream) -> Content {
   Content { id, size: hash.size(), sha256: codec.hex(hash.digest()) }
 }
 
-// Removes an upload that no row refers to. If that fails, the next start removes it.
+// Removes an upload that was never given a row. If that fails, each start logs it.
 pub fn discard(content: Content) {
+  claim never uses files except [io.remove]
+  claim before io.remove(path, _) { path_of(content.id) returned path }
+
   as_cleanup(() => io.remove(path_of(content.id))) catch e {
     Log.line("couldn't remove an unused upload: {e}")
   }
 }
 
-// Makes the folder, and removes what interrupted uploads have left in it.
-pub fn remove_all_except(kept_ids: Set<Text>) {
+// Makes the folder, and removes the uploads that never finished arriving. A whole file is kept even
+// if no row refers to it, since the store may be missing, or older than the folder.
+pub fn prepare(known_ids: Set<Text>) {
+  claim never uses files except [files.read, io.make_folders, file_changes.remove_temps]
+
   io.make_folders(folder())
+  _ = file_changes.remove_temps(folder())
   for id in io.list_names(folder()) {
-    if not kept_ids.has(id) { io.remove(path_of(id)) }
+    if not known_ids.has(id) { Log.line("no row refers to {path_of(id)}, which is kept") }
   }
 }
 

@@ -60,22 +60,29 @@ fn download(reader: Reader, edit stream: http.Stream, request: Request) {
 }
 
 fn upload(owner: Owner, edit stream: http.Stream, request: Request) {
+  // It removes only the copy that it has just received, and only if no row was saved for that.
+  claim before contents.discard(unused) {
+    contents.receive returned unused
+      and (save_row returned false or any save_row(_, _) failed e { e.had_no_effect() })
+  }
+
   received =
     slots.try_run(uploads_at_once, owner.by.id, () => contents.receive(request, edit stream))
   content = received
     else fail error.new(429, "you have too many uploads under way", code: "too_many_uploads")
 
-  // An idempotency key would be compared without the body. A repeat is told by its hash instead.
-  is_new = database.change(
-    owner.by,
-    (state, _) => add_file(edit state, owner.key, content),
-  ) catch e {
+  is_new = save_row(owner, content) catch e {
     if e.had_no_effect() { contents.discard(content) }
     fail e
   }
 
   if not is_new { contents.discard(content) }
   stream.send(http.json_of(if is_new { 201 } else { 200 }, view(owner.key, content)))
+}
+
+// An idempotency key would be compared without the body. A repeat is told by its hash instead.
+fn save_row(owner: Owner, content: Content) -> Bool {
+  database.change(owner.by, (state, _) => add_file(edit state, owner.key, content))
 }
 
 // Returns false if the same bytes already have this name.

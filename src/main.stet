@@ -15,6 +15,19 @@ import ./reports
 import ./segments
 import ./state { database }
 
+// Only these change the files on disk, and only an upload removes one, as its own claim describes.
+claim never uses files except [
+  files.read,
+  saved_state.Database.open,
+  saved_state.Database.attend,
+  saved_state.Store,
+  contents.prepare,
+  contents.receive,
+  contents.discard,
+]
+
+claim never uses contents.discard except [files.upload]
+
 fn add_routes(edit router: http.Router<Text>) {
   files.add_routes(edit router)
   segments.add_routes(edit router)
@@ -34,9 +47,7 @@ fn main() {
   tokens = access.tokens_from_env()
   with saved_state.Store = database.open() {
     // No upload is under way yet, and the open store keeps other processes out.
-    contents.remove_all_except(
-      Set.of(database.state().files.all().map(row => row.value().content.id))
-    )
+    contents.prepare(Set.of(database.state().files.all().map(row => row.value().content.id)))
 
     cores.each(config.core_count(port), _ => {
       http.serve(

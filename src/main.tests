@@ -6,7 +6,7 @@ import server/access_test { Customer }
 import server/request_search
 import server/scenarios {
   Reply, TestClient, anonymous, as_user, checkpoint, count_files_containing, kill, power_loss,
-  set_disk_fault, start, wait, write_file,
+  read_file_bytes, remove_file, set_disk_fault, start, wait, write_file,
 }
 
 with scenarios
@@ -72,12 +72,53 @@ test "when two uploads want one name, one gets it and the other leaves nothing b
 test "a start removes what an interrupted upload left" {
   with_server(() => {
     _ = upload("the whole film")
-    kill()
-    write_file("data/contents/stray", "half a film")
+    slow = client("ann").with_slow_body(10s)
+    _ = tasks.all(
+      () => slow.put("{film}2", "half a film".repeat(100_000), :text),
+      () => {
+        wait(5s)
+        kill()
+      },
+    )
+
     expect count_files_containing("half a film") == 1
     start([])
     expect count_files_containing("half a film") == 0
     expect count_files_containing("the whole film") == 1
+  })
+}
+
+// The store's own files, each with its bytes.
+fn back_up_store() -> List<(Text, List<u8>)> {
+  ["0", "1", "end", "repeats", "room"].filter_map(suffix => {
+    path = "data/state.{suffix}"
+    some((path, try read_file_bytes(path)))
+  })
+}
+
+// Stops the server, and starts it with just these as the store's own files.
+fn restore_store(backup: [(Text, List<u8>)]) {
+  kill()
+  for (path, _) in back_up_store() { remove_file(path) }
+  for (path, bytes) in backup { write_file(path, bytes) }
+  start([])
+}
+
+test "a start with no store, or an older one, keeps the bytes of every acknowledged upload" {
+  with_server(() => {
+    expect client("bo").put("/files/bo/song", "la", :text).status() == 201
+    older = back_up_store()
+    expect upload("the whole film").status() == 201
+    latest = back_up_store()
+
+    since = checkpoint()
+    restore_store(each(older[..0], older[..]))
+    expect client("ann").get(film).status() == 404
+    expect count_files_containing("the whole film") == 1
+    expect since.was_logged("no row refers to")
+
+    restore_store(latest)
+    expect fetch_all(current_layout()) == "the whole film".bytes
   })
 }
 

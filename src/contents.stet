@@ -35,6 +35,18 @@ pub fn discard(content: Content) {
   }
 }
 
+// Puts a repeated upload in place of the stored copy, which a restore may have left out or cut
+// short.
+pub fn renew(stored: Content, repeat: Content) {
+  require repeat.sha256 == stored.sha256
+  claim never uses files except [io.rename]
+  claim before io.rename(from, to, _) {
+    path_of(repeat.id) returned from and path_of(stored.id) returned to
+  }
+
+  io.rename(path_of(repeat.id), path_of(stored.id))
+}
+
 // Makes the folder, and removes the uploads that never finished arriving. A whole file is kept even
 // if no row refers to it, since the store may be missing, or older than the folder.
 pub fn prepare(known_ids: Set<Text>) {

@@ -62,8 +62,7 @@ fn download(reader: Reader, edit stream: http.Stream, request: Request) {
 fn upload(owner: Owner, edit stream: http.Stream, request: Request) {
   // It removes only the copy that it has just received, and only if no row was saved for that.
   claim before contents.discard(unused) {
-    contents.receive returned unused
-      and (save_row returned false or any save_row(_, _) failed e { e.had_no_effect() })
+    contents.receive returned unused and any save_row(_, _) failed e { e.had_no_effect() }
   }
 
   received =
@@ -71,24 +70,31 @@ fn upload(owner: Owner, edit stream: http.Stream, request: Request) {
   content = received
     else fail error.new(429, "you have too many uploads under way", code: "too_many_uploads")
 
-  is_new = save_row(owner, content) catch e {
+  stored = save_row(owner, content) catch e {
     if e.had_no_effect() { contents.discard(content) }
     fail e
   }
 
-  if not is_new { contents.discard(content) }
+  is_new = stored.id == content.id
+  if not is_new { contents.renew(stored, content) }
   stream.send(http.json_of(if is_new { 201 } else { 200 }, view(owner.key, content)))
 }
 
 // An idempotency key would be compared without the body. A repeat is told by its hash instead.
-fn save_row(owner: Owner, content: Content) -> Bool {
+fn save_row(owner: Owner, content: Content) -> Content {
   database.change(owner.by, (state, _) => add_file(edit state, owner.key, content))
 }
 
-// Returns false if the same bytes already have this name.
-fn add_file(edit state: State, key: FileKey, content: Content) -> Bool {
+// Returns what the name now refers to, which is an earlier upload if that had the same bytes.
+fn add_file(edit state: State, key: FileKey, content: Content) -> Content {
+  claim if succeeds {
+    state.files.row(key)?.content == result and result.sha256 == content.sha256
+  }
+
+  claim if succeeds and (old state).files.row(key) is none { result == content }
+
   if state.files.get(key) is some(file) {
-    if file.content.sha256 == content.sha256 { return false }
+    if file.content.sha256 == content.sha256 { return file.content }
     fail error.conflict(
       "that name has other bytes, and a file is never replaced",
       code: "name_taken",
@@ -102,5 +108,5 @@ fn add_file(edit state: State, key: FileKey, content: Content) -> Bool {
   }
 
   state.files.insert(key, File(content))
-  true
+  content
 }

@@ -15,7 +15,7 @@ import ./reports
 import ./segments
 import ./state { database }
 
-// Only these change the files on disk, and only an upload removes one, as its own claim describes.
+// Only these change the files on disk, and only an upload removes or renews one.
 claim never uses files except [
   files.read,
   saved_state.Database.open,
@@ -24,9 +24,11 @@ claim never uses files except [
   contents.prepare,
   contents.receive,
   contents.discard,
+  contents.renew,
 ]
 
 claim never uses contents.discard except [files.upload]
+claim never uses contents.renew except [files.upload]
 
 fn add_routes(edit router: http.Router<Text>) {
   files.add_routes(edit router)

@@ -6,7 +6,7 @@ import server/access_test { Customer }
 import server/request_search
 import server/scenarios {
   Reply, TestClient, anonymous, as_user, checkpoint, count_files_containing, kill, power_loss,
-  read_file_bytes, remove_file, set_disk_fault, start, wait, write_file,
+  read_file_bytes, remove_file, set_disk_fault, start, stored_rows, wait, write_file,
 }
 
 with scenarios
@@ -118,6 +118,37 @@ test "a start with no store, or an older one, keeps the bytes of every acknowled
     expect since.was_logged("no row refers to")
 
     restore_store(latest)
+    expect fetch_all(current_layout()) == "the whole film".bytes
+  })
+}
+
+// A restore that's half done can have the store, but not all of the bytes.
+test "uploading the same bytes again mends a stored copy that's missing or damaged" {
+  with_server(() => {
+    _ = upload("the whole film")
+    path = "data/contents/{stored_id()}"
+    match each(none, some("the whole"), some("the wrong film")) {
+      some(damaged) => write_file(path, damaged)
+      none => remove_file(path)
+    }
+
+    expect upload("another film").status() == 409
+    expect upload("the whole film").status() == 200
+    expect fetch_all(current_layout()) == "the whole film".bytes
+    expect count_files_containing("the whole film") == 1
+    expect count_files_containing("another film") == 0
+  })
+}
+
+// The name on disk of the only file's bytes.
+fn stored_id() -> Text {
+  json.parse(stored_rows("files")[0].value).at("content").at("id").text()
+}
+
+test "whatever fails, uploading the same bytes again doesn't lose them" {
+  with_server(() => {
+    _ = upload("the whole film")
+    _ = simulate(() => upload("the whole film"))
     expect fetch_all(current_layout()) == "the whole film".bytes
   })
 }

@@ -38,10 +38,34 @@ spec fn fetch_costs(boundaries: [Int], count: Int, wanted: Span, charge: Int) ->
     + if is_fetched { end - start + charge } else { 0 }
 }
 
+spec fn total_fetches(layout: Layout, demands: [Demand]) -> Int {
+  demands.sum(
+    demand => demand.count * fetch_count(layout.boundaries, layout.segment_count(), demand.span)
+  )
+}
+
+// How many of the first `count` segments overlap `wanted`.
+spec fn fetch_count(boundaries: [Int], count: Int, wanted: Span) -> Int {
+  decreases count
+
+  if not 0 < count < boundaries.size { return 0 }
+  is_fetched = boundaries[count - 1] < wanted.end and wanted.start < boundaries[count]
+  fetch_count(boundaries, count - 1, wanted) + if is_fetched { 1 } else { 0 }
+}
+
+// With no charge, all of the cost is waste.
+spec fn is_cost(shown: Cost, layout: Layout, demands: [Demand], charge: Int) -> Bool {
+  shown.total == total_cost(layout, demands, charge)
+    and shown.wasted_bytes == total_cost(layout, demands, 0)
+    and shown.fetches == total_fetches(layout, demands)
+}
+
 pub fn cost_of(layout: Layout, demands: [Demand], charge: FetchCharge) -> Cost {
-  claim result.total == total_cost(layout, demands, charge)
-  claim result.wasted_bytes == total_cost(layout, demands, 0)
+  claim is_cost(result, layout, demands, charge)
   claim result.total == result.wasted_bytes + charge * result.fetches
+
+  // No layout seems to serve a request for less than its bytes and one fetch.
+  claim result.wasted_bytes >= 0 and result.fetches >= demands.sum(demand => demand.count)
 
   var wasted_bytes = 0, fetches = 0
   for demand in demands {
@@ -63,6 +87,17 @@ fn waste_and_fetches(layout: Layout, wanted: Span) -> (Int, Int) {
       layout.segment_count(),
       wanted,
       charge,
+      layout.index_at(wanted.start),
+      layout.index_at(wanted.end - 1),
+    )
+  }
+
+  claim result.1 == fetch_count(layout.boundaries, layout.segment_count(), wanted) by {
+    only_a_run_is_fetched(
+      layout,
+      layout.segment_count(),
+      wanted,
+      0,
       layout.index_at(wanted.start),
       layout.index_at(wanted.end - 1),
     )
@@ -90,7 +125,8 @@ proof fn only_a_run_is_fetched(
   claim {
     upto = max(first, min(count, last + 1))
     fetch_costs(layout.boundaries, count, wanted, charge)
-      == layout.boundaries[upto] - layout.boundaries[first] + charge * (upto - first)
+        == layout.boundaries[upto] - layout.boundaries[first] + charge * (upto - first)
+      and fetch_count(layout.boundaries, count, wanted) == upto - first
   }
 
   decreases count
@@ -104,6 +140,26 @@ proof fn only_a_run_is_fetched(
 // edge has to fetch again.
 pub data Comparison is Json { current: Cost, proposed: Cost, savings: Int, refill_bytes: Int }
 
+// The size of the proposed segments that an edge with all of the current ones wouldn't have.
+spec fn new_bytes(current: Layout, proposed: Layout) -> Int {
+  proposed.segments()
+    .sum(span => if current.segments().has(span) { 0 } else { span.end - span.start })
+}
+
+// Every number that an operator is shown has the value that's defined for it.
+pub spec fn is_comparison(
+  shown: Comparison,
+  current: Layout,
+  proposed: Layout,
+  demands: [Demand],
+  charge: Int,
+) -> Bool {
+  is_cost(shown.current, current, demands, charge)
+    and is_cost(shown.proposed, proposed, demands, charge)
+    and shown.savings == shown.current.total - shown.proposed.total
+    and shown.refill_bytes == new_bytes(current, proposed)
+}
+
 // Returns none if the proposed layout costs more.
 pub fn compare(
   current: Layout,
@@ -113,11 +169,7 @@ pub fn compare(
 ) -> Comparison? {
   claim (result is none)
     == (total_cost(proposed, demands, charge) > total_cost(current, demands, charge))
-  claim if result is some(shown) {
-    shown.current.total == total_cost(current, demands, charge)
-      and shown.proposed.total == total_cost(proposed, demands, charge)
-      and shown.savings == shown.current.total - shown.proposed.total
-  }
+  claim if result is some(shown) { is_comparison(shown, current, proposed, demands, charge) }
 
   (before, after) = (cost_of(current, demands, charge), cost_of(proposed, demands, charge))
   if after.total > before.total { return none }

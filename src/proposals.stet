@@ -5,7 +5,7 @@ import json { Json }
 import server/http { Request, Response }
 import server/verbs { Verbs }
 import ./access { Operator }
-import ./cost { total_cost, Comparison, FetchCharge }
+import ./cost { is_comparison, total_cost, Comparison, FetchCharge }
 import ./planner { SegmentLimit }
 import ./state { database, FileKey, Proposal, State }
 
@@ -27,16 +27,26 @@ data ProposalView is Json {
   comparison: Comparison,
 }
 
+// Whether `shown` is the true comparison of a proposal with its file's current layout.
+spec fn compares(shown: Comparison, state: State, key: FileKey, proposal: Proposal) -> Bool {
+  state.files.row(key) is some(file)
+    and is_comparison(
+      shown,
+      file.history.current.layout,
+      proposal.layout,
+      state.demands(key),
+      proposal.charge,
+    )
+}
+
 // Every proposal that an operator sees comes from here. It's costed afresh, since edges go on
 // reporting, even while the planner runs.
 fn review(state: State, key: FileKey, proposal: Proposal) -> ProposalView {
-  claim if succeeds { result.boundaries == proposal.layout.boundaries }
   claim if succeeds {
-    state.files.row(key) is some(file)
-      and result.comparison.proposed.total
-        == total_cost(proposal.layout, state.demands(key), proposal.charge)
-      and result.comparison.current.total
-        == total_cost(file.history.current.layout, state.demands(key), proposal.charge)
+    result.id == proposal.id
+      and result.fetch_charge == proposal.charge
+      and result.boundaries == proposal.layout.boundaries
+      and compares(result.comparison, state, key, proposal)
       and result.comparison.proposed.total <= result.comparison.current.total
   }
 
@@ -102,6 +112,7 @@ fn make_current(edit state: State, key: FileKey, approval: Approval, now: Moment
       and state.files.row(key) is some(after)
       and proposal.id == approval.proposal
       and after.history.current.layout == proposal.layout
+      and compares(result.comparison, old state, key, proposal)
       and total_cost(after.history.current.layout, (old state).demands(key), proposal.charge)
         <= total_cost(before.history.current.layout, (old state).demands(key), proposal.charge)
   }

@@ -67,10 +67,32 @@ pub const database = saved_state.Database<State>.new()
 pub fn State.file(self, key: FileKey) -> File { error.found(@files.get(key)) }
 
 pub fn State.demands(self, key: FileKey) -> List<Demand> {
-  @requests.all().under(key).map(row => {
-    (_, start, end) = row.key()
-    Demand { span: Span { start, end }, count: row.value() }
-  })
+  // It has each range that's recorded for this file, once and with its count, and nothing else.
+  claim every demand in result {
+    @requests.row((key, demand.span.start, demand.span.end)) == demand.count
+  }
+
+  claim every start: Offset, end: Offset {
+    if @requests.row((key, start, end)) is not none {
+      result.any(demand => demand.span.start == start and demand.span.end == end)
+    }
+  }
+
+  claim every j in 0..result.size {
+    every i in 0..j { result[i].span != result[j].span }
+  }
+
+  rows = @requests.all().under(key).to_list()
+  prove every start: Offset, end: Offset {
+    if @requests.row((key, start, end)) is not none { rows.any(row => row.0 == (key, start, end)) }
+  }
+
+  prove every row in rows { row.0.0 == key }
+  prove every j in 0..rows.size {
+    every i in 0..j { rows[i].0 != rows[j].0 }
+  }
+
+  rows.map((((_, start, end), count)) => Demand { span: Span { start, end }, count })
 }
 
 pub State is saved_state.Stored {

@@ -2,7 +2,7 @@
 import error
 import server/saved_state { Tx }
 import server/store
-import ./cost { Demand, FetchCharge, RequestCount }
+import ./cost { cost_of, total_cost, Demand, FetchCharge, RequestCount }
 import ./history { History }
 import ./layout { Layout, Offset, Span }
 
@@ -98,7 +98,7 @@ pub fn State.demands(self, key: FileKey) -> List<Demand> {
 pub State is saved_state.Stored {
   fn rules(before: State, after: State, edit tx: Tx) {
     // A new table won't compile until it's listed here.
-    State { files, requests: _, proposals: _ } = after
+    State { files, requests, proposals } = after
 
     same_contents = files.all_changes(before.files, (_, old_file, new_file) => {
       was = old_file else return true
@@ -115,7 +115,41 @@ pub State is saved_state.Stored {
 
     kept_promises = tx.keeps_rule("a layout stays until its announced retirement", promises_stand)
     proved require kept_promises
+
+    no_dearer = proposals.all_changes(before.proposals, (key, _, new_proposal) => {
+      proposal = new_proposal else return true
+      after.is_no_dearer(key, proposal)
+    })
+
+    kept_proposals =
+      tx.keeps_rule("a new proposal costs no more than the current layout", no_dearer)
+    proved require kept_proposals
+
+    // Such a change may not edit the file's requests too, or it could be judged on stale ones.
+    only_by_proposal = files.all_changes(before.files, (key, old_file, new_file) => {
+      (some(was), some(file)) = (old_file, new_file) else return true
+      if file.history.current.layout == was.history.current.layout { return true }
+      before.proposals.get(key) is some(proposal)
+        and proposal.layout == file.history.current.layout
+        and before.is_no_dearer(key, proposal)
+        and requests.all_changes(before.requests, (place, _, _) => place.0 != key)
+    })
+
+    kept_costs = tx.keeps_rule("a new layout is a proposal that costs no more", only_by_proposal)
+    proved require kept_costs
   }
+}
+
+fn State.is_no_dearer(self, key: FileKey, proposal: Proposal) -> Bool {
+  claim result
+    == (@files.row(key) is some(file)
+      and total_cost(proposal.layout, @demands(key), proposal.charge)
+        <= total_cost(file.history.current.layout, @demands(key), proposal.charge))
+
+  file = @files.get(key) else return false
+  demands = @demands(key)
+  cost_of(proposal.layout, demands, proposal.charge).total
+    <= cost_of(file.history.current.layout, demands, proposal.charge).total
 }
 
 // A layout that's replaced gets a retirement in the future, and until then neither of them changes.

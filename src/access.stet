@@ -4,6 +4,7 @@ import settings
 import server/auth
 import server/config
 import server/http { SignedIn }
+import server/saved_state { Tx }
 import server/verbs { NoDatabase }
 import ./state { FileKey, Name }
 
@@ -52,6 +53,15 @@ pub fn sign_in(request: http.SignInRequest, tokens: Tokens) -> auth.SignIn<Text>
 fn require_role(by: SignedIn<Text>, role: Role) {
   if by.role != role.number { fail error.forbidden("your role may not do that") }
 }
+
+// The store's rules ask these of every change, in case a route takes the wrong kind of caller.
+pub fn is_by_owner(tx: Tx, key: FileKey) -> Bool {
+  tx.role == Role.publisher.number and tx.user_id == key.publisher
+}
+
+pub fn is_by_edge(tx: Tx) -> Bool { tx.role == Role.edge.number }
+
+pub fn is_by_operator(tx: Tx) -> Bool { tx.role == Role.operator.number }
 
 // The publisher whose name is in the path.
 pub check Owner { pub by: SignedIn<Text>, pub key: FileKey }

@@ -2,6 +2,7 @@
 import error
 import server/saved_state { Tx }
 import server/store
+import ./access
 import ./cost { cost_of, total_cost, Demand, FetchCharge, RequestCount }
 import ./history { History }
 import ./layout { Layout, Offset, Span }
@@ -137,6 +138,29 @@ pub State is saved_state.Stored {
 
     kept_costs = tx.keeps_rule("a new layout is a proposal that costs no more", only_by_proposal)
     proved require kept_costs
+
+    counts_stay = requests.all_changes(before.requests, (place, old_count, new_count) => {
+      (old_count else 0) <= (new_count else 0) or requests.count_under(place.0) == 0
+    })
+
+    kept_counts = tx.keeps_rule("requests are dropped only with the whole record", counts_stay)
+    proved require kept_counts
+
+    owner_adds = files.all_changes(before.files, (key, old_file, _) => {
+      old_file is not none or access.is_by_owner(tx, key)
+    })
+
+    tx.guard_rule("only its publisher adds a file", owner_adds)
+
+    edge_records = requests.all_changes(before.requests, (_, _, new_count) => {
+      if new_count is none { access.is_by_operator(tx) } else { access.is_by_edge(tx) }
+    })
+
+    tx.guard_rule("only edges record requests, and only operators clear them", edge_records)
+
+    operator_cuts = files.all_old_rows(before.files, _ => access.is_by_operator(tx))
+      and proposals.all_changes(before.proposals, (_, _, _) => access.is_by_operator(tx))
+    tx.guard_rule("only operators change layouts and proposals", operator_cuts)
   }
 }
 

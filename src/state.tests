@@ -18,35 +18,59 @@ fn state_with(file: File = file_with("first")) -> State {
   state
 }
 
-// Returns whether the rules allow this edit, at the epoch.
-fn is_allowed(make_edit: fn(edit State), before: State = state_with()) -> Bool {
-  var after = copy before, tx = saved_state.fake_tx("ann", Moment.epoch())
+// The numbers are those of the roles in access.stet.
+table Caller | role: Int {
+  ann        | 1
+  bo         | 1
+  edge       | 2
+  olga       | 3
+}
+
+// Returns the first rule that this edit breaks, at the epoch.
+fn broken_rule(
+  make_edit: fn(edit State),
+  before: State = state_with(),
+  by: Caller = :olga,
+) -> Text? {
+  var after = copy before, tx = saved_state.fake_tx(by.name, Moment.epoch(), by.role)
   make_edit(edit after)
   saved_state.run_rules(before, after, edit tx)
-  tx.broken_rule is none
+  tx.broken_rule.map(broken => Text(broken.text()))
 }
 
 test "a file is never replaced or removed" {
-  expect is_allowed(state => state.files.insert(FileKey { ..key, name: "other" }, file_with("new")))
-  expect not is_allowed(state => state.files.put(key, file_with("second")))
-  expect not is_allowed(state => state.files.remove(key))
+  rule = "a file is never replaced or removed"
+  expect broken_rule(state => state.files.put(key, file_with("second"))) == rule
+  expect broken_rule(state => state.files.remove(key)) == rule
+}
+
+test "only its publisher adds a file" {
+  (by, other) = (each(Caller.all), FileKey { ..key, name: "other" })
+  expect broken_rule(state => state.files.insert(other, file_with("new")), by: by)
+    == if by == :ann { none } else { some("only its publisher adds a file") }
 }
 
 // A file whose first layout was replaced a minute before the epoch, and retires `seconds` after it.
 fn file_retiring_in(seconds: Int) -> File {
   var file = file_with("first")
-  file.history.publish(cut_at(5), Moment.from_seconds(-60), Moment.from_seconds(seconds))
+  file.history.publish(cut_at(5), Moment.from_seconds(-60), Moment.from_seconds(seconds)) catch _ {
+    panic("the layout is new")
+  }
+
   file
 }
 
+const stays_until_retirement = "a layout stays until its announced retirement"
+
 test "a layout that's replaced has to retire in the future" {
-  expect is_allowed(state => state.files.put(key, file_retiring_in(1)))
-  expect not is_allowed(state => state.files.put(key, file_retiring_in(0)))
+  expect broken_rule(state => state.files.put(key, file_retiring_in(1))) is none
+  expect broken_rule(state => state.files.put(key, file_retiring_in(0))) == stays_until_retirement
 }
 
 test "an announced retirement never moves" {
   moved = file_retiring_in(each(59, 61))
-  expect not is_allowed(state => state.files.put(key, moved), state_with(file_retiring_in(60)))
+  expect broken_rule(state => state.files.put(key, moved), state_with(file_retiring_in(60)))
+    == stays_until_retirement
 }
 
 // Cutting in half saves 5 on a read of the first half, and costs 1 more on each read of the whole.
@@ -57,35 +81,62 @@ fn state_with_whole_reads(count: RequestCount) -> State {
   state
 }
 
-test "a proposal that's saved costs no more than the current layout" {
-  (whole_reads, is_fair) = each((4, true), (5, true), (6, false))
-  another = Proposal { ..proposal_for(cut_at(5)), id: "another" }
-  expect is_allowed(state => state.proposals.put(key, another), state_with_whole_reads(whole_reads))
-    == is_fair
+fn propose_again(edit state: State) {
+  state.proposals.put(key, Proposal { ..proposal_for(cut_at(5)), id: "another" })
 }
 
+fn publish(edit state: State) { state.files.put(key, file_retiring_in(1)) }
+
+test "a proposal that's saved costs no more than the current layout" {
+  expect broken_rule(propose_again, state_with_whole_reads(each(4, 5))) is none
+  expect broken_rule(propose_again, state_with_whole_reads(6))
+    == "a new proposal costs no more than the current layout"
+}
+
+const is_a_cheaper_proposal = "a new layout is a proposal that costs no more"
+
 test "a new layout costs no more than the one that it replaces" {
-  (whole_reads, is_fair) = each((4, true), (5, true), (6, false))
-  expect is_allowed(
-    state => state.files.put(key, file_retiring_in(1)),
-    state_with_whole_reads(whole_reads),
-  ) == is_fair
+  expect broken_rule(publish, state_with_whole_reads(each(4, 5))) is none
+  expect broken_rule(publish, state_with_whole_reads(6)) == is_a_cheaper_proposal
 }
 
 test "a new layout has to be the file's proposal" {
   var before = state_with()
-  if each(true, false) {
-    before.proposals.remove(key)
-  } else {
-    before.proposals.put(key, proposal_for(cut_at(4)))
-  }
+  before.proposals.put(key, proposal_for(cut_at(4)))
+  expect broken_rule(publish, before) == is_a_cheaper_proposal
 
-  expect not is_allowed(state => state.files.put(key, file_retiring_in(1)), before)
+  before.proposals.remove(key)
+  expect broken_rule(publish, before) == is_a_cheaper_proposal
 }
 
 test "a change can't both record requests and publish a layout that ignores them" {
-  expect not is_allowed(state => {
+  broken = broken_rule(state => {
     state.requests.put((key, 0, 10), 6)
-    state.files.put(key, file_retiring_in(1))
+    publish(edit state)
   }, state_with_whole_reads(5))
+
+  expect broken == is_a_cheaper_proposal
+}
+
+test "requests are dropped only with the whole record" {
+  (before, rule) = (state_with_whole_reads(5), "requests are dropped only with the whole record")
+  expect broken_rule(state => state.requests.put((key, 0, 10), 4), before, :edge) == rule
+  expect broken_rule(state => state.requests.remove((key, 0, 10)), before) == rule
+}
+
+test "only edges record requests, and only operators clear them" {
+  (before, by) = (state_with_whole_reads(5), each(Caller.all))
+  rule = some("only edges record requests, and only operators clear them")
+  expect broken_rule(state => state.requests.put((key, 0, each(1, 10)), 6), before, by)
+    == if by == :edge { none } else { rule }
+  expect broken_rule(state => { _ = state.requests.remove_range(:under(key)) }, before, by)
+    == if by == :olga { none } else { rule }
+}
+
+test "only operators change layouts and proposals" {
+  by = each(Caller.all)
+  rule = if by == :olga { none } else { some("only operators change layouts and proposals") }
+  expect broken_rule(publish, by: by) == rule
+  expect broken_rule(propose_again, by: by) == rule
+  expect broken_rule(state => state.proposals.remove(key), by: by) == rule
 }

@@ -15,6 +15,13 @@ pub type History { pub readonly current: Edition, pub readonly retiring: List<Re
   claim every older in @retiring {
     older.edition.layout.file_size() == @current.layout.file_size()
   }
+  // No two layouts have the same number.
+  claim @current.number >= 1
+  claim every older in @retiring { 1 <= older.edition.number < @current.number }
+  // allow(slow-guard): there are at most `max_retiring`.
+  claim every j in 0..@retiring.size {
+    every i in 0..j { @retiring[i].edition.number < @retiring[j].edition.number }
+  }
 
 pub History is store.Row
 pub History is Equal

@@ -73,7 +73,7 @@ pub fn Layout.has(self, span: Span) -> Bool {
   span.start < @file_size() and @segment(@index_at(span.start)) == span
 }
 
-spec fn joined(file: [u8], segments: [Span]) -> [u8] {
+pub spec fn joined(file: [u8], segments: [Span]) -> [u8] {
   last = segments.last() else return []
   joined(file, segments[..segments.size - 1]) + (file.slice(last.start, last.end) else [])
 }

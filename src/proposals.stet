@@ -6,6 +6,7 @@ import server/http { Request, Response }
 import server/verbs { Verbs }
 import ./access { Operator }
 import ./cost { is_comparison, total_cost, Comparison, FetchCharge }
+import ./history { max_retiring, Retiring }
 import ./planner { SegmentLimit }
 import ./state { database, FileKey, Proposal, State }
 
@@ -115,6 +116,30 @@ fn make_current(edit state: State, key: FileKey, approval: Approval, now: Moment
       and compares(result.comparison, old state, key, proposal)
       and total_cost(after.history.current.layout, (old state).demands(key), proposal.charge)
         <= total_cost(before.history.current.layout, (old state).demands(key), proposal.charge)
+  }
+
+  // The retirement that's announced gives the notice that was asked for, and is the one that's
+  // saved.
+  claim if succeeds {
+    (old state).files.row(key) is some(before)
+      and state.files.row(key) is some(after)
+      and result.number == after.history.current.number
+      and result.previous_retires_at == now + Duration.from_seconds(approval.retire_after_seconds)
+      and after.history.retiring.has(Retiring {
+        edition: before.history.current,
+        retires_at: result.previous_retires_at,
+      })
+  }
+
+  // The file's proposal is accepted if it's new, no dearer, and there's room for the old layout.
+  claim if (old state).proposals.row(key) is some(proposal)
+      and (old state).files.row(key) is some(file)
+      and proposal.id == approval.proposal
+      and proposal.layout != file.history.current.layout
+      and file.history.retiring.count(older => now < older.retires_at) < max_retiring
+      and total_cost(proposal.layout, (old state).demands(key), proposal.charge)
+        <= total_cost(file.history.current.layout, (old state).demands(key), proposal.charge) {
+    succeeds
   }
 
   var file = state.file(key)

@@ -6,8 +6,8 @@ import server/verbs { Verbs }
 import ./access { Reader }
 import ./contents
 import ./history { Edition, History }
-import ./layout { Offset, Span }
-import ./state { database, FileKey }
+import ./layout { joined, Layout, Offset, Span }
+import ./state { database, FileKey, State }
 
 pub fn add_routes(edit router: http.Router<Text>) {
   router.read("GET /files/:publisher/:name/layout", show_current)
@@ -15,7 +15,7 @@ pub fn add_routes(edit router: http.Router<Text>) {
   router.stream("GET /files/:publisher/:name/segments/:start/:end", send_segment)
 }
 
-data SegmentView is Json { start: Int, end: Int, url: Text }
+data SegmentView is Json { start: Offset, end: Offset, url: Text } where start < end
 data RetiringView is Json { number: Int, retires_at: Moment }
 
 // `retiring` has every older layout that's still served, so an edge only has to watch the current
@@ -29,7 +29,52 @@ data LayoutView {
 
 LayoutView is Json { writes_null = true }
 
+spec fn spans_of(listed: [SegmentView]) -> [Span] {
+  listed.map(segment => Span { start: segment.start, end: segment.end })
+}
+
+// Whether these are just the layout's segments, in order and at their own addresses.
+spec fn lists(listed: [SegmentView], key: FileKey, layout: Layout) -> Bool {
+  spans_of(listed) == layout.segments()
+    and every segment in listed { segment.url == address(key, segment.start, segment.end) }
+}
+
 fn view(key: FileKey, history: History, number: Int, now: Moment) -> LayoutView {
+  // The current layout is shown, and so is each older one until it retires, but no other.
+  claim succeeds
+    == (number == history.current.number
+      or history.retiring.any(older => older.edition.number == number and now < older.retires_at))
+
+  claim if succeeds and number == history.current.number {
+    lists(result.segments, key, history.current.layout) and result.retires_at is none
+  }
+
+  claim every older in history.retiring {
+    if succeeds and older.edition.number == number {
+      lists(result.segments, key, older.edition.layout) and result.retires_at == older.retires_at
+    }
+  }
+
+  // The retirements that it announces are the stored ones.
+  claim if succeeds {
+    result.number == number
+      and result.retiring
+        == history.retiring
+          .filter(older => now < older.retires_at)
+          .map(older => RetiringView { number: older.edition.number, retires_at: older.retires_at })
+  }
+
+  // An edge that fetches what's listed is refused none of it, and ends up with exactly the file.
+  claim if succeeds {
+    every span in spans_of(result.segments) { history.serves(span, now) }
+  }
+
+  claim every file: List<u8> {
+    if succeeds and file.size == history.current.layout.file_size() {
+      joined(file, spans_of(result.segments)) == file
+    }
+  }
+
   still_served = history.retiring_after(now)
   retiring = still_served.map(older => RetiringView {
     number: older.edition.number,
@@ -57,17 +102,36 @@ fn view(key: FileKey, history: History, number: Int, now: Moment) -> LayoutView 
   }
 }
 
-// A segment's address is its place in the file. So it can only ever have the same bytes, and an
-// edge keeps its copy of a segment that two layouts share.
 fn segment_views(key: FileKey, edition: Edition) -> List<SegmentView> {
+  claim lists(result, key, edition.layout)
+  claim every file: List<u8> {
+    if file.size == edition.layout.file_size() { joined(file, spans_of(result)) == file }
+  } by {
+    if file.size == edition.layout.file_size() {
+      layout.segments_join_into_the_file(edition.layout, file)
+    }
+  }
+
   edition.layout.segments().map(span => SegmentView {
     start: span.start,
     end: span.end,
-    url: "/files/{key.publisher}/{key.name}/segments/{span.start}/{span.end}",
+    url: address(key, span.start, span.end),
   })
 }
 
+// A segment's address is its place in the file. So it can only ever have the same bytes, and an
+// edge keeps its copy of a segment that two layouts share.
+fn address(key: FileKey, start: Offset, end: Offset) -> Text {
+  "/files/{key.publisher}/{key.name}/segments/{start}/{end}"
+}
+
 fn show_current(reader: Reader, request: Request) -> LayoutView {
+  claim before view(key, history, number, _) {
+    key == reader.key
+      and number == history.current.number
+      and any State.file(_, found) returned file { found == key and history == file.history }
+  }
+
   now = Clock.now()
   database.read(request, state => {
     file = state.file(reader.key)
@@ -76,6 +140,12 @@ fn show_current(reader: Reader, request: Request) -> LayoutView {
 }
 
 fn show(reader: Reader, request: Request, number: Int) -> LayoutView {
+  claim before view(key, history, shown, _) {
+    key == reader.key
+      and shown == number
+      and any State.file(_, found) returned file { found == key and history == file.history }
+  }
+
   now = Clock.now()
   database.read(request, state => view(reader.key, state.file(reader.key).history, number, now))
 }

@@ -70,6 +70,30 @@ pub fn send(
 ) {
   require start <= end <= content.size
 
+  // It reads this content's own file, once, and only if that has the right size.
+  claim never uses files except [io.open, io.File.size, io.File.read_with]
+  claim before io.open(path) { path_of(content.id) returned path }
+  claim io.File.read_with.calls.size <= 1
+  claim before io.File.read_with(_, _, _, _) { io.File.size returned content.size }
+
+  // It reads all of the span, or else the range that was asked for, counting from the span's start.
+  claim before io.File.read_with(_, at, count, _) {
+    last http.Request.check_preconditions returned wanted and match wanted {
+      :full => at == start and count == end - start
+      :partial(from, to) => at == start + from and count == to - from
+      else => false
+    }
+  }
+
+  // The headers describe what's read, which never runs past the span.
+  claim before http.Request.check_preconditions(_, version) { version?.size == end - start }
+  claim before io.File.read_with(_, at, count, _) {
+    start <= at
+      and at + count <= end
+      and (http.BodyWriter.set_length(_, count) called
+        or http.BodyWriter.set_range(_, at - start, at - start + count, end - start) called)
+  }
+
   size = end - start
   version = http.Version { tag: "{content.sha256}-{start}-{end}", size }
   wanted = request.check_preconditions(version)

@@ -55,6 +55,12 @@ fn show(reader: Reader, request: Request) -> FileView {
 }
 
 fn download(reader: Reader, edit stream: http.Stream, request: Request) {
+  claim before contents.send(_, _, content, start, end) {
+    start == 0
+      and end == content.size
+      and any State.file(_, key) returned file { key == reader.key and content == file.content }
+  }
+
   content = database.read(request, state => state.file(reader.key).content)
   contents.send(request, edit stream, content, 0, content.size)
 }

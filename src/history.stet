@@ -40,6 +40,8 @@ pub fn History.serves(self, segment: Span, now: Moment) -> Bool {
     if now < older.retires_at and older.edition.layout.has(segment) { result }
   }
 
+  claim if result { segment.end <= @current.layout.file_size() }
+
   @current.layout.has(segment)
     or @retiring.any(older => now < older.retires_at and older.edition.layout.has(segment))
 }

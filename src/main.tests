@@ -429,6 +429,30 @@ test "a range inside a later segment counts from that segment's start" {
   })
 }
 
+test "a range that's open or too long stops at its segment's end" {
+  with_server(() => {
+    upload_popular_film()
+    _ = publish(propose(3, 10))
+    fetch = "{film}/segments/100/900"
+    for (range, first) in [("795-", 795), ("-5", 795), ("799-5000", 799), ("-5000", 0)] {
+      part = client("edge").with_header("range", "bytes={range}").get(fetch)
+      expect part.bytes() == sample_bytes(1000)[100 + first..900]
+      expect part.header("content-range") == "bytes {first}-799/800"
+    }
+
+    expect client("edge").with_header("range", "bytes=800-").get(fetch).status() == 416
+  })
+}
+
+test "no segment is sent from a stored copy of the wrong size" {
+  with_server(() => {
+    upload_popular_film()
+    _ = publish(propose(3, 10))
+    write_file("data/contents/{stored_id()}", sample_bytes(each(999, 1001)))
+    expect client("edge").get("{film}/segments/0/100").status() == 500
+  })
+}
+
 test "only the latest proposal is published, by an operator, while it's no dearer" {
   with_server(() => {
     upload_popular_film()

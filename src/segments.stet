@@ -7,7 +7,7 @@ import ./access { Reader }
 import ./contents
 import ./history { Edition, History }
 import ./layout { joined, Layout, Offset, Span }
-import ./state { database, FileKey, State }
+import ./state { database, Content, FileKey, State }
 
 pub fn add_routes(edit router: http.Router<Text>) {
   router.read("GET /files/:publisher/:name/layout", show_current)
@@ -157,17 +157,37 @@ fn send_segment(
   start: Offset,
   end: Offset,
 ) {
+  // It sends the span in the address, out of the content that was found for that address.
+  claim before find_segment(_, key, span, _) {
+    key == reader.key and span.start == start and span.end == end
+  }
+
+  claim before contents.send(_, _, content, from, to) {
+    from == start and to == end and find_segment returned content
+  }
+
   if start >= end { fail error.not_found() }
   now = Clock.now()
+  content =
+    database.read(request, state => find_segment(state, reader.key, Span { start, end }, now))
+  contents.send(request, edit stream, content, start, end)
+}
+
+// Returns the content that a segment is a part of.
+fn find_segment(state: State, key: FileKey, segment: Span, now: Moment) -> Content {
+  claim succeeds == (state.files.row(key) is some(file) and file.history.serves(segment, now))
+  claim if succeeds {
+    state.files.row(key)?.content == result and segment.end <= result.size
+  }
 
   // This is the busiest route, so it reads the row in place, without copying its layouts.
-  content = database.read(request, state => state.files.read(reader.key, file => {
-    if not file.history.serves(Span { start, end }, now) {
+  content = state.files.read(key, file => {
+    if not file.history.serves(segment, now) {
       fail error.not_found("no layout that's still served has that segment")
     }
 
     file.content
-  }))
+  })
 
-  contents.send(request, edit stream, error.found(content), start, end)
+  error.found(content)
 }

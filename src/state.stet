@@ -139,12 +139,19 @@ pub State is saved_state.Stored {
     kept_costs = tx.keeps_rule("a new layout is a proposal that costs no more", only_by_proposal)
     proved require kept_costs
 
+    // The guard reads the index's total, since counting rows would visit all that a change has just
+    // removed, once for each of them. The proof, which never runs, counts the rows.
     counts_stay = requests.all_changes(before.requests, (place, old_count, new_count) => {
-      (old_count else 0) <= (new_count else 0) or requests.count_under(place.0) == 0
+      (old_count else 0) <= (new_count else 0) or requests.sum_by(it => it.file, place.0) == 0
     })
 
-    kept_counts = tx.keeps_rule("requests are dropped only with the whole record", counts_stay)
-    proved require kept_counts
+    tx.guard_rule("requests are dropped only with the whole record", counts_stay)
+    if not tx.skips_proof {
+      proved require every place: RangeKey {
+        (before.requests.row(place) else 0) <= (requests.row(place) else 0)
+          or requests.count_in(:under(place.0)) == 0
+      }
+    }
 
     owner_adds = files.all_changes(before.files, (key, old_file, _) => {
       old_file is not none or access.is_by_owner(tx, key)

@@ -2,8 +2,10 @@
 """Takes one file from upload to a new layout on the built server, with the largest reports, the
 most ranges and the most segments. FILE_BYTES sets the file's size, as slow/largest_file.sh does."""
 import bisect
+import collections
 import hashlib
 import http.client
+import itertools
 import json
 import os
 import random
@@ -60,6 +62,48 @@ def cost(boundaries, ranges):
     return total
 
 
+def least_cost(ranges, penalty):
+    """The least that any layout cut at endpoints costs, if each of its segments also costs `penalty`.
+    The planner divides and conquers. This keeps a queue of the starts that may yet be the best."""
+    offsets = sorted({0, SIZE} | {wanted[side] for wanted in ranges for side in ("start", "end")})
+    starting, ending = collections.Counter(), collections.Counter()
+    for wanted in ranges:
+        starting[wanted["start"]] += wanted["count"]
+        ending[wanted["end"]] += wanted["count"]
+    started = [0, *itertools.accumulate(starting[offset] for offset in offsets)]
+    ended = list(itertools.accumulate(ending[offset] for offset in offsets))
+    best, count = [0], len(offsets)
+
+    def by_way_of(start, end):
+        return best[start] + (offsets[end] - offsets[start] + CHARGE) * (started[end] - ended[start]) + penalty
+
+    queue = collections.deque([(0, 1)])  # Each is a start, and the first end that it's the best for.
+    for at in range(1, count):
+        while len(queue) > 1 and queue[1][1] <= at:
+            queue.popleft()
+        best.append(by_way_of(queue[0][0], at))
+        while queue[-1][1] > at and by_way_of(at, queue[-1][1]) <= by_way_of(*queue[-1]):
+            queue.pop()
+        rival, since = queue[-1]
+        wins_from = bisect.bisect_left(
+            range(count), True, max(since, at + 1), key=lambda end: by_way_of(at, end) <= by_way_of(rival, end))
+        if wins_from < count:
+            queue.append((at, wins_from))
+    return best[-1] - sum(wanted["count"] * (wanted["end"] - wanted["start"]) for wanted in ranges)
+
+
+def propose_cheapest(ranges):
+    """Whatever the penalty, no layout within the limit costs less than the least cost with it, less a
+    penalty for each segment allowed. The cheapest meets that if it's what the last segment saved."""
+    shorter = call("olga", "POST", "/proposal", {"max_segments": 4095, "fetch_charge": CHARGE})
+    proposal = call("olga", "POST", "/proposal", {"max_segments": 4096, "fetch_charge": CHARGE})
+    total = cost(proposal["boundaries"], ranges)
+    penalty = cost(shorter["boundaries"], ranges) - total
+    assert len(proposal["boundaries"]) == 4097 and penalty > 0
+    assert total == least_cost(ranges, penalty) - penalty * 4096
+    return proposal
+
+
 def check_joins(number):
     at = 0
     for segment in call("edge", "GET", f"/layouts/{number}")["segments"]:
@@ -80,9 +124,18 @@ def upload():
     assert json.load(reply)["sha256"] == digest.hexdigest()
 
 
-def report():
+def scattered_ranges():
     starts = rng.sample(range(SIZE - 50_000), 100_000)
-    ranges = [{"start": at, "end": at + rng.randint(1, 50_000), "count": rng.randint(1, 1000)} for at in starts]
+    return [{"start": at, "end": at + rng.randint(1, 50_000), "count": rng.randint(1, 1000)} for at in starts]
+
+
+def even_ranges():
+    """So many cuts save the same amount that no penalty gives just the limit's number of segments."""
+    step = SIZE // 100_000
+    return [{"start": i * step + 1, "end": i * step + step // 2, "count": 1} for i in range(100_000)]
+
+
+def report(ranges):
     for at in range(0, len(ranges), 10_000):
         totals = call("edge", "POST", "/requests", {"ranges": ranges[at:at + 10_000]})
     assert totals["distinct_ranges"] == len(ranges)
@@ -92,10 +145,12 @@ def report():
 server = start_server()
 try:
     upload()
-    ranges = report()
+    propose_cheapest(report(even_ranges()))
+    call("olga", "DELETE", "/requests")
+
+    ranges = report(scattered_ranges())
     first = [0] + [segment["end"] for segment in call("edge", "GET", "/layout")["segments"]]
-    proposal = call("olga", "POST", "/proposal", {"max_segments": 4096, "fetch_charge": CHARGE})
-    assert len(proposal["boundaries"]) == 4097
+    proposal = propose_cheapest(ranges)
     assert proposal["comparison"]["current"]["total"] == cost(first, ranges)
     assert proposal["comparison"]["proposed"]["total"] == cost(proposal["boundaries"], ranges)
     assert proposal["comparison"]["savings"] > 0

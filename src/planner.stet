@@ -8,6 +8,8 @@
 // inequality). So the cheapest path takes O(n log n) time to find, and the least cost is convex in
 // the number of segments. That lets a penalty on each segment stand in for the limit, so the time
 // doesn't grow with the limit.
+part planner_proofs
+
 import ./cost { Demand, FetchCharge }
 import ./layout { max_segments, Layout, Offset }
 
@@ -38,22 +40,72 @@ pub fn cheapest_layout(
 // before it.
 data Point { offset: Offset, started: Int, ended: Int }
 
+// The number of requests that start and end at an offset. Several events may share one.
+data Event { offset: Offset, starting: Size, ending: Size }
+
+fn events_of(file_size: Offset, demands: [Demand]) -> List<Event> {
+  claim are_events_of(result, file_size, demands)
+
+  var events: List<Event> = [Event { offset: file_size, starting: 0, ending: 0 }]
+  for done, demand in demands {
+    invariant are_events_of(events, file_size, demands[..done])
+
+    spec before = events
+    events.push(Event { offset: demand.span.start, starting: demand.count, ending: 0 })
+    events.push(Event { offset: demand.span.end, starting: 0, ending: demand.count })
+  }
+
+  events
+}
+
 fn points_of(file_size: Offset, demands: [Demand]) -> List<Point> {
-  // Each is an offset, and the number of requests that start and end there.
-  var events: List<(Offset, Int, Int)> = [(0, 0, 0), (file_size, 0, 0)]
-  for demand in demands {
-    events.push((demand.span.start, demand.count, 0))
-    events.push((demand.span.end, 0, demand.count))
+  claim are_points_of(result, file_size, demands)
+
+  var events = events_of(file_size, demands)
+  events.sort_by_int(event => event.offset)
+  prove are_events_of(events, file_size, demands)
+  tally(events)
+}
+
+fn tally(events: [Event]) -> List<Point> {
+  proved require every j in 0..events.size {
+    every i in 0..j { events[i].offset <= events[j].offset }
   }
 
-  events.sort_by_int(event => event.0)
-  var points = List<Point>(), started = 0, ended = 0
-  for together in events.chunks_by(event => event.0) {
-    ended += together.sum(event => event.2)
-    points.push(Point { offset: together[0].0, started, ended })
-    started += together.sum(event => event.1)
+  claim is_tally_of(result, events)
+
+  var points = List<Point>(), latest = Point { offset: 0, started: 0, ended: 0 }, started = 0
+  for done, event in events {
+    invariant started == events[..done].sum(it => it.starting)
+    invariant latest.started <= started
+    invariant latest.ended == events[..done].sum(it => it.ending)
+    invariant latest.offset == if done == 0 { 0 } else { events[done - 1].offset }
+    invariant latest.started == starts_before(events, latest.offset)
+    invariant if points.is_empty() { latest.offset == 0 } else { points[0].offset == 0 }
+    invariant are_rising(points)
+    invariant every point in points { point.offset < latest.offset and is_no_later(point, latest) }
+    invariant every point in points { counts_events(point, events) }
+    invariant every point in points {
+      point.offset == 0 or events.any(it => it.offset == point.offset)
+    }
+
+    invariant every i in 0..done {
+      events[i].offset == latest.offset or points.any(point => point.offset == events[i].offset)
+    }
+
+    if latest.offset < event.offset {
+      proof split_events(events, done, latest.offset)
+      proof split_events(events, done, event.offset - 1)
+      points.push(latest)
+      latest = Point { offset: event.offset, started, ended: latest.ended }
+    }
+
+    started += event.starting
+    latest.ended += event.ending
   }
 
+  proof split_events(events, events.size, latest.offset)
+  points.push(latest)
   points
 }
 
@@ -66,6 +118,8 @@ fn segment_cost(start: Point, end: Point, charge: FetchCharge) -> Int {
 type Route = List<Int>
 
 fn cheapest_route(points: [Point], charge: FetchCharge, limit: SegmentLimit) -> Route {
+  proved require are_rising(points)
+
   var long = route_with_penalty(points, charge, 0)
   if long.size - 1 <= limit { return long }
 
@@ -109,43 +163,90 @@ type Search { points: [Point], charge: FetchCharge, penalty: Int, best: List<Arr
 // Returns the cheapest route of any length if each segment also costs `penalty`. Of several, it
 // returns one with the fewest segments.
 fn route_with_penalty(points: [Point], charge: FetchCharge, penalty: Int) -> Route {
-  unreached = Arrival { cost: Int.max_value(), segments: 0, previous: 0 }
-  var search = Search { points, charge, penalty, best: List.filled(points.size, unreached) }
-  var at = points.size - 1
-  search.best[0].cost = 0
-  search.try_segment(0, at)
-  search.settle(0, at)
+  proved require are_rising(points)
 
+  best = best_arrivals(points, charge, penalty)
+  var at = points.size - 1
   var route: Route = [at]
   while at > 0 {
-    at = search.best[at].previous
+    at = best[at].previous
     route.push(at)
   }
 
   route.reversed()
 }
 
+fn best_arrivals(points: [Point], charge: FetchCharge, penalty: Int) -> List<Arrival> {
+  require points.size >= 2
+  proved require are_rising(points)
+  claim has_no_shortcut(points, charge, penalty, result)
+
+  at_start = Arrival { cost: 0, segments: 0, previous: 0 }
+  var search = Search { points, charge, penalty, best: List.filled(points.size, at_start) }
+  last = points.size - 1
+  search.best[last] = search.arrival(0, last)
+  search.settle(0, last)
+  search.best
+}
+
 // Finds the best arrival at each point up to `right`. Those up to `left` have to be final, and
 // `right` has to have tried each of them. A later point's last segment never starts earlier, so the
 // middle point only has to try the starts between those of `left` and `right`.
 fn Search.settle(edit self, left: Int, right: Int) {
+  proved require are_rising(@points) and 0 <= left < right < @points.size == @best.size
+  proved require if left == 0 { @best[0].previous == 0 } else { @is_best_of(left, left) }
+  proved require @is_best_of(right, left + 1)
+  claim @best.size == old @best.size
+  claim every at in 0..@best.size {
+    if left < at <= right { @is_best_of(at, at) } else { @best[at] == (old @best)[at] }
+  }
+
   claim terminates
   decreases right - left
 
   if right - left < 2 { return }
   middle = (left + right) / 2
-  for start in @best[left].previous..=@best[right].previous { @try_segment(start, middle) }
+  (earliest, latest) = (@best[left].previous, @best[right].previous)
+  spec before = self
+  @best[middle] = @arrival(earliest, middle)
+  @try_starts(earliest + 1, latest + 1, middle)
+  prove @is_best_of(left, left) or left == 0
+  prove @is_best_of(right, left + 1)
+  proof only_starts_between_matter(self, left, middle, right)
 
   // allow(deep-input): each call has half as many points.
   @settle(left, middle)
-  for start in left + 1..=middle { @try_segment(start, right) }
+  prove @is_best_of(right, left + 1)
+  @try_starts(left + 1, middle + 1, right)
+  prove @is_best_of(right, middle + 1)
+  prove every at in left + 1..middle + 1 { @is_best_of(at, at) }
   @settle(middle, right)
 }
 
-fn Search.try_segment(edit self, start: Int, end: Int) {
-  cost = @best[start].cost + segment_cost(@points[start], @points[end], @charge) + @penalty
-  segments = @best[start].segments + 1
-  if (cost, segments) < (@best[end].cost, @best[end].segments) {
-    @best[end] = Arrival { cost, segments, previous: start }
+// Keeps the best of the arrival at `end` and those whose last segment starts in `from..upto`.
+fn Search.try_starts(edit self, from: Int, upto: Int, end: Int) {
+  proved require 0 <= from and upto <= end < @points.size == @best.size
+  claim @best.size == old @best.size
+  claim every at in 0..@best.size { at == end or @best[at] == (old @best)[at] }
+  claim @best[end].cost <= (old @best)[end].cost
+  claim every start in from..upto { @best[end].cost <= @cost_by(start, end) }
+  claim @best[end] == (old @best)[end]
+    or (from <= @best[end].previous < upto
+      and @best[end].cost == @cost_by(@best[end].previous, end))
+
+  var kept = @best[end]
+  for start in from..upto {
+    tried = @arrival(start, end)
+    if (tried.cost, tried.segments) < (kept.cost, kept.segments) { kept = tried }
+  }
+
+  @best[end] = kept
+}
+
+fn Search.arrival(self, start: Int, end: Int) -> Arrival {
+  Arrival {
+    cost: @best[start].cost + segment_cost(@points[start], @points[end], @charge) + @penalty,
+    segments: @best[start].segments + 1,
+    previous: start,
   }
 }

@@ -136,6 +136,74 @@ proof fn only_a_run_is_fetched(
   }
 }
 
+pub spec fn started_before(demands: [Demand], offset: Int) -> Int {
+  demands.sum(demand => if demand.span.start < offset { demand.count } else { 0 })
+}
+
+pub spec fn ended_by(demands: [Demand], offset: Int) -> Int {
+  demands.sum(demand => if demand.span.end <= offset { demand.count } else { 0 })
+}
+
+// The size and the charge of one segment, for each request that overlaps it.
+pub spec fn segment_load(demands: [Demand], start: Int, end: Int, charge: Int) -> Int {
+  (end - start + charge) * (started_before(demands, end) - ended_by(demands, start))
+}
+
+// The load of the first `count` segments.
+pub spec fn loads(boundaries: [Int], count: Int, demands: [Demand], charge: Int) -> Int {
+  decreases count
+
+  if not 0 < count < boundaries.size { return 0 }
+  loads(boundaries, count - 1, demands, charge)
+    + segment_load(demands, boundaries[count - 1], boundaries[count], charge)
+}
+
+// A cost can be added up by segment, as the planner does, and not just by request.
+pub proof fn cost_is_load_less_what_was_wanted(layout: Layout, demands: [Demand], charge: Int) {
+  claim total_cost(layout, demands, charge)
+    == loads(layout.boundaries, layout.segment_count(), demands, charge)
+      - demands.sum(demand => demand.count * (demand.span.end - demand.span.start))
+  decreases demands.size
+
+  if demands.is_empty() {
+    no_requests_no_load(layout.boundaries, layout.segment_count(), demands, charge)
+  } else {
+    cost_is_load_less_what_was_wanted(layout, demands[..demands.size - 1], charge)
+    one_more_demand(layout, layout.segment_count(), demands, charge)
+  }
+}
+
+proof fn no_requests_no_load(boundaries: [Int], count: Int, demands: [Demand], charge: Int) {
+  require demands.is_empty()
+  claim loads(boundaries, count, demands, charge) == 0
+}
+
+proof fn one_more_demand(layout: Layout, count: Int, demands: [Demand], charge: Int) {
+  require demands.size > 0, 0 <= count < layout.boundaries.size
+  claim {
+    last = demands[demands.size - 1]
+    loads(layout.boundaries, count, demands, charge)
+      == loads(layout.boundaries, count, demands[..demands.size - 1], charge)
+        + last.count * fetch_costs(layout.boundaries, count, last.span, charge)
+  }
+
+  decreases count
+
+  if count > 0 {
+    one_more_demand(layout, count - 1, demands, charge)
+    (start, end) = (layout.boundaries[count - 1], layout.boundaries[count])
+    (earlier, last) = (demands[..demands.size - 1], demands[demands.size - 1])
+    is_fetched = start < last.span.end and last.span.start < end
+    prove started_before(demands, end) - ended_by(demands, start)
+      == started_before(earlier, end)
+        - ended_by(earlier, start)
+        + if is_fetched { last.count } else { 0 }
+    prove segment_load(demands, start, end, charge)
+      == segment_load(earlier, start, end, charge)
+        + last.count * if is_fetched { end - start + charge } else { 0 }
+  }
+}
+
 // What an operator weighs: `savings` on the recorded requests, against the `refill_bytes` that each
 // edge has to fetch again.
 pub data Comparison is Json { current: Cost, proposed: Cost, savings: Int, refill_bytes: Int }

@@ -8,10 +8,13 @@
 // inequality). So the cheapest path takes O(n log n) time to find, and the least cost is convex in
 // the number of segments. That lets a penalty on each segment stand in for the limit, so the time
 // doesn't grow with the limit.
+//
+// The search is proved to give a lower bound on every layout's cost, and each answer is checked
+// against that. So the choice of a penalty and `splice` need no proof.
 part planner_proofs
 
-import ./cost { Demand, FetchCharge }
-import ./layout { max_segments, Layout, Offset }
+import ./cost { ended_by, segment_load, started_before, total_cost, Demand, FetchCharge }
+import ./layout { max_segments, Layout, Offset, Span }
 
 pub type SegmentLimit = Int where 1 <= it <= max_segments
 
@@ -22,18 +25,45 @@ pub fn cheapest_layout(
   charge: FetchCharge,
   limit: SegmentLimit,
 ) -> Layout {
-  require file_size > 0
+  require file_size > 0 and demands.all(demand => demand.span.end <= file_size)
   claim result.file_size() == file_size and result.segment_count() <= limit
+  claim every cut in result.boundaries { cut == 0 or cut == file_size or is_endpoint(cut, demands) }
 
-  points = points_of(file_size, demands)
-  boundaries = cheapest_route(points, charge, limit).map(index => points[index].offset)
-  if layout.with_boundaries(boundaries) is some(found)
-      and found.file_size() == file_size
-      and found.segment_count() <= limit {
-    return found
+  // No layout within the limit is cheaper, even one that's cut between the endpoints.
+  claim every other: Layout {
+    if other.file_size() == file_size and other.segment_count() <= limit {
+      total_cost(result, demands, charge) <= total_cost(other, demands, charge)
+    }
   }
 
-  panic("a route rises from the first point to the last, within the limit")
+  points = points_of(file_size, demands)
+  found = cheapest_route(points, charge, limit)
+
+  // The search's costs include the penalties, and the bytes that were asked for.
+  lower_bound = found.best[points.size - 1].cost
+    - found.penalty * limit
+    - demands.sum(demand => demand.count * (demand.span.end - demand.span.start))
+  prove every other: Layout {
+    if other.file_size() == file_size and other.segment_count() <= limit {
+      lower_bound <= total_cost(other, demands, charge)
+    }
+  } by {
+    no_layout_beats(
+      Search { points, charge, penalty: found.penalty, best: found.best },
+      other,
+      demands,
+    )
+    prove found.penalty * other.segment_count() <= found.penalty * limit
+  }
+
+  if layout.with_boundaries(found.route.map(index => points[index].offset)) is some(cheapest)
+      and cheapest.file_size() == file_size
+      and cheapest.segment_count() <= limit
+      and cost.cost_of(cheapest, demands, charge).total == lower_bound {
+    return cheapest
+  }
+
+  panic("a route rises from the first point to the last within the limit, and meets the bound")
 }
 
 // A place where the file may be cut, with how many requests start before it, and how many end at or
@@ -117,29 +147,30 @@ fn segment_cost(start: Point, end: Point, charge: FetchCharge) -> Int {
 // The indexes of the points that a layout is cut at, including the first and the last.
 type Route = List<Int>
 
-fn cheapest_route(points: [Point], charge: FetchCharge, limit: SegmentLimit) -> Route {
+// A route, and the search that shows it to be among the best if each segment also costs `penalty`.
+data Found { route: Route, penalty: Int, best: List<Arrival> }
+
+fn cheapest_route(points: [Point], charge: FetchCharge, limit: SegmentLimit) -> Found {
   proved require are_rising(points)
+  claim result.penalty >= 0 and has_no_shortcut(points, charge, result.penalty, result.best)
 
   var long = route_with_penalty(points, charge, 0)
-  if long.size - 1 <= limit { return long }
+  if long.route.size - 1 <= limit { return long }
 
-  // `long` is the best route at the penalty `low`, and is over the limit. `short` is the best at
-  // `high`, and is within it. No cut can save more than the whole cost of an uncut file.
-  var short: Route = [0, points.size - 1]
-  var low = 0, high = segment_cost(points[0], points[points.size - 1], charge)
-  while high - low > 1 and short.size - 1 < limit {
-    penalty = low + (high - low) / 2
-    route = route_with_penalty(points, charge, penalty)
-    if route.size - 1 <= limit {
-      short = route
-      high = penalty
-    } else {
-      long = route
-      low = penalty
-    }
+  // `long` is over the limit, and `short` is within it. No cut can save more than the whole cost of
+  // an uncut file.
+  uncut = segment_cost(points[0], points[points.size - 1], charge)
+  var short = route_with_penalty(points, charge, uncut)
+  while short.penalty - long.penalty > 1 and short.route.size - 1 < limit {
+    invariant long.penalty >= 0 and short.penalty >= 0
+    invariant has_no_shortcut(points, charge, short.penalty, short.best)
+
+    found = route_with_penalty(points, charge, long.penalty + (short.penalty - long.penalty) / 2)
+    if found.route.size - 1 <= limit { short = found } else { long = found }
   }
 
-  if short.size - 1 == limit { short } else { splice(long, short, limit) }
+  if short.route.size - 1 < limit { short.route = splice(long.route, short.route, limit) }
+  short
 }
 
 // No penalty gives just `limit` segments if several cuts save the same amount. Costs are whole
@@ -162,8 +193,10 @@ type Search { points: [Point], charge: FetchCharge, penalty: Int, best: List<Arr
 
 // Returns the cheapest route of any length if each segment also costs `penalty`. Of several, it
 // returns one with the fewest segments.
-fn route_with_penalty(points: [Point], charge: FetchCharge, penalty: Int) -> Route {
+fn route_with_penalty(points: [Point], charge: FetchCharge, penalty: Int) -> Found {
+  require penalty >= 0
   proved require are_rising(points)
+  claim result.penalty == penalty and has_no_shortcut(points, charge, penalty, result.best)
 
   best = best_arrivals(points, charge, penalty)
   var at = points.size - 1
@@ -173,7 +206,7 @@ fn route_with_penalty(points: [Point], charge: FetchCharge, penalty: Int) -> Rou
     route.push(at)
   }
 
-  route.reversed()
+  Found { route: route.reversed(), penalty, best }
 }
 
 fn best_arrivals(points: [Point], charge: FetchCharge, penalty: Int) -> List<Arrival> {

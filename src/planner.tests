@@ -1,6 +1,6 @@
 import random
 import ./cost { max_fetch_charge, max_requests }
-import ./layout { max_file_size, Span }
+import ./layout { max_file_size }
 
 // What a segment adds to a layout's cost, from the spec's words: each request that overlaps it pays
 // the charge, and for the bytes of it that it didn't want.

@@ -17,14 +17,6 @@ spec fn are_rising(points: [Point]) -> Bool {
   }
 }
 
-spec fn started_before(demands: [Demand], offset: Int) -> Int {
-  demands.sum(demand => if demand.span.start < offset { demand.count } else { 0 })
-}
-
-spec fn ended_by(demands: [Demand], offset: Int) -> Int {
-  demands.sum(demand => if demand.span.end <= offset { demand.count } else { 0 })
-}
-
 spec fn starts_before(events: [Event], offset: Int) -> Int {
   events.sum(event => if event.offset < offset { event.starting } else { 0 })
 }
@@ -145,5 +137,157 @@ proof fn only_starts_between_matter(search: Search, left: Int, middle: Int, righ
     search.cost_by(latest, middle) <= search.cost_by(start, middle)
   } by {
     quadrangle_inequality(points[latest], points[start], points[middle], points[right], charge)
+  }
+}
+
+spec fn Search.is_finished(self, file_size: Int, demands: [Demand]) -> Bool {
+  @penalty >= 0
+    and are_points_of(@points, file_size, demands)
+    and has_no_shortcut(@points, @charge, @penalty, @best)
+}
+
+// The cost of reaching `end`, which needn't be a point, by a segment that starts at one.
+spec fn Search.cost_to(self, start: Int, end: Int, demands: [Demand]) -> Int {
+  require 0 <= start < @points.size == @best.size
+
+  @best[start].cost + segment_load(demands, @points[start].offset, end, @charge) + @penalty
+}
+
+spec fn Search.is_bound_at(self, end: Int, bound: Int, demands: [Demand]) -> Bool {
+  @best.size == @points.size and every start in 0..@points.size {
+    if @points[start].offset < end { bound <= @cost_to(start, end, demands) }
+  }
+}
+
+// With its penalties, every layout costs at least as much as the search's arrival at the file's
+// end.
+proof fn no_layout_beats(search: Search, layout: Layout, demands: [Demand]) {
+  require layout.file_size() > 0 and demands.all(demand => demand.span.end <= layout.file_size())
+  require search.is_finished(layout.file_size(), demands)
+  claim search.best[search.best.size - 1].cost
+      - demands.sum(demand => demand.count * (demand.span.end - demand.span.start))
+    <= total_cost(layout, demands, search.charge) + search.penalty * layout.segment_count()
+
+  last = search.points.size - 1
+  end = search.points[last].offset
+  prove search.points.any(point => point.offset == layout.file_size())
+  prove end == 0 or end == layout.file_size() or is_endpoint(end, demands)
+  prove end == layout.file_size()
+  cost.cost_is_load_less_what_was_wanted(layout, demands, search.charge)
+  bounds_first_segments(search, layout, layout.segment_count(), search.best[last].cost, demands)
+}
+
+proof fn bounds_first_segments(
+  search: Search,
+  layout: Layout,
+  count: Int,
+  bound: Int,
+  demands: [Demand],
+) {
+  require 1 <= count < layout.boundaries.size, search.is_finished(layout.file_size(), demands)
+  require search.is_bound_at(layout.boundaries[count], bound, demands)
+  claim bound
+    <= cost.loads(layout.boundaries, count, demands, search.charge) + search.penalty * count
+  decreases count
+
+  if count > 1 {
+    last = layout.segment(count - 1)
+    rest = bound - segment_load(demands, last.start, last.end, search.charge) - search.penalty
+    prove every from in 0..search.points.size {
+      if search.points[from].offset < last.start {
+        rest <= search.cost_to(from, last.start, demands)
+      }
+    } by {
+      a_cut_moves_to_a_point(search, from, last, layout.file_size(), bound, demands)
+    }
+
+    bounds_first_segments(search, layout, count - 1, rest, demands)
+  }
+}
+
+// The bound holds for a `last` segment that starts at any byte, and not just at a point.
+proof fn a_cut_moves_to_a_point(
+  search: Search,
+  from: Int,
+  last: Span,
+  file_size: Offset,
+  bound: Int,
+  demands: [Demand],
+) {
+  require 0 <= from < search.points.size and search.points[from].offset < last.start
+  require last.end <= file_size, search.is_finished(file_size, demands)
+  require search.is_bound_at(last.end, bound, demands)
+  claim bound
+    <= search.cost_to(from, last.start, demands)
+      + segment_load(demands, last.start, last.end, search.charge)
+      + search.penalty
+
+  (points, cut, end) = (search.points, last.start, last.end)
+  prove points.any(point => point.offset == file_size)
+  if points.find_where(point => point.offset >= cut) is some(next) {
+    (start, low, high) = (points[from].offset, points[next - 1].offset, points[next].offset)
+    prove from < next and start <= low < cut <= high
+    prove search.best[next].cost <= search.cost_to(from, high, demands)
+    prove from == next - 1 or search.best[next - 1].cost <= search.cost_to(from, low, demands)
+    prove bound <= search.cost_to(next - 1, end, demands)
+    prove if high < end { bound <= search.cost_to(next, end, demands) }
+    if cut < high {
+      prove every offset: Offset {
+        if low < offset < high { not points.any(point => point.offset == offset) }
+      }
+
+      prove every demand in demands {
+        not low < demand.span.start < high and not low < demand.span.end < high
+      } by {
+        prove is_endpoint(demand.span.start, demands) and is_endpoint(demand.span.end, demands)
+      }
+
+      one_side_is_no_worse(demands, start, low, cut, high, end, search.charge)
+    }
+  }
+}
+
+// Between the neighboring points `low` and `high`, the cost is linear in the cut's position.
+proof fn one_side_is_no_worse(
+  demands: [Demand],
+  start: Int,
+  low: Int,
+  cut: Int,
+  high: Int,
+  end: Int,
+  charge: Int,
+) {
+  require start <= low < cut < high and cut < end and charge >= 0
+  require every demand in demands {
+    not low < demand.span.start < high and not low < demand.span.end < high
+  }
+
+  claim {
+    load = segment_load(demands, start, cut, charge) + segment_load(demands, cut, end, charge)
+    up_to_low = if start == low { 0 } else { segment_load(demands, start, low, charge) }
+    up_to_low + segment_load(demands, low, end, charge) <= load
+      or (high < end
+        and segment_load(demands, start, high, charge) + segment_load(demands, high, end, charge)
+          <= load)
+  }
+
+  // The numbers of requests that fetch the segments before and after the cut.
+  before = started_before(demands, cut) - ended_by(demands, start)
+  after = started_before(demands, end) - ended_by(demands, cut)
+  prove started_before(demands, high) == started_before(demands, cut)
+  prove ended_by(demands, low) == ended_by(demands, cut)
+  prove ended_by(demands, start) <= ended_by(demands, cut) <= ended_by(demands, high)
+  prove started_before(demands, low) <= started_before(demands, cut)
+  prove before >= 0
+  if before >= after {
+    prove (cut - low) * (before - after) >= 0
+    prove (low - start + charge) * (started_before(demands, cut) - started_before(demands, low))
+      >= 0
+    prove charge * before >= 0
+  } else {
+    prove if end <= high { started_before(demands, end) == started_before(demands, cut) }
+    prove high < end
+    prove (high - cut) * (after - before) >= 0
+    prove (end - high + charge) * (ended_by(demands, high) - ended_by(demands, cut)) >= 0
   }
 }

@@ -67,6 +67,19 @@ fn review(state: State, key: FileKey, proposal: Proposal) -> ProposalView {
 }
 
 fn propose(operator: Operator, request: Request, terms: Terms) -> Response {
+  // The planner is given this file's requests and the operator's terms, and its layout is proposed.
+  claim before planner.cheapest_layout(_, demands, charge, limit) {
+    charge == terms.fetch_charge
+      and limit == terms.max_segments
+      and any State.demands(_, key) returned found { key == operator.key and found == demands }
+  }
+
+  claim before review(_, key, proposal) {
+    key == operator.key
+      and proposal.charge == terms.fetch_charge
+      and any planner.cheapest_layout(_, _, _, _) returned found { found == proposal.layout }
+  }
+
   key = operator.key
   (size, demands) =
     database.read(request, state => (state.file(key).content.size, state.demands(key)))

@@ -8,6 +8,7 @@ import server/scenarios {
   Reply, TestClient, anonymous, as_user, checkpoint, count_files_containing, kill, power_loss,
   read_file_bytes, remove_file, set_disk_fault, start, stored_rows, wait, write_file,
 }
+import server/two_worlds
 
 with scenarios
 
@@ -575,5 +576,41 @@ test "each file has its own record, even if one's name begins another's" {
     expect propose(8, 0).json_at("boundaries") == "[0,100,900,1000]"
     _ = client("olga").delete("{film}/requests")
     expect client("olga").get("/files/ann/film2/requests").int_at("requests") == 1
+  })
+}
+
+// A count, a cursor or a refusal could give a file away without showing it.
+test "another publisher can't tell that a file exists" {
+  set_time_limit(5m)
+  two_worlds.run(with_server, worlds => {
+    for name in ["song", "tune"] { _ = client("bo").put("/files/bo/{name}", "la", :text) }
+    _ = worlds.secretly(owner: client("ann"), outsiders: [client("bo"), anonymous()], () => {
+      uploaded = upload("la")
+      _ = report([(0, 1, 5)])
+      _ = publish(propose(2, 0))
+      uploaded
+    })
+
+    for outsider in [client("bo"), anonymous()] { _ = outsider.delete("{film}/requests") }
+    worlds.also_get([
+      "/files?limit=1",
+      film,
+      "{film}/layouts/2",
+      "{film}/segments/0/1",
+      "{film}/segments/1/1",
+    ])
+  })
+}
+
+test "a cursor from another publisher's list shows none of their files" {
+  with_server(() => {
+    for name in ["ann", "bo"] {
+      for i in 0..3 { _ = client(name).put("/files/{name}/{i}", "la", :text) }
+    }
+
+    for (owner, other) in [("ann", "bo"), ("bo", "ann")] {
+      cursor = client(owner).get("/files?limit=1").text_at("next")
+      expect not client(other).get("/files?from={cursor}").body.contains("\"{owner}\"")
+    }
   })
 }

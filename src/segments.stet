@@ -126,8 +126,9 @@ fn address(key: FileKey, start: Offset, end: Offset) -> Text {
 }
 
 fn show_current(reader: Reader, request: Request) -> LayoutView {
-  claim before view(key, history, number, _) {
+  claim before view(key, history, number, at) {
     key == reader.key
+      and Clock.now returned at
       and number == history.current.number
       and any State.file(_, found) returned file { found == key and history == file.history }
   }
@@ -140,8 +141,9 @@ fn show_current(reader: Reader, request: Request) -> LayoutView {
 }
 
 fn show(reader: Reader, request: Request, number: Int) -> LayoutView {
-  claim before view(key, history, shown, _) {
+  claim before view(key, history, shown, at) {
     key == reader.key
+      and Clock.now returned at
       and shown == number
       and any State.file(_, found) returned file { found == key and history == file.history }
   }
@@ -158,8 +160,8 @@ fn send_segment(
   end: Offset,
 ) {
   // It sends the span in the address, out of the content that was found for that address.
-  claim before find_segment(_, key, span, _) {
-    key == reader.key and span.start == start and span.end == end
+  claim before find_segment(_, key, span, at) {
+    key == reader.key and span.start == start and span.end == end and Clock.now returned at
   }
 
   claim before contents.send(_, _, content, from, to) {

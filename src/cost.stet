@@ -165,17 +165,10 @@ pub proof fn cost_is_load_less_what_was_wanted(layout: Layout, demands: [Demand]
       - demands.sum(demand => demand.count * (demand.span.end - demand.span.start))
   decreases demands.size
 
-  if demands.is_empty() {
-    no_requests_no_load(layout.boundaries, layout.segment_count(), demands, charge)
-  } else {
+  if not demands.is_empty() {
     cost_is_load_less_what_was_wanted(layout, demands[..demands.size - 1], charge)
     one_more_demand(layout, layout.segment_count(), demands, charge)
   }
-}
-
-proof fn no_requests_no_load(boundaries: [Int], count: Int, demands: [Demand], charge: Int) {
-  require demands.is_empty()
-  claim loads(boundaries, count, demands, charge) == 0
 }
 
 proof fn one_more_demand(layout: Layout, count: Int, demands: [Demand], charge: Int) {
@@ -198,9 +191,6 @@ proof fn one_more_demand(layout: Layout, count: Int, demands: [Demand], charge: 
       == started_before(earlier, end)
         - ended_by(earlier, start)
         + if is_fetched { last.count } else { 0 }
-    prove segment_load(demands, start, end, charge)
-      == segment_load(earlier, start, end, charge)
-        + last.count * if is_fetched { end - start + charge } else { 0 }
   }
 }
 

@@ -53,7 +53,6 @@ pub fn cheapest_layout(
       other,
       demands,
     )
-    prove found.penalty * other.segment_count() <= found.penalty * limit
   }
 
   if layout.with_boundaries(found.route.map(index => points[index].offset)) is some(cheapest)
@@ -80,7 +79,6 @@ fn events_of(file_size: Offset, demands: [Demand]) -> List<Event> {
   for done, demand in demands {
     invariant are_events_of(events, file_size, demands[..done])
 
-    spec before = events
     events.push(Event { offset: demand.span.start, starting: demand.count, ending: 0 })
     events.push(Event { offset: demand.span.end, starting: 0, ending: demand.count })
   }
@@ -93,7 +91,6 @@ fn points_of(file_size: Offset, demands: [Demand]) -> List<Point> {
 
   var events = events_of(file_size, demands)
   events.sort_by_int(event => event.offset)
-  prove are_events_of(events, file_size, demands)
   tally(events)
 }
 
@@ -107,7 +104,6 @@ fn tally(events: [Event]) -> List<Point> {
   var points = List<Point>(), latest = Point { offset: 0, started: 0, ended: 0 }, started = 0
   for done, event in events {
     invariant started == events[..done].sum(it => it.starting)
-    invariant latest.started <= started
     invariant latest.ended == events[..done].sum(it => it.ending)
     invariant latest.offset == if done == 0 { 0 } else { events[done - 1].offset }
     invariant latest.started == starts_before(events, latest.offset)
@@ -115,17 +111,9 @@ fn tally(events: [Event]) -> List<Point> {
     invariant are_rising(points)
     invariant every point in points { point.offset < latest.offset and is_no_later(point, latest) }
     invariant every point in points { counts_events(point, events) }
-    invariant every point in points {
-      point.offset == 0 or events.any(it => it.offset == point.offset)
-    }
-
-    invariant every i in 0..done {
-      events[i].offset == latest.offset or points.any(point => point.offset == events[i].offset)
-    }
 
     if latest.offset < event.offset {
       proof split_events(events, done, latest.offset)
-      proof split_events(events, done, event.offset - 1)
       points.push(latest)
       latest = Point { offset: event.offset, started, ended: latest.ended }
     }
@@ -134,7 +122,6 @@ fn tally(events: [Event]) -> List<Point> {
     latest.ended += event.ending
   }
 
-  proof split_events(events, events.size, latest.offset)
   points.push(latest)
   points
 }
@@ -162,9 +149,6 @@ fn cheapest_route(points: [Point], charge: FetchCharge, limit: SegmentLimit) -> 
   uncut = segment_cost(points[0], points[points.size - 1], charge)
   var short = route_with_penalty(points, charge, uncut)
   while short.penalty - long.penalty > 1 and short.route.size - 1 < limit {
-    invariant long.penalty >= 0 and short.penalty >= 0
-    invariant has_no_shortcut(points, charge, short.penalty, short.best)
-
     found = route_with_penalty(points, charge, long.penalty + (short.penalty - long.penalty) / 2)
     if found.route.size - 1 <= limit { short = found } else { long = found }
   }
@@ -240,19 +224,13 @@ fn Search.settle(edit self, left: Int, right: Int) {
   if right - left < 2 { return }
   middle = (left + right) / 2
   (earliest, latest) = (@best[left].previous, @best[right].previous)
-  spec before = self
   @best[middle] = @arrival(earliest, middle)
   @try_starts(earliest + 1, latest + 1, middle)
-  prove @is_best_of(left, left) or left == 0
-  prove @is_best_of(right, left + 1)
   proof only_starts_between_matter(self, left, middle, right)
 
   // allow(deep-input): each call has half as many points.
   @settle(left, middle)
-  prove @is_best_of(right, left + 1)
   @try_starts(left + 1, middle + 1, right)
-  prove @is_best_of(right, middle + 1)
-  prove every at in left + 1..middle + 1 { @is_best_of(at, at) }
   @settle(middle, right)
 }
 

@@ -107,6 +107,7 @@ proof fn quadrangle_inequality(a: Point, b: Point, c: Point, d: Point, charge: I
   claim step_cost(a, c, charge) + step_cost(b, d, charge)
     <= step_cost(a, d, charge) + step_cost(b, c, charge)
 
+  // The two sides differ by the sum of these.
   prove (d.offset - c.offset) * (b.ended - a.ended) >= 0
   prove (b.offset - a.offset) * (d.started - c.started) >= 0
 }
@@ -130,6 +131,7 @@ proof fn only_starts_between_matter(search: Search, left: Int, middle: Int, righ
   prove every start in 0..earliest {
     search.cost_by(earliest, middle) <= search.cost_by(start, middle)
   } by {
+    // `earliest` is no worse at `left`, and its lead can only grow.
     quadrangle_inequality(points[start], points[earliest], points[left], points[middle], charge)
   }
 
@@ -170,8 +172,6 @@ proof fn no_layout_beats(search: Search, layout: Layout, demands: [Demand]) {
 
   last = search.points.size - 1
   end = search.points[last].offset
-  prove search.points.any(point => point.offset == layout.file_size())
-  prove end == 0 or end == layout.file_size() or is_endpoint(end, demands)
   prove end == layout.file_size()
   cost.cost_is_load_less_what_was_wanted(layout, demands, search.charge)
   bounds_first_segments(search, layout, layout.segment_count(), search.best[last].cost, demands)
@@ -229,13 +229,8 @@ proof fn a_cut_moves_to_a_point(
     prove from < next and start <= low < cut <= high
     prove search.best[next].cost <= search.cost_to(from, high, demands)
     prove from == next - 1 or search.best[next - 1].cost <= search.cost_to(from, low, demands)
-    prove bound <= search.cost_to(next - 1, end, demands)
     prove if high < end { bound <= search.cost_to(next, end, demands) }
     if cut < high {
-      prove every offset: Offset {
-        if low < offset < high { not points.any(point => point.offset == offset) }
-      }
-
       prove every demand in demands {
         not low < demand.span.start < high and not low < demand.span.end < high
       } by {
@@ -278,15 +273,12 @@ proof fn one_side_is_no_worse(
   prove ended_by(demands, low) == ended_by(demands, cut)
   prove ended_by(demands, start) <= ended_by(demands, cut) <= ended_by(demands, high)
   prove started_before(demands, low) <= started_before(demands, cut)
-  prove before >= 0
   if before >= after {
+    // The cut moves down to `low`, which saves at least this.
     prove (cut - low) * (before - after) >= 0
-    prove (low - start + charge) * (started_before(demands, cut) - started_before(demands, low))
-      >= 0
     prove charge * before >= 0
   } else {
-    prove if end <= high { started_before(demands, end) == started_before(demands, cut) }
-    prove high < end
+    // It moves up to `high`.
     prove (high - cut) * (after - before) >= 0
     prove (end - high + charge) * (ended_by(demands, high) - ended_by(demands, cut)) >= 0
   }

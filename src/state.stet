@@ -84,15 +84,7 @@ pub fn State.demands(self, key: FileKey) -> List<Demand> {
   }
 
   rows = @requests.all().under(key).to_list()
-  prove every start: Offset, end: Offset {
-    if @requests.row((key, start, end)) is not none { rows.any(row => row.0 == (key, start, end)) }
-  }
-
   prove every row in rows { row.0.0 == key }
-  prove every j in 0..rows.size {
-    every i in 0..j { rows[i].0 != rows[j].0 }
-  }
-
   rows.map((((_, start, end), count)) => Demand { span: Span { start, end }, count })
 }
 

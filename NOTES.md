@@ -39,6 +39,8 @@
 - A segment's address is its place in the file, so one that layouts share lasts as long as any of
   them. After that it gets 404.
 - Segments are sent as private and immutable, so an edge has to be told to keep them.
+- A file whose stored copy is missing gets 503 for its bytes, and one of the wrong size 500, until its
+  publisher uploads it again.
 - An empty file has a layout with no segments.
 - Another publisher's file gets 404, as if it weren't there.
 - The server won't start if a name or a token is listed for two roles.

@@ -1,6 +1,7 @@
 #!/usr/bin/env python3
-"""Takes one file from upload to a new layout on the built server, with the largest reports, the
-most ranges and the most segments. FILE_BYTES sets the file's size, as slow/largest_file.sh does."""
+"""Takes one file from upload to a new layout on the built server, with the longest names, the
+largest reports, the most ranges and the most segments. FILE_BYTES sets the file's size, as
+slow/largest_file.sh does."""
 import bisect
 import collections
 import hashlib
@@ -13,9 +14,10 @@ import subprocess
 import time
 
 SIZE = int(os.environ.get("FILE_BYTES", 100_000_000))
-FILE = "/files/ann/film"
+PUBLISHER = "p" * 200
+FILE = f"/files/{PUBLISHER}/{'f' * 200}"
 CHARGE = 100
-ROLES = {"PUBLISHER": "ann", "EDGE": "edge", "OPERATOR": "olga"}
+ROLES = {"PUBLISHER": PUBLISHER, "EDGE": "edge", "OPERATOR": "olga"}
 
 rng = random.Random(1)
 block = rng.randbytes(1_000_003)  # The file repeats this, at a period that no segment has.
@@ -119,7 +121,7 @@ def upload():
     for chunk in chunks(0, SIZE):
         digest.update(chunk)
     began = time.monotonic()
-    reply = send("ann", "PUT", FILE, chunks(0, SIZE), {"content-length": SIZE})
+    reply = send(PUBLISHER, "PUT", FILE, chunks(0, SIZE), {"content-length": SIZE})
     print(f"upload: {time.monotonic() - began:.2f} s")
     assert json.load(reply)["sha256"] == digest.hexdigest()
 

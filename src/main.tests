@@ -260,6 +260,23 @@ test "reports add up, until an operator clears them" {
   })
 }
 
+// Uploads a film, and reports each of its bytes as a range.
+fn record_ranges(count: Int) {
+  _ = upload(sample_bytes(count))
+  for ranges in List.filled_by(count, i => (i, i + 1, 1)).chunks(1000) {
+    expect report(ranges).status() == 200
+  }
+}
+
+test "a record that's longer than any report is cleared at once" {
+  set_time_limit(2m)
+  with_server(() => {
+    record_ranges(10_001)
+    expect client("olga").delete("{film}/requests").status() == 204
+    expect recorded_requests() == 0
+  })
+}
+
 test "a report with a bad range records nothing" {
   with_server(() => {
     _ = upload("0123456789")

@@ -6,7 +6,7 @@ import server/verbs { Verbs }
 import ./access { Edge, Operator }
 import ./cost { max_requests, RequestCount }
 import ./layout { Offset }
-import ./state { database, max_ranges, FileKey, RangeKey, State }
+import ./state { database, max_ranges, max_ranges_at_once, FileKey, RangeKey, State }
 
 pub fn add_routes(edit router: http.Router<Text>) {
   router.with(http.Options { max_body: 1 << 20 }, group => {
@@ -20,7 +20,7 @@ pub fn add_routes(edit router: http.Router<Text>) {
 data ReportedRange is Json { start: Offset, end: Offset, count: RequestCount = 1 }
   where start < end, "must end after it starts"
 
-type ReportedRanges = List<ReportedRange> where 1 <= it.size <= 10_000
+type ReportedRanges = List<ReportedRange> where 1 <= it.size <= max_ranges_at_once
 data Report is Json { ranges: ReportedRanges }
 
 data Totals is Json { requests: Int, distinct_ranges: Int }

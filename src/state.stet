@@ -42,6 +42,10 @@ pub FileIndexes is store.Indexes<FileKey, File> {
 // The most distinct ranges that are recorded for one file.
 pub const max_ranges = 100_000
 
+// The most distinct ranges that one change adds or removes. Other writers wait for a change, and
+// one that needs too much time or memory is refused however often it's tried.
+pub const max_ranges_at_once = 10_000
+
 // A file, and the start and end of a range in it.
 pub type RangeKey = (FileKey, Offset, Offset)
 
@@ -144,6 +148,9 @@ pub State is saved_state.Stored {
           or requests.count_in(:under(place.0)) == 0
       }
     }
+
+    is_small = (requests.size() - before.requests.size()).abs() <= max_ranges_at_once
+    tx.guard_rule("a change adds or removes only a few ranges", is_small)
 
     owner_adds = files.all_changes(before.files, (key, old_file, _) => {
       old_file is not none or access.is_by_owner(tx, key)

@@ -124,6 +124,20 @@ test "requests are dropped only with the whole record" {
   expect broken_rule(state => state.requests.remove((key, 0, 10)), before) == rule
 }
 
+fn add_ranges(edit state: State, count: Int) {
+  for start in 0..count { state.requests.put((key, start, start + 1), 1) }
+}
+
+test "a change adds or removes only a few ranges" {
+  count = each(max_ranges_at_once, max_ranges_at_once + 1)
+  rule = if count > 10_000 { some("a change adds or removes only a few ranges") } else { none }
+  expect broken_rule(state => add_ranges(edit state, count), by: :edge) == rule
+
+  var before = state_with()
+  add_ranges(edit before, count)
+  expect broken_rule(state => { _ = state.requests.remove_range(:under(key)) }, before) == rule
+}
+
 test "only edges record requests, and only operators clear them" {
   (before, by) = (state_with_whole_reads(5), each(Caller.all))
   rule = some("only edges record requests, and only operators clear them")

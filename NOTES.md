@@ -36,6 +36,7 @@
   removes it. Publishing any other id gets 409 `no_such_proposal`.
 - A proposal that saves nothing may be published, unless it is the current layout (409 `unchanged`).
 - Publishing keeps the recorded requests. Only reports add to them, and fetches from this server don't.
+- A clear takes effect at once, even if memory is full. The memory is freed in the seconds after it.
 - A segment's address is its place in the file, so one that layouts share lasts as long as any of
   them. After that it gets 404.
 - Segments are sent as private and immutable, so an edge has to be told to keep them.

@@ -274,6 +274,32 @@ test "a record that's longer than any report is cleared at once" {
     record_ranges(10_001)
     expect client("olga").delete("{film}/requests").status() == 204
     expect recorded_requests() == 0
+
+    // Its rows are swept even if the server stops first, and those of the next record are left.
+    expect report([(0, 1, 7)]).int_at("requests") == 7
+    kill()
+    start([])
+    wait(1m)
+    expect stored_rows("requests").size == 1 and recorded_requests() == 7
+  })
+}
+
+test "whatever fails, a clear drops all of the record or none, and a report beside it is whole" {
+  with_server(() => {
+    upload_popular_film()
+    (cleared, reported) = simulate(
+      () => tasks.all(
+        () => client("olga").delete("{film}/requests"),
+        () => report([(0, 100, 100), (5, 6, 100)]),
+      )
+    )
+
+    wait(2m)
+    totals = client("olga").get("{film}/requests")
+    expect totals.int_at("requests") is 0 | 10 | 200 | 210
+    if cleared.end is :status(204) { expect totals.int_at("requests") is 0 | 200 }
+    if reported.end is :status(200) { expect totals.int_at("requests") != 10 }
+    expect stored_rows("requests").size == totals.int_at("distinct_ranges")
   })
 }
 

@@ -2,11 +2,16 @@
 import error
 import json { Json }
 import server/http { Request, Response }
+import server/jobs
+import server/saved_state { Tx }
 import server/verbs { Verbs }
 import ./access { Edge, Operator }
 import ./cost { max_requests, RequestCount }
 import ./layout { Offset }
-import ./state { database, max_ranges, max_ranges_at_once, FileKey, RangeKey, State }
+import ./state { database, max_ranges, max_ranges_at_once, FileKey, RangeKey, Records, State }
+
+// Other writers wait while this many rows of a cleared record are removed.
+const rows_per_sweep = 1000
 
 pub fn add_routes(edit router: http.Router<Text>) {
   router.with(http.Options { max_body: 1 << 20 }, group => {
@@ -15,6 +20,9 @@ pub fn add_routes(edit router: http.Router<Text>) {
 
   router.read("GET /files/:publisher/:name/requests", show)
   router.write("DELETE /files/:publisher/:name/requests", clear)
+  router.background(
+    () => jobs.when_due(database, state => state.records.times(it => it.sweeps), sweep)
+  )
 }
 
 data ReportedRange is Json { start: Offset, end: Offset, count: RequestCount = 1 }
@@ -26,9 +34,10 @@ data Report is Json { ranges: ReportedRanges }
 data Totals is Json { requests: Int, distinct_ranges: Int }
 
 fn totals(state: State, key: FileKey) -> Totals {
+  latest = (key, state.latest_record(key))
   Totals {
-    requests: state.requests.sum_by(it => it.file, key),
-    distinct_ranges: state.requests.count_under(key),
+    requests: state.requests.sum_by(it => it.record, latest),
+    distinct_ranges: state.requests.count_under(latest),
   }
 }
 
@@ -41,19 +50,28 @@ fn report(edge: Edge, request: Request, sent: Report) -> Response {
   })
 }
 
-spec fn recorded(state: State, place: RangeKey) -> Int { state.requests.row(place) else 0 }
-
-// How many requests for one range of one file there are in a report about the file `key`.
-spec fn reported(key: FileKey, ranges: [ReportedRange], place: RangeKey) -> Int {
-  ranges.sum(range => if place == (key, range.start, range.end) { range.count } else { 0 })
+// How many requests for one range there are in a report.
+spec fn reported(ranges: [ReportedRange], start: Offset, end: Offset) -> Int {
+  ranges.sum(range => if range.start == start and range.end == end { range.count } else { 0 })
 }
 
 // If this fails, the change has to be abandoned, since part of the report may have been added.
 fn record(edit state: State, key: FileKey, ranges: [ReportedRange]) {
   // A report adds exactly its counts, and leaves every other range and file alone.
   claim if succeeds {
+    every file: FileKey, start: Offset, end: Offset {
+      state.recorded(file, start, end)
+        == (old state).recorded(file, start, end)
+          + if file == key { reported(ranges, start, end) } else { 0 }
+    }
+  }
+
+  // It only raises counts, and only in a latest record, which is what the store's rules need.
+  claim if succeeds {
     every place: RangeKey {
-      recorded(state, place) == recorded(old state, place) + reported(key, ranges, place)
+      state.requests.row(place) == (old state).requests.row(place)
+        or (place.1 == state.latest_record(place.0)
+          and ((old state).requests.row(place) else 0) < (state.requests.row(place) else 0))
     }
   }
 
@@ -69,8 +87,9 @@ fn record(edit state: State, key: FileKey, ranges: [ReportedRange]) {
   }
 
   if totals(state, key).requests + ranges.sum(range => range.count) > max_requests { fail full() }
+  latest = state.latest_record(key)
   for range in ranges {
-    place = (key, range.start, range.end)
+    place = (key, latest, range.start, range.end)
     state.requests.put(place, (state.requests.get(place) else 0) + range.count)
   }
 
@@ -89,23 +108,40 @@ fn show(operator: Operator, request: Request) -> Totals {
 }
 
 fn clear(operator: Operator, request: Request) -> Response {
-  claim before forget(_, key) { key == operator.key }
+  claim before forget(_, key, _) { key == operator.key }
 
-  database.write(request, operator.by, (state, _) => {
-    forget(edit state, operator.key)
+  database.write(request, operator.by, (state, tx) => {
+    tx.allow_when_full()  // This is how memory is freed.
+    forget(edit state, operator.key, tx.now)
     http.empty(204)
   })
 }
 
-fn forget(edit state: State, key: FileKey) {
+fn forget(edit state: State, key: FileKey, now: Moment) {
   // It clears all of this file's record, and none of another's.
-  claim if succeeds {
-    every place: RangeKey {
-      recorded(state, place) == if place.0 == key { 0 } else { recorded(old state, place) }
+  claim if succeeds and (old state).is_valid() {
+    every file: FileKey, start: Offset, end: Offset {
+      state.recorded(file, start, end)
+        == if file == key { 0 } else { (old state).recorded(file, start, end) }
     }
   }
 
   _ = state.file(key)
-  _ = state.requests.remove_range(:under(key))
+  state.records.put(key, Records { latest: state.latest_record(key) + 1, sweep_at: now })
   state.proposals.remove(key)  // With no requests, any layout would look as good.
+}
+
+// Removes some rows of a file's oldest record, and is due again until only the latest has any.
+fn sweep(edit state: State, edit tx: Tx, key: FileKey) {
+  tx.allow_when_full()
+  var records = state.records.get(key) else panic("a row that's due is there")
+  first_rows = state.requests.all().under(key).limit(1).keys()
+  if first_rows.first() is some((_, oldest, _, _)) and oldest < records.latest {
+    _ = state.requests.remove_range(:under((key, oldest)), rows_per_sweep)
+    records.sweep_at = records.sweep_at.map(due => due + 1ms)
+  } else {
+    records.sweep_at = none
+  }
+
+  state.records.put(key, records)
 }

@@ -46,13 +46,27 @@ pub const max_ranges = 100_000
 // one that needs too much time or memory is refused however often it's tried.
 pub const max_ranges_at_once = 10_000
 
-// A file, and the start and end of a range in it.
-pub type RangeKey = (FileKey, Offset, Offset)
+// A file's records are numbered from 0, and only the latest counts. So clearing one just starts the
+// next, and the old rows are swept away afterward, from `sweep_at` on.
+pub data Records { latest: Size, sweep_at: Moment? }
 
-pub data RequestIndexes { file: store.Index<FileKey> }
+pub data RecordIndexes { sweeps: store.Due }
+
+pub RecordIndexes is store.Indexes<FileKey, Records> {
+  fn add_keys(edit self, _key: FileKey, records: Records) { @sweeps.add(records.sweep_at) }
+}
+
+// A file, the number of one of its records, and the start and end of a range in it.
+pub type RangeKey = (FileKey, Size, Offset, Offset)
+
+fn in_first_record(key: (FileKey, Offset, Offset)) -> RangeKey? { (key.0, 0, key.1, key.2) }
+
+pub data RequestIndexes { record: store.Index<(FileKey, Size)> }
 
 pub RequestIndexes is store.Indexes<RangeKey, RequestCount> {
-  fn add_keys(edit self, key: RangeKey, count: RequestCount) { @file.add_amount(key.0, count) }
+  fn add_keys(edit self, key: RangeKey, count: RequestCount) {
+    @record.add_amount((key.0, key.1), count)
+  }
 }
 
 // A file has at most one proposal. Its id tells it from the one that it replaced.
@@ -60,25 +74,42 @@ pub data Proposal { id: Text, layout: Layout, charge: FetchCharge }
 
 pub type State {
   pub files: store.Table<FileKey, File, store.InMemory, FileIndexes> = store.Table(),
+  pub records: store.Table<FileKey, Records, store.InMemory, RecordIndexes> = store.Table(),
   pub requests: store.Table<RangeKey, RequestCount, store.InMemory, RequestIndexes> = store.Table(),
   pub proposals: store.Table<FileKey, Proposal> = store.Table(),
 }
 
-pub State is store.Tables
+pub State is store.Tables { requests as store.key_version(2, by: in_first_record) }
 
 pub const database = saved_state.Database<State>.new()
 
 // Fails with 404 if there's no such file.
 pub fn State.file(self, key: FileKey) -> File { error.found(@files.get(key)) }
 
+pub fn State.latest_record(self, key: FileKey) -> Size { @records.get(key)?.latest else 0 }
+
+// How many requests are recorded for a range of a file.
+pub spec fn State.recorded(self, key: FileKey, start: Offset, end: Offset) -> Int {
+  @requests.row((key, @latest_record(key), start, end)) else 0
+}
+
+// No record has rows before it's started. `State.rules` keeps this true.
+pub spec fn State.is_valid(self) -> Bool {
+  every place: RangeKey {
+    @requests.row(place) is none or place.1 <= @latest_record(place.0)
+  }
+}
+
+pub proof fn new_state_is_valid() { claim State {}.is_valid() }
+
 pub fn State.demands(self, key: FileKey) -> List<Demand> {
   // It has each range that's recorded for this file, once and with its count, and nothing else.
   claim every demand in result {
-    @requests.row((key, demand.span.start, demand.span.end)) == demand.count
+    @recorded(key, demand.span.start, demand.span.end) == demand.count
   }
 
   claim every start: Offset, end: Offset {
-    if @requests.row((key, start, end)) is not none {
+    if @recorded(key, start, end) > 0 {
       result.any(demand => demand.span.start == start and demand.span.end == end)
     }
   }
@@ -87,15 +118,16 @@ pub fn State.demands(self, key: FileKey) -> List<Demand> {
     every i in 0..j { result[i].span != result[j].span }
   }
 
-  rows = @requests.all().under(key).to_list()
-  prove every row in rows { row.0.0 == key }
-  rows.map((((_, start, end), count)) => Demand { span: Span { start, end }, count })
+  record = @latest_record(key)
+  rows = @requests.all().under((key, record)).to_list()
+  prove every row in rows { row.0.0 == key and row.0.1 == record }
+  rows.map((((_, _, start, end), count)) => Demand { span: Span { start, end }, count })
 }
 
 pub State is saved_state.Stored {
   fn rules(before: State, after: State, edit tx: Tx) {
     // A new table won't compile until it's listed here.
-    State { files, requests, proposals } = after
+    State { files, records, requests, proposals } = after
 
     same_contents = files.all_changes(before.files, (_, old_file, new_file) => {
       was = old_file else return true
@@ -129,24 +161,32 @@ pub State is saved_state.Stored {
       before.proposals.get(key) is some(proposal)
         and proposal.layout == file.history.current.layout
         and before.is_no_dearer(key, proposal)
+        and after.latest_record(key) == before.latest_record(key)
         and requests.all_changes(before.requests, (place, _, _) => place.0 != key)
     })
 
     kept_costs = tx.keeps_rule("a new layout is a proposal that costs no more", only_by_proposal)
     proved require kept_costs
 
-    // The guard reads the index's total, since counting rows would visit all that a change has just
-    // removed, once for each of them. The proof, which never runs, counts the rows.
     counts_stay = requests.all_changes(before.requests, (place, old_count, new_count) => {
-      (old_count else 0) <= (new_count else 0) or requests.sum_by(it => it.file, place.0) == 0
+      (old_count else 0) <= (new_count else 0) or place.1 < after.latest_record(place.0)
     })
 
-    tx.guard_rule("requests are dropped only with the whole record", counts_stay)
+    kept_counts = tx.keeps_rule("requests are dropped only with the whole record", counts_stay)
+    proved require kept_counts
+
+    in_order = records.all_changes(before.records, (key, _, _) => {
+      before.latest_record(key) <= after.latest_record(key)
+    })
+      and requests.all_changes(before.requests, (place, _, new_count) => {
+        new_count is none or place.1 == after.latest_record(place.0)
+      })
+
+    kept_order =
+      tx.keeps_rule("a record starts empty, and never comes back once it's cleared", in_order)
+    proved require kept_order
     if not tx.skips_proof {
-      proved require every place: RangeKey {
-        (before.requests.row(place) else 0) <= (requests.row(place) else 0)
-          or requests.count_in(:under(place.0)) == 0
-      }
+      proved require if before.is_valid() { after.is_valid() }
     }
 
     is_small = (requests.size() - before.requests.size()).abs() <= max_ranges_at_once
@@ -159,10 +199,17 @@ pub State is saved_state.Stored {
     tx.guard_rule("only its publisher adds a file", owner_adds)
 
     edge_records = requests.all_changes(before.requests, (_, _, new_count) => {
-      if new_count is none { access.is_by_operator(tx) } else { access.is_by_edge(tx) }
+      new_count is none or access.is_by_edge(tx)
     })
 
-    tx.guard_rule("only edges record requests, and only operators clear them", edge_records)
+    operator_clears = records.all_changes(before.records, (key, _, _) => {
+      after.latest_record(key) == before.latest_record(key) or access.is_by_operator(tx)
+    })
+
+    tx.guard_rule(
+      "only edges record requests, and only operators clear them",
+      edge_records and operator_clears,
+    )
 
     operator_cuts = files.all_old_rows(before.files, _ => access.is_by_operator(tx))
       and proposals.all_changes(before.proposals, (_, _, _) => access.is_by_operator(tx))

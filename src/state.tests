@@ -76,8 +76,8 @@ test "an announced retirement never moves" {
 // Cutting in half saves 5 on a read of the first half, and costs 1 more on each read of the whole.
 fn state_with_whole_reads(count: RequestCount) -> State {
   var state = state_with()
-  state.requests.put((key, 0, 5), 1)
-  state.requests.put((key, 0, 10), count)
+  state.requests.put((key, 0, 0, 5), 1)
+  state.requests.put((key, 0, 0, 10), count)
   state
 }
 
@@ -111,7 +111,7 @@ test "a new layout has to be the file's proposal" {
 
 test "a change can't both record requests and publish a layout that ignores them" {
   broken = broken_rule(state => {
-    state.requests.put((key, 0, 10), 6)
+    state.requests.put((key, 0, 0, 10), 6)
     publish(edit state)
   }, state_with_whole_reads(5))
 
@@ -120,12 +120,34 @@ test "a change can't both record requests and publish a layout that ignores them
 
 test "requests are dropped only with the whole record" {
   (before, rule) = (state_with_whole_reads(5), "requests are dropped only with the whole record")
-  expect broken_rule(state => state.requests.put((key, 0, 10), 4), before, :edge) == rule
-  expect broken_rule(state => state.requests.remove((key, 0, 10)), before) == rule
+  expect broken_rule(state => state.requests.put((key, 0, 0, 10), 4), before, :edge) == rule
+  expect broken_rule(state => state.requests.remove((key, 0, 0, 10)), before) == rule
+}
+
+fn clear(edit state: State) {
+  state.records.put(key, Records { latest: state.latest_record(key) + 1, sweep_at: none })
+}
+
+test "a change can't both clear the record and publish a layout" {
+  broken = broken_rule(state => {
+    clear(edit state)
+    publish(edit state)
+  }, state_with_whole_reads(5))
+
+  expect broken == is_a_cheaper_proposal
+}
+
+test "a record starts empty, and never comes back once it's cleared" {
+  var before = state_with_whole_reads(5)
+  clear(edit before)
+  rule = "a record starts empty, and never comes back once it's cleared"
+  expect broken_rule(state => state.records.remove(key), before) == rule
+  expect broken_rule(state => state.requests.put((key, each(0, 2), 0, 1), 1), before, :edge) == rule
+  expect broken_rule(state => state.requests.put((key, 1, 0, 1), 1), before, :edge) is none
 }
 
 fn add_ranges(edit state: State, count: Int) {
-  for start in 0..count { state.requests.put((key, start, start + 1), 1) }
+  for start in 0..count { state.requests.put((key, 0, start, start + 1), 1) }
 }
 
 test "a change adds or removes only a few ranges" {
@@ -135,16 +157,16 @@ test "a change adds or removes only a few ranges" {
 
   var before = state_with()
   add_ranges(edit before, count)
+  clear(edit before)
   expect broken_rule(state => { _ = state.requests.remove_range(:under(key)) }, before) == rule
 }
 
 test "only edges record requests, and only operators clear them" {
   (before, by) = (state_with_whole_reads(5), each(Caller.all))
   rule = some("only edges record requests, and only operators clear them")
-  expect broken_rule(state => state.requests.put((key, 0, each(1, 10)), 6), before, by)
+  expect broken_rule(state => state.requests.put((key, 0, 0, each(1, 10)), 6), before, by)
     == if by == :edge { none } else { rule }
-  expect broken_rule(state => { _ = state.requests.remove_range(:under(key)) }, before, by)
-    == if by == :olga { none } else { rule }
+  expect broken_rule(clear, before, by) == if by == :olga { none } else { rule }
 }
 
 test "only operators change layouts and proposals" {

@@ -416,6 +416,24 @@ test "a proposal isn't shown once later requests make it cost more" {
   })
 }
 
+// The slow disk holds the clear back until the planner has read the requests.
+test "a clear that overtakes a proposal leaves none" {
+  with_server(() => {
+    upload_popular_film()
+    set_disk_fault(:slow(2s))
+    (cleared, _) = tasks.all(
+      () => client("olga").delete("{film}/requests"),
+      () => {
+        wait(1s)
+        propose(8, 10)
+      },
+    )
+
+    expect cleared.status() == 204 and recorded_requests() == 0
+    expect client("olga").get("{film}/proposal").status() == 404
+  })
+}
+
 fn publish_by(sender: TestClient, proposal: Reply, seconds: Int) -> Reply {
   approval =
     json.object().put("proposal", proposal.text_at("id")).put("retire_after_seconds", seconds)

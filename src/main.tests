@@ -434,6 +434,32 @@ test "a clear that overtakes a proposal leaves none" {
   })
 }
 
+// Each call starts at its own time, and a slow disk makes them overlap.
+test "however calls overlap, a proposal is cut only where the recorded requests start or end" {
+  starts = each([0, 1, 2], [0, 2, 1], [1, 0, 2], [1, 2, 0], [2, 0, 1], [2, 1, 0])
+  with_server(() => {
+    upload_popular_film()
+    set_disk_fault(:slow(1s))
+    replies = tasks.map_index(3, i => {
+      wait(100ms * starts[i])
+      match i {
+        0 => client("olga").delete("{film}/requests")
+        1 => report([(300, 400, 1)])
+        else => propose(8, 0)
+      }
+    })
+
+    // The record is now empty, or has just the new report.
+    expect replies[0].status() == 204 and replies[1].status() == 200
+    left = client("olga").get("{film}/proposal")
+    if left.status() != 404 {
+      expect recorded_requests() == 1 and left.json_at("boundaries") == "[0,300,400,1000]"
+    }
+
+    expect replies[2].status() is 201 | 409
+  })
+}
+
 fn publish_by(sender: TestClient, proposal: Reply, seconds: Int) -> Reply {
   approval =
     json.object().put("proposal", proposal.text_at("id")).put("retire_after_seconds", seconds)

@@ -88,6 +88,10 @@ pub fn State.file(self, key: FileKey) -> File { error.found(@files.get(key)) }
 
 pub fn State.latest_record(self, key: FileKey) -> Size { @records.get(key)?.latest else 0 }
 
+pub fn State.has_requests(self, key: FileKey) -> Bool {
+  @requests.count_under((key, @latest_record(key))) > 0
+}
+
 // How many requests are recorded for a range of a file.
 pub spec fn State.recorded(self, key: FileKey, start: Offset, end: Offset) -> Int {
   @requests.row((key, @latest_record(key), start, end)) else 0
@@ -167,6 +171,22 @@ pub State is saved_state.Stored {
 
     kept_costs = tx.keeps_rule("a new layout is a proposal that costs no more", only_by_proposal)
     proved require kept_costs
+
+    // On no requests, any layout would pass as no dearer.
+    has_evidence = proposals.all_changes(before.proposals, (key, _, new_proposal) => {
+      new_proposal is none or after.has_requests(key)
+    })
+      and records.all_changes(before.records, (key, _, _) => {
+        after.latest_record(key) == before.latest_record(key) or not proposals.has(key)
+      })
+      and files.all_changes(before.files, (key, old_file, new_file) => {
+        (some(was), some(file)) = (old_file, new_file) else return true
+        file.history.current.layout == was.history.current.layout or before.has_requests(key)
+      })
+
+    kept_evidence =
+      tx.keeps_rule("no layout is proposed or published without requests", has_evidence)
+    proved require kept_evidence
 
     counts_stay = requests.all_changes(before.requests, (place, old_count, new_count) => {
       (old_count else 0) <= (new_count else 0) or place.1 < after.latest_record(place.0)

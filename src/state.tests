@@ -10,10 +10,11 @@ fn cut_at(offset: Offset) -> Layout {
 
 fn proposal_for(layout: Layout) -> Proposal { Proposal { id: "id", layout, charge: 1 } }
 
-// A State with one file, and a proposal to cut that in half.
+// A State with one file, a read of its first half, and a proposal to cut it in half.
 fn state_with(file: File = file_with("first")) -> State {
   var state = State {}
   state.files.insert(key, file)
+  state.requests.insert((key, 0, 0, 5), 1)
   state.proposals.insert(key, proposal_for(cut_at(5)))
   state
 }
@@ -76,7 +77,6 @@ test "an announced retirement never moves" {
 // Cutting in half saves 5 on a read of the first half, and costs 1 more on each read of the whole.
 fn state_with_whole_reads(count: RequestCount) -> State {
   var state = state_with()
-  state.requests.put((key, 0, 0, 5), 1)
   state.requests.put((key, 0, 0, 10), count)
   state
 }
@@ -126,6 +126,7 @@ test "requests are dropped only with the whole record" {
 
 fn clear(edit state: State) {
   state.records.put(key, Records { latest: state.latest_record(key) + 1, sweep_at: none })
+  state.proposals.remove(key)
 }
 
 test "a change can't both clear the record and publish a layout" {
@@ -135,6 +136,17 @@ test "a change can't both clear the record and publish a layout" {
   }, state_with_whole_reads(5))
 
   expect broken == is_a_cheaper_proposal
+}
+
+test "no layout is proposed or published without requests" {
+  rule = "no layout is proposed or published without requests"
+  var cleared = state_with()
+  clear(edit cleared)
+  expect broken_rule(propose_again, cleared) == rule
+
+  propose_again(edit cleared)
+  expect broken_rule(publish, cleared) == rule
+  expect broken_rule(state => state.records.put(key, Records { latest: 1, sweep_at: none })) == rule
 }
 
 test "a record starts empty, and never comes back once it's cleared" {
@@ -155,7 +167,7 @@ test "a change adds or removes only a few ranges" {
   rule = if count > 10_000 { some("a change adds or removes only a few ranges") } else { none }
   expect broken_rule(state => add_ranges(edit state, count), by: :edge) == rule
 
-  var before = state_with()
+  var before = State {}
   add_ranges(edit before, count)
   clear(edit before)
   expect broken_rule(state => { _ = state.requests.remove_range(:under(key)) }, before) == rule

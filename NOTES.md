@@ -31,7 +31,8 @@
 
 ## Other rules
 - Of several cheapest layouts, the one with the fewest segments is proposed.
-- A file with no recorded requests gets no proposal (409 `no_requests`).
+- A file with no recorded requests gets no proposal (409 `no_requests`). Nor does one whose record is
+  cleared while the proposal is being worked out (409 `record_cleared`).
 - A file has one proposal at a time. A new one replaces it, and publishing it or clearing the record
   removes it. Publishing any other id gets 409 `no_such_proposal`.
 - A proposal that saves nothing may be published, unless it is the current layout (409 `unchanged`).

@@ -434,14 +434,15 @@ test "a clear that overtakes a proposal leaves none" {
   })
 }
 
-// Each call starts at its own time, and a slow disk makes them overlap.
+// Each call starts at its own time, and a slow disk makes those that are close overlap.
 test "however calls overlap, a proposal is cut only where the recorded requests start or end" {
   starts = each([0, 1, 2], [0, 2, 1], [1, 0, 2], [1, 2, 0], [2, 0, 1], [2, 1, 0])
+  gap = each(100ms, 700ms, 10s)
   with_server(() => {
     upload_popular_film()
     set_disk_fault(:slow(1s))
     replies = tasks.map_index(3, i => {
-      wait(100ms * starts[i])
+      wait(gap * starts[i])
       match i {
         0 => client("olga").delete("{film}/requests")
         1 => report([(300, 400, 1)])

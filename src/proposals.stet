@@ -44,7 +44,8 @@ spec fn compares(shown: Comparison, state: State, key: FileKey, proposal: Propos
 // reporting, even while the planner runs.
 fn review(state: State, key: FileKey, proposal: Proposal) -> ProposalView {
   claim if succeeds {
-    result.id == proposal.id
+    state.has_requests(key)
+      and result.id == proposal.id
       and result.fetch_charge == proposal.charge
       and result.boundaries == proposal.layout.boundaries
       and compares(result.comparison, state, key, proposal)
@@ -52,6 +53,7 @@ fn review(state: State, key: FileKey, proposal: Proposal) -> ProposalView {
   }
 
   current = state.file(key).history.current.layout
+  if not state.has_requests(key) { fail no_requests() }
   comparison = cost.compare(current, proposal.layout, state.demands(key), proposal.charge)
     else fail error.conflict(
       "the current layout is cheaper on the requests that are now recorded",
@@ -81,16 +83,20 @@ fn propose(operator: Operator, request: Request, terms: Terms) -> Response {
   }
 
   key = operator.key
-  (size, demands) =
-    database.read(request, state => (state.file(key).content.size, state.demands(key)))
-  if demands.is_empty() {
-    fail error.conflict("no requests are recorded for this file", code: "no_requests")
-  }
+  (size, record, demands) = database.read(
+    request,
+    state => (state.file(key).content.size, state.latest_record(key), state.demands(key)),
+  )
+  if demands.is_empty() { fail no_requests() }
 
   layout = request.compute(
     () => planner.cheapest_layout(size, demands, terms.fetch_charge, terms.max_segments)
   )
   database.write(request, operator.by, (state, tx) => {
+    if state.latest_record(key) != record {
+      fail error.conflict("the requests were cleared meanwhile", code: "record_cleared")
+    }
+
     proposal = Proposal { id: tx.new_id(), layout, charge: terms.fetch_charge }
     shown = review(state, key, proposal)
     state.proposals.put(key, proposal)
@@ -125,6 +131,7 @@ fn make_current(edit state: State, key: FileKey, approval: Approval, now: Moment
       and (old state).files.row(key) is some(before)
       and state.files.row(key) is some(after)
       and proposal.id == approval.proposal
+      and (old state).has_requests(key)
       and after.history.current.layout == proposal.layout
       and compares(result.comparison, old state, key, proposal)
       and total_cost(after.history.current.layout, (old state).demands(key), proposal.charge)
@@ -144,10 +151,12 @@ fn make_current(edit state: State, key: FileKey, approval: Approval, now: Moment
       })
   }
 
-  // The file's proposal is accepted if it's new, no dearer, and there's room for the old layout.
+  // The file's proposal is accepted if it's new, no dearer on some requests, and there's room for
+  // the old layout.
   claim if (old state).proposals.row(key) is some(proposal)
       and (old state).files.row(key) is some(file)
       and proposal.id == approval.proposal
+      and (old state).has_requests(key)
       and proposal.layout != file.history.current.layout
       and file.history.retiring.count(older => now < older.retires_at) < max_retiring
       and total_cost(proposal.layout, (old state).demands(key), proposal.charge)
@@ -173,6 +182,10 @@ fn make_current(edit state: State, key: FileKey, approval: Approval, now: Moment
   state.files.put(key, file)
   state.proposals.remove(key)
   Published { number, previous_retires_at: retires_at, comparison }
+}
+
+fn no_requests() -> error.Error {
+  error.conflict("no requests are recorded for this file", code: "no_requests")
 }
 
 fn no_such_proposal() -> error.Error {

@@ -585,6 +585,16 @@ test "whatever fails, a publication happens once, and both layouts are whole" {
   })
 }
 
+test "a proposal that's retried after a clear gets its first reply" {
+  with_server(() => {
+    upload_popular_film()
+    olga = client("olga").with_header("idempotency-key", "key")
+    first = olga.post("{film}/proposal", `{"max_segments":8,"fetch_charge":10}`)
+    _ = client("olga").delete("{film}/requests")
+    expect olga.post("{film}/proposal", `{"max_segments":8,"fetch_charge":10}`).body == first.body
+  })
+}
+
 test "a publisher has at most eight uploads under way" {
   with_server(() => {
     slow = client("ann").with_slow_body(5s)

@@ -595,6 +595,46 @@ test "a proposal that's retried after a clear gets its first reply" {
   })
 }
 
+type Write = report | clear | propose | publish
+
+fn write_with_key(write: Write, key: Int, proposal_id: Str) -> Reply {
+  sender = client(if write is :report { "edge" } else { "olga" })
+    .with_header("idempotency-key", "key-{key}")
+  match write {
+    :report => report_by(sender, [(key, key + 10, 1000)])
+    :clear => sender.delete("{film}/requests")
+    :propose => sender.post("{film}/proposal", `{"max_segments":3,"fetch_charge":1}`)
+    :publish => sender.post("{film}/layouts", json.object().put("proposal", proposal_id).finish())
+  }
+}
+
+fn file_state() -> List<Text> {
+  ["requests", "proposal", "layout"].map(part => client("olga").get("{film}/{part}").body)
+}
+
+test "whatever came after it, a write's repeat gets the first reply and changes nothing" {
+  set_time_limit(2m)
+  writes = [Write.propose, each(Write.all), each(Write.all), each(Write.all)]
+  with_server(() => {
+    upload_popular_film()
+    var proposal_id = "", done = List<(Int, Text, Reply)>()
+    for key, write in writes {
+      reply = write_with_key(write, key, proposal_id)
+      if reply.status() >= 300 { continue }
+      if write is :propose { proposal_id = reply.text_at("id") }
+      done.push((key, proposal_id, reply))
+    }
+
+    before = file_state()
+    for (key, id, first) in done {
+      repeat = write_with_key(writes[key], key, id)
+      expect repeat.status() == first.status() and repeat.body == first.body
+    }
+
+    expect file_state() == before
+  })
+}
+
 test "a publisher has at most eight uploads under way" {
   with_server(() => {
     slow = client("ann").with_slow_body(5s)

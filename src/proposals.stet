@@ -87,12 +87,14 @@ fn propose(operator: Operator, request: Request, terms: Terms) -> Response {
     request,
     state => (state.file(key).content.size, state.latest_record(key), state.demands(key)),
   )
-  if demands.is_empty() { fail no_requests() }
+  planned = request.compute(() => {
+    if demands.is_empty() { return none }
+    some(planner.cheapest_layout(size, demands, terms.fetch_charge, terms.max_segments))
+  })
 
-  layout = request.compute(
-    () => planner.cheapest_layout(size, demands, terms.fetch_charge, terms.max_segments)
-  )
+  // Refusals come inside the write, since a repeat has to get its first reply in place of them.
   database.write(request, operator.by, (state, tx) => {
+    layout = planned else fail no_requests()
     if state.latest_record(key) != record {
       fail error.conflict("the requests were cleared meanwhile", code: "record_cleared")
     }

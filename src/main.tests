@@ -51,6 +51,15 @@ test "a name keeps its first bytes, even after a crash" {
   })
 }
 
+// `curl -C 5 -T film` sends this, to resume an upload that broke off.
+test "the rest of a file isn't taken for all of it" {
+  with_server(() => {
+    resumed = client("ann").with_header("content-range", "bytes 5-9/10").put(film, "56789", :text)
+    expect resumed.status() == 400
+    expect upload("0123456789").status() == 201
+  })
+}
+
 test "only its publisher uploads a file" {
   with_server(() => {
     expect anonymous().put(film, "abc", :text).status() == 401

@@ -5,8 +5,9 @@ import tasks
 import server/access_test { Customer }
 import server/request_search
 import server/scenarios {
-  Reply, TestClient, anonymous, as_user, checkpoint, count_files_containing, kill, power_loss,
-  read_file_bytes, remove_file, set_disk_fault, start, stored_rows, wait, write_file,
+  Reply, TestClient, anonymous, as_user, checkpoint, close, count_files_containing, kill,
+  power_loss, read_file_bytes, remove_file, set_disk_fault, start, stored_rows, wait, write,
+  write_file,
 }
 import server/two_worlds
 
@@ -57,6 +58,26 @@ test "the rest of a file isn't taken for all of it" {
     resumed = client("ann").with_header("content-range", "bytes 5-9/10").put(film, "56789", :text)
     expect resumed.status() == 400
     expect upload("0123456789").status() == 201
+  })
+}
+
+test "however a request shows that it has only part of a file, nothing of it is kept" {
+  rest_of_request = each(
+    "content-length: 12\r\n\r\nhalf a",
+    "transfer-encoding: chunked\r\n\r\n6\r\nhalf a\r\n",
+    "transfer-encoding: chunked\r\n\r\nc\r\nhalf a",
+    "content-length: 6\r\ncontent-range: bytes 0-5/12\r\n\r\nhalf a",
+    "content-length: 6\r\ncontent-range: bytes 0-5/*\r\n\r\nhalf a",
+    "transfer-encoding: chunked\r\ncontent-range: bytes 6-11/12\r\n\r\n6\r\nhalf a\r\n0\r\n\r\n",
+  )
+
+  hangs_up = each(false, true)
+  with_server(() => {
+    head = "PUT {film} HTTP/1.1\r\nhost: localhost\r\nauthorization: Bearer [REDACTED]"
+    _ = write("ann", "{head}\r\n{rest_of_request}", 1s)
+    if hangs_up { close("ann") }
+    wait(2m)
+    expect client("ann").get(film).status() == 404 and count_files_containing("half a") == 0
   })
 }
 
@@ -606,10 +627,10 @@ test "a proposal that's retried after a clear gets its first reply" {
 
 type Write = report | clear | propose | publish
 
-fn write_with_key(write: Write, key: Int, proposal_id: Str) -> Reply {
-  sender = client(if write is :report { "edge" } else { "olga" })
+fn write_with_key(kind: Write, key: Int, proposal_id: Str) -> Reply {
+  sender = client(if kind is :report { "edge" } else { "olga" })
     .with_header("idempotency-key", "key-{key}")
-  match write {
+  match kind {
     :report => report_by(sender, [(key, key + 10, 1000)])
     :clear => sender.delete("{film}/requests")
     :propose => sender.post("{film}/proposal", `{"max_segments":3,"fetch_charge":1}`)
@@ -627,10 +648,10 @@ test "whatever came after it, a write's repeat gets the first reply and changes 
   with_server(() => {
     upload_popular_film()
     var proposal_id = "", done = List<(Int, Text, Reply)>()
-    for key, write in writes {
-      reply = write_with_key(write, key, proposal_id)
+    for key, kind in writes {
+      reply = write_with_key(kind, key, proposal_id)
       if reply.status() >= 300 { continue }
-      if write is :propose { proposal_id = reply.text_at("id") }
+      if kind is :propose { proposal_id = reply.text_at("id") }
       done.push((key, proposal_id, reply))
     }
 

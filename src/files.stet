@@ -71,6 +71,11 @@ fn upload(owner: Owner, edit stream: http.Stream, request: Request) {
     contents.receive returned unused and any save_row(_, _) failed e { e.had_no_effect() }
   }
 
+  // HTTP asks for this refusal (RFC 9110, 14.5), or a part would be stored as the whole.
+  if request.header("content-range") is not none {
+    fail error.bad_request("send the whole file, with no Content-Range", code: "partial_upload")
+  }
+
   received =
     slots.try_run(uploads_at_once, owner.by.id, () => contents.receive(request, edit stream))
   content = received

@@ -15,6 +15,13 @@ fn path_of(id: Str) -> Path { "{folder()}/{id}" }
 
 // Saves the request's body. The route's `max_body` has to keep it within `max_file_size`.
 pub fn receive(request: http.Request, edit stream: http.Stream) -> Content {
+  // It writes one file, under the id that it returns, and removes none.
+  claim never uses files except [io.save_with]
+  claim io.save_with.calls.size <= 1
+  claim if succeeds {
+    any io.save_with(path, _, _) returned _ { path_of(result.id) returned path }
+  }
+
   id = codec.hex(Random.bytes(16))
   var hash = sha256.Sha256.new()
   io.save_with(path_of(id), add => stream.each_chunk(request, chunk => {

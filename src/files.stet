@@ -71,6 +71,11 @@ fn upload(owner: Owner, edit stream: http.Stream, request: Request) {
     contents.receive returned unused and any save_row(_, _) failed e { e.had_no_effect() }
   }
 
+  // It answers only once a row has been saved, in this owner's name, for what it received.
+  claim before http.Stream.send(_, _) {
+    any save_row(by, saved) returned _ { by.key == owner.key and contents.receive returned saved }
+  }
+
   // HTTP asks for this refusal (RFC 9110, 14.5), or a part would be stored as the whole.
   if request.header("content-range") is not none {
     fail error.bad_request("send the whole file, with no Content-Range", code: "partial_upload")

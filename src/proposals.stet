@@ -107,6 +107,9 @@ fn propose(operator: Operator, request: Request, terms: Terms) -> Response {
 }
 
 fn show(operator: Operator, request: Request) -> ProposalView {
+  claim before review(_, key, _) { key == operator.key }
+  claim if succeeds { review returned result }
+
   database.read(
     request,
     state => review(state, operator.key, error.found(state.proposals.get(operator.key))),
@@ -120,6 +123,8 @@ data Approval is Json { proposal: Text, retire_after_seconds: NoticeSeconds = 86
 data Published is Json { number: Int, previous_retires_at: Moment, comparison: Comparison }
 
 fn publish(operator: Operator, request: Request, approval: Approval) -> Response {
+  claim before make_current(_, key, given, _) { key == operator.key and given == approval }
+
   database.write(request, operator.by, (state, tx) => {
     http.json_of(201, make_current(edit state, operator.key, approval, tx.now))
   })

@@ -6,8 +6,8 @@ import server/access_test { Customer }
 import server/request_search
 import server/scenarios {
   Reply, TestClient, anonymous, as_user, checkpoint, close, count_files_containing, kill,
-  power_loss, read_file_bytes, remove_file, set_disk_fault, start, stored_rows, wait, write,
-  write_file,
+  move_clock, power_loss, read_file_bytes, remove_file, set_disk_fault, start, stored_rows, wait,
+  write, write_file,
 }
 import server/two_worlds
 
@@ -184,6 +184,17 @@ test "whatever fails, uploading the same bytes again doesn't lose them" {
   })
 }
 
+test "whatever fails, an upload's copy that's left without a row is logged at the next start" {
+  with_server(() => {
+    _ = simulate(() => upload("the whole film"))
+    kill()
+    since = checkpoint()
+    start([])
+    unused = count_files_containing("the whole film") - stored_rows("files").size
+    expect unused == if since.was_logged("no row refers to") { 1 } else { 0 }
+  })
+}
+
 // Fetches each segment that a layout lists, as an edge would, and joins them.
 fn fetch_all(layout: Reply) -> List<u8> {
   var joined = List<u8>()
@@ -305,7 +316,7 @@ test "a record that's longer than any report is cleared at once" {
     expect client("olga").delete("{film}/requests").status() == 204
     expect recorded_requests() == 0
 
-    // Its rows are swept even if the server stops first, and those of the next record are left.
+    // Its rows are swept away, and those of the next record are left.
     expect report([(0, 1, 7)]).int_at("requests") == 7
     kill()
     start([])
@@ -369,6 +380,16 @@ test "whatever fails, reports that are sent together and retried each count once
 
     for i in 0..3 { expect report_with_key(i).status() == 200 }
     expect recorded_requests() == 3
+  })
+}
+
+test "a report's idempotency key lasts for a day" {
+  (later, count) = each((23h, 1), (25h, 2))
+  with_server(() => {
+    _ = upload("0123456789")
+    _ = report_with_key(0)
+    move_clock(later)
+    expect report_with_key(0).status() == 200 and recorded_requests() == count
   })
 }
 

@@ -12,9 +12,22 @@
   about older segments. So neither is offered, and a new version takes a new name.
 - **Should a segment have a largest size?** The spec gives none, so a long stretch that nobody has
   read becomes one long segment.
-- **Who removes stored bytes that no row refers to?** The server can't tell an upload that crashed
-  just before its row was saved from one whose row is in a store that hasn't been restored yet. So it
-  keeps both, and each start logs their paths for whoever runs it to remove.
+- **Who removes stored bytes that no row refers to?** A crash or a disk error at the end of an upload
+  can leave them, outside any quota. A start can't tell those from a file whose row is in a store that
+  hasn't been restored yet. So it keeps both, and logs their paths for whoever runs it to remove.
+- **Should the server refuse to start with files but no store?** Today it does so only with
+  `DATA_THERE=1`. Otherwise it starts empty, and a name can be given other bytes under addresses that
+  edges have cached. Always refusing would make someone clear DATA/contents to start afresh.
+- **Should bytes be checked as they're served?** A stored copy that's damaged but has the right size
+  is served, and edges keep it. Catching that takes a stored hash for each block, and hashing each read.
+- **How often does an edge report?** Each has 100,000 idempotency keys a day, about one report a second
+  for all files together, and then gets 429 for a report with a key. Each further key would take about
+  400 bytes of memory for a day. A report that covered many files would need fewer.
+- **How many files have long records at once?** Only memory limits that. A full record takes 4 to
+  25 MB, by the length of its names. Once memory is full, reports get 507, and so may other writes,
+  until an operator clears some records. The alternative is to keep records on disk, or to age them out.
+- **Should an upload's `Content-Encoding` be undone?** The body is stored as it's sent and the header
+  is dropped, so a gzipped body becomes a gzipped file. It could be unpacked or refused instead.
 
 ## Rules that must always hold
 1. The segments of any layout, joined in order, are exactly the file that I uploaded.
@@ -24,8 +37,8 @@
    time never moves.
 4. A proposal is the cheapest layout within my segment limit, and is cut only at observed endpoints.
 5. An upload, a report or a publication that was acknowledged survives a crash, and a report that's
-   retried under its idempotency key counts once. A start never removes an acknowledged upload's
-   bytes, even if the store is missing or older.
+   retried under its idempotency key within a day counts once. A start never removes an acknowledged
+   upload's bytes, even if the store is missing or older.
 6. Only I upload under my name, and no other publisher sees my files. Only edges report requests,
    and only operators change layouts.
 

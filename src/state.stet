@@ -89,6 +89,8 @@ pub fn State.file(self, key: FileKey) -> File { error.found(@files.get(key)) }
 pub fn State.latest_record(self, key: FileKey) -> Size { @records.get(key)?.latest else 0 }
 
 pub fn State.has_requests(self, key: FileKey) -> Bool {
+  claim result == any start: Offset, end: Offset { @recorded(key, start, end) > 0 }
+
   @requests.count_under((key, @latest_record(key))) > 0
 }
 

@@ -190,7 +190,10 @@ test "whatever fails, an upload's copy that's left without a row is logged at th
     kill()
     since = checkpoint()
     start([])
-    unused = count_files_containing("the whole film") - stored_rows("files").size
+
+    // The retry syncs the folder, or the count would include unfinished saves that were removed.
+    expect upload("the whole film").status() is 200 | 201
+    unused = count_files_containing("the whole film") - 1
     expect unused == if since.was_logged("no row refers to") { 1 } else { 0 }
   })
 }

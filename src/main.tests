@@ -157,7 +157,7 @@ test "a start with no store, or an older one, keeps the bytes of every acknowled
 test "uploading the same bytes again mends a stored copy that's missing or damaged" {
   with_server(() => {
     _ = upload("the whole film")
-    path = "data/contents/{stored_id()}"
+    path = stored_path()
     match each(none, some("the whole"), some("the wrong film")) {
       some(damaged) => write_file(path, damaged)
       none => remove_file(path)
@@ -171,9 +171,9 @@ test "uploading the same bytes again mends a stored copy that's missing or damag
   })
 }
 
-// The name on disk of the only file's bytes.
-fn stored_id() -> Text {
-  json.parse(stored_rows("files")[0].value).at("content").at("id").text()
+// Where the only file's bytes are.
+fn stored_path() -> Text {
+  "data/contents/{json.parse(stored_rows("files")[0].value).at("content").at("id").text()}"
 }
 
 test "whatever fails, uploading the same bytes again doesn't lose them" {
@@ -591,8 +591,69 @@ test "no segment is sent from a stored copy of the wrong size" {
   with_server(() => {
     upload_popular_film()
     _ = publish(propose(3, 10))
-    write_file("data/contents/{stored_id()}", sample_bytes(each(999, 1001)))
+    write_file(stored_path(), sample_bytes(each(999, 1001)))
     expect client("edge").get("{film}/segments/0/100").status() == 500
+  })
+}
+
+fn with_byte_changed(take bytes: List<u8>, at: Int) -> List<u8> {
+  bytes[at] ^= 1
+  bytes
+}
+
+fn read_part(part: Str, range: Str = "") -> Reply {
+  client("edge").with_header("range", range).get("{film}/{part}")
+}
+
+fn has_all_of(reply: Reply, wanted: [u8]) -> Bool {
+  reply.end is :status(200 | 206) and reply.bytes() == wanted
+}
+
+// Whether the read got a 500 that isn't for keeping, or was broken off with no wrong byte sent.
+fn stops_short_of(reply: Reply, wanted: [u8]) -> Bool {
+  match reply.end {
+    :status(500) => not reply.contains("immutable")
+    :truncated => {
+      arrived = reply.bytes()
+      arrived.size < wanted.size
+        and wanted.starts_with(arrived)
+        and reply.header("content-length") == "{wanted.size}"
+    }
+    else => false
+  }
+}
+
+test "a changed byte is never sent, the rest is still served, and an upload mends it" {
+  set_time_limit(2m)
+  with_server(() => {
+    bytes = sample_bytes(12 << 20)
+    (middle, its_bytes) = ("segments/4194304/8388608", bytes[4 << 20..8 << 20])
+    expect upload(bytes).status() == 201 and fetch_all(current_layout()) == bytes
+
+    write_file(stored_path(), with_byte_changed(bytes, 6 << 20))
+    for restarts in [false, true] {
+      if restarts { start([]) }
+      since = checkpoint()
+      expect has_all_of(read_part("segments/0/4194304"), bytes[..4 << 20])
+      expect has_all_of(read_part("segments/8388608/12582912"), bytes[8 << 20..])
+      expect stops_short_of(read_part(middle), its_bytes)
+      expect stops_short_of(read_part("content"), bytes)
+      expect read_part(middle, "bytes=2097152-2097152").status() == 500
+      expect since.was_logged("ann/film")
+    }
+
+    expect upload(bytes).status() == 200
+    expect fetch_all(current_layout()) == bytes and has_all_of(read_part("content"), bytes)
+    expect has_all_of(read_part(middle, "bytes=2097152-2097152"), [bytes[6 << 20]])
+  })
+}
+
+test "a changed byte isn't sent in a segment of either a new or a retiring layout" {
+  with_server(() => {
+    upload_popular_film()
+    expect publish(propose(2, 10)).status() == 201
+    write_file(stored_path(), with_byte_changed(sample_bytes(1000), 999))
+    expect read_part(each("segments/100/1000", "segments/0/1000")).status() == 500
   })
 }
 

@@ -657,6 +657,80 @@ test "a changed byte isn't sent in a segment of either a new or a retiring layou
   })
 }
 
+type Damage = changed | zeroed | overwritten_by_start | shifted | cut_short | grown
+
+fn damaged(take bytes: List<u8>, damage: Damage, at: Int) -> List<u8> {
+  stretch = min(1 << 20, bytes.size - at)
+  match damage {
+    :changed => return with_byte_changed(bytes, at)
+    :zeroed => for i in 0..stretch { bytes[at + i] = 0 }
+    :overwritten_by_start => for i in reverse 0..stretch { bytes[at + i] = bytes[i] }
+    :shifted => bytes.insert(at, 0)
+    :cut_short => bytes.truncate(at)
+    :grown => bytes.push(0)
+  }
+
+  bytes
+}
+
+// The part of a file that's within 1 MiB of the bytes from `start` up to `end`.
+fn around(file: [u8], start: Int, end: Int) -> [u8] {
+  file.first_items(end + (1 << 20))
+      .slice(max(start - (1 << 20), 0), min(end + (1 << 20), file.size))
+    else []
+}
+
+// Draws a range of up to `size` bytes, with lengths of every order of magnitude.
+fn draw_range(edit rng: random.Rng, size: Int) -> (Int, Int) {
+  first = rng.below(size)
+  (first, min(first + 1 + rng.below(1 << rng.below(22)), size))
+}
+
+test "whatever the damage, a read has only right bytes, and all of them if it's 1 MiB clear" {
+  set_time_limit(2m)
+  (damage, size) = (each(Damage.all), each(3 << 20, (3 << 20) + 12_345))
+  with_server(() => {
+    bytes = sample_bytes(size)
+    _ = upload(bytes)
+    _ = report([(0, 100, 1), (1_500_001, 2_000_003, 1), (size - 1, size, 1)])
+    expect publish(propose(5, 0)).status() == 201
+
+    var rng = random.new(u64(Int(damage))), parts: List<(Text, Int, Int)> = [("content", 0, size)]
+    for (start, end) in [
+      (0, size),
+      (0, 100),
+      (100, 1_500_001),
+      (1_500_001, 2_000_003),
+      (2_000_003, size - 1),
+      (size - 1, size),
+    ] {
+      parts.push(("segments/{start}/{end}", start, end))
+    }
+
+    for at in [0, 1 << 20, rng.below(size), size - 1] {
+      stored = damaged(bytes, damage, at)
+      write_file(stored_path(), stored)
+      for (part, start, end) in parts {
+        for is_whole in [true, false, false] {
+          (first, upto) = if is_whole {
+            (0, end - start)
+          } else {
+            draw_range(edit rng, end - start)
+          }
+
+          since = checkpoint()
+          reply = read_part(part, if is_whole { "" } else { "bytes={first}-{upto - 1}" })
+          (from, to) = (start + first, start + upto)
+          if has_all_of(reply, bytes[from..to]) { continue }
+
+          expect stops_short_of(reply, bytes[from..to]) and since.was_logged("ann/film")
+          expect around(stored, from, to) != around(bytes, from, to)
+        }
+      }
+    }
+  })
+}
+
 test "only the latest proposal is published, by an operator, while it's no dearer" {
   with_server(() => {
     upload_popular_film()

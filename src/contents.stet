@@ -6,6 +6,7 @@ import file_changes
 import io
 import sha256
 import server/http
+import ./blocks { Hashes }
 import ./layout { Offset }
 import ./state { database, Content }
 
@@ -13,23 +14,27 @@ fn folder() -> Path { "{database.upload_folder().path}/contents" }
 
 fn path_of(id: Str) -> Path { "{folder()}/{id}" }
 
+pub data Upload { content: Content, hashes: Hashes }
+
 // Saves the request's body. The route's `max_body` has to keep it within `max_file_size`.
-pub fn receive(request: http.Request, edit stream: http.Stream) -> Content {
+pub fn receive(request: http.Request, edit stream: http.Stream) -> Upload {
   // It writes one file, under the id that it returns, and removes none.
   claim never uses files except [io.save_with]
   claim io.save_with.calls.size <= 1
   claim if succeeds {
-    any io.save_with(path, _, _) returned _ { path_of(result.id) returned path }
+    any io.save_with(path, _, _) returned _ { path_of(result.content.id) returned path }
   }
 
   id = codec.hex(Random.bytes(16))
-  var hash = sha256.Sha256.new()
+  var hash = sha256.Sha256.new(), hasher = blocks.Hasher()
   io.save_with(path_of(id), add => stream.each_chunk(request, chunk => {
     hash.add(chunk)
+    hasher.add(chunk)
     add(chunk)
   }))
 
-  Content { id, size: hash.size(), sha256: codec.hex(hash.digest()) }
+  content = Content { id, size: hash.size(), sha256: codec.hex(hash.digest()) }
+  Upload { content, hashes: hasher.finish() }
 }
 
 // Removes an upload that was never given a row. If that fails, each start logs it.

@@ -5,7 +5,7 @@ import server/http { Request, SignedIn }
 import server/slots
 import server/verbs { Verbs }
 import ./access { Owner, Reader }
-import ./contents
+import ./contents { Upload }
 import ./layout { max_file_size }
 import ./state { database, Content, File, FileKey, State }
 
@@ -68,7 +68,8 @@ fn download(reader: Reader, edit stream: http.Stream, request: Request) {
 fn upload(owner: Owner, edit stream: http.Stream, request: Request) {
   // It removes only the copy that it has just received, and only if no row was saved for that.
   claim before contents.discard(unused) {
-    contents.receive returned unused and any save_row(_, _) failed e { e.had_no_effect() }
+    (any contents.receive(_, _) returned arrived { arrived.content == unused })
+      and any save_row(_, _) failed e { e.had_no_effect() }
   }
 
   // It answers only once a row has been saved, in this owner's name, for what it received.
@@ -83,10 +84,11 @@ fn upload(owner: Owner, edit stream: http.Stream, request: Request) {
 
   received =
     slots.try_run(uploads_at_once, owner.by.id, () => contents.receive(request, edit stream))
-  content = received
+  arrived = received
     else fail error.new(429, "you have too many uploads under way", code: "too_many_uploads")
 
-  stored = save_row(owner, content) catch e {
+  content = arrived.content
+  stored = save_row(owner, arrived) catch e {
     if e.had_no_effect() { contents.discard(content) }
     fail e
   }
@@ -97,24 +99,34 @@ fn upload(owner: Owner, edit stream: http.Stream, request: Request) {
 }
 
 // An idempotency key would be compared without the body. A repeat is told by its hash instead.
-fn save_row(owner: Owner, content: Content) -> Content {
-  database.change(owner.by, (state, _) => add_file(edit state, owner.key, content))
+fn save_row(owner: Owner, arrived: Upload) -> Content {
+  database.change(owner.by, (state, _) => add_file(edit state, owner.key, arrived))
 }
 
 // Returns what the name now refers to, which is an earlier upload if that had the same bytes.
-fn add_file(edit state: State, key: FileKey, content: Content) -> Content {
+fn add_file(edit state: State, key: FileKey, arrived: Upload) -> Content {
   claim if succeeds {
-    state.files.row(key)?.content == result and result.sha256 == content.sha256
+    state.files.row(key)?.content == result and result.sha256 == arrived.content.sha256
   }
 
-  claim if succeeds and (old state).files.row(key) is none { result == content }
+  claim if succeeds and (old state).files.row(key) is none { result == arrived.content }
 
+  // From now on the file is checked, against this upload if it wasn't already.
+  claim if succeeds {
+    state.hashes.row(key) == ((old state).hashes.row(key) else arrived.hashes)
+  }
+
+  content = arrived.content
   if state.files.get(key) is some(file) {
-    if file.content.sha256 == content.sha256 { return file.content }
-    fail error.conflict(
-      "that name has other bytes, and a file is never replaced",
-      code: "name_taken",
-    )
+    if file.content.sha256 != content.sha256 {
+      fail error.conflict(
+        "that name has other bytes, and a file is never replaced",
+        code: "name_taken",
+      )
+    }
+
+    if not state.hashes.has(key) { state.hashes.insert(key, arrived.hashes) }
+    return file.content
   }
 
   if state.files.count_by(it => it.publisher, key.publisher) >= max_files_per_publisher
@@ -124,5 +136,6 @@ fn add_file(edit state: State, key: FileKey, content: Content) -> Content {
   }
 
   state.files.insert(key, File(content))
+  state.hashes.insert(key, arrived.hashes)
   content
 }

@@ -3,6 +3,7 @@ import error
 import server/saved_state { Tx }
 import server/store
 import ./access
+import ./blocks { Hashes }
 import ./cost { cost_of, total_cost, Demand, FetchCharge, RequestCount }
 import ./history { History }
 import ./layout { Layout, Offset, Span }
@@ -74,6 +75,8 @@ pub data Proposal { id: Text, layout: Layout, charge: FetchCharge }
 
 pub type State {
   pub files: store.Table<FileKey, File, store.InMemory, FileIndexes> = store.Table(),
+  // A file that was stored before hashes were kept has none, until it's uploaded again.
+  pub hashes: store.Table<FileKey, Hashes> = store.Table(),
   pub records: store.Table<FileKey, Records, store.InMemory, RecordIndexes> = store.Table(),
   pub requests: store.Table<RangeKey, RequestCount, store.InMemory, RequestIndexes> = store.Table(),
   pub proposals: store.Table<FileKey, Proposal> = store.Table(),
@@ -133,7 +136,7 @@ pub fn State.demands(self, key: FileKey) -> List<Demand> {
 pub State is saved_state.Stored {
   fn rules(before: State, after: State, edit tx: Tx) {
     // A new table won't compile until it's listed here.
-    State { files, records, requests, proposals } = after
+    State { files, hashes, records, requests, proposals } = after
 
     same_contents = files.all_changes(before.files, (_, old_file, new_file) => {
       was = old_file else return true
@@ -142,6 +145,16 @@ pub State is saved_state.Stored {
 
     kept_contents = tx.keeps_rule("a file is never replaced or removed", same_contents)
     proved require kept_contents
+
+    stay_checked = files.all_changes(before.files, (key, old_file, _) => {
+      old_file is not none or hashes.has(key)
+    })
+      and hashes.all_changes(before.hashes, (key, old_hashes, _) => {
+        old_hashes is none and files.has(key)
+      })
+
+    kept_hashes = tx.keeps_rule("a new file has hashes, and hashes never change", stay_checked)
+    proved require kept_hashes
 
     promises_stand = files.all_changes(before.files, (_, old_file, new_file) => {
       (some(was), some(file)) = (old_file, new_file) else return true
@@ -216,7 +229,7 @@ pub State is saved_state.Stored {
 
     owner_adds = files.all_changes(before.files, (key, old_file, _) => {
       old_file is not none or access.is_by_owner(tx, key)
-    })
+    }) and hashes.all_changes(before.hashes, (key, _, _) => access.is_by_owner(tx, key))
 
     tx.guard_rule("only its publisher adds a file", owner_adds)
 

@@ -6,9 +6,9 @@ import file_changes
 import io
 import sha256
 import server/http
-import ./blocks { Hashes }
+import ./blocks { block_size, Hashes }
 import ./layout { Offset }
-import ./state { database, Content }
+import ./state { database, Content, FileKey, State }
 
 fn folder() -> Path { "{database.upload_folder().path}/contents" }
 
@@ -72,24 +72,33 @@ pub fn prepare(known_ids: Set<Text>) {
 }
 
 // Sends the bytes from `start` up to `end` as a resource of their own, in which the client may ask
-// for a range.
+// for a range. `content` is that of the file with this key.
 pub fn send(
   request: http.Request,
   edit stream: http.Stream,
+  key: FileKey,
   content: Content,
   start: Offset,
   end: Offset,
 ) {
   require start <= end <= content.size
 
-  // It reads this content's own file, once, and only if that has the right size.
-  claim never uses files except [io.open, io.File.size, io.File.read_with]
+  // It reads this content's own file, once, and checks it if the store has hashes for this key.
+  claim never uses files except [io.open, io.File.size, add_stored]
+  claim never uses http.BodyWriter.add except [add_stored]
   claim before io.open(path) { path_of(content.id) returned path }
-  claim io.File.read_with.calls.size <= 1
-  claim before io.File.read_with(_, _, _, _) { io.File.size returned content.size }
+  claim add_stored.calls.size <= 1
+  claim before add_stored(_, _, hashes, _, _) {
+    any State.hashes_of(_, found) returned stored { found == key and hashes == stored }
+  }
+
+  // It reads a copy that has no hashes only if that has the right size.
+  claim before add_stored(_, _, hashes, _, _) {
+    hashes is not none or io.File.size returned content.size
+  }
 
   // It reads all of the span, or else the range that was asked for, counting from the span's start.
-  claim before io.File.read_with(_, at, count, _) {
+  claim before add_stored(_, _, _, at, count) {
     last http.Request.check_preconditions returned wanted and match wanted {
       :full => at == start and count == end - start
       :partial(from, to) => at == start + from and count == to - from
@@ -99,7 +108,7 @@ pub fn send(
 
   // The headers describe what's read, which never runs past the span.
   claim before http.Request.check_preconditions(_, version) { version?.size == end - start }
-  claim before io.File.read_with(_, at, count, _) {
+  claim before add_stored(_, _, _, at, count) {
     start <= at
       and at + count <= end
       and (http.BodyWriter.set_length(_, count) called
@@ -116,17 +125,101 @@ pub fn send(
     :precondition_failed | :unsatisfiable => return stream.send(wanted.empty_response(version))
   }
 
-  file = io.open(path_of(content.id))
-  if file.size() != content.size { fail error.other("a stored file has the wrong size") }
-
+  // A checked copy that's been cut or added to is still good away from its end.
+  hashes = database.state().hashes_of(key)
+  needs_right_size = hashes is none or content.size - (start + upto) < block_size
   head = http.bytes(200, "application/octet-stream", [])
     .header("etag", version.etag())
     .header("accept-ranges", "bytes")
 
-  stream.send_with(cacheable(head), body => {
-    if wanted is :full { body.set_length(size) } else { body.set_range(first, upto, size) }
-    file.read_with(at: start + first, max_bytes: upto - first, chunk => body.add(chunk))
+  logging_damage(key, content, () => {
+    file = io.open(path_of(content.id))
+    if needs_right_size and file.size() != content.size { fail Damage.wrong_size }
+
+    stream.send_with(cacheable(head), body => {
+      if wanted is :full { body.set_length(size) } else { body.set_range(first, upto, size) }
+      add_stored(edit body, file, hashes, start + first, upto - first)
+    })
   })
+}
+
+type Damage = wrong_size | wrong_block(start: Int)
+
+// Adds `count` of a stored copy's bytes to the body, from `at` on.
+fn add_stored(
+  edit body: http.BodyWriter,
+  file: io.File,
+  hashes: Hashes?,
+  at: Offset,
+  count: Offset,
+) {
+  // A file that has no hashes is read as it is.
+  claim never uses files except [io.File.read_with, read_block]
+  claim io.File.read_with.calls.size <= 1
+  claim before io.File.read_with(_, from, size, _) {
+    hashes is none and from == at and size == count
+  }
+
+  // In any other, what's added is the wanted part of each block in turn, as it was when its hash
+  // matched the one for that place in the file.
+  claim before http.BodyWriter.add(_, bytes) {
+    hashes is none
+      or last read_block(_, _, _) returned block and {
+        index = at / block_size + http.BodyWriter.add.calls.size
+        (from, to) = (at - index * block_size, at + count - index * block_size)
+        hashes?.get(index) == blocks.hash_of(block)
+          and block.slice(max(from, 0), min(to, block_size)) == bytes
+      }
+  }
+
+  claim if succeeds and hashes is not none {
+    (at / block_size + http.BodyWriter.add.calls.size) * block_size >= at + count
+  }
+
+  expected = hashes else return file.read_with(at, count, chunk => body.add(chunk))
+  for index in at / block_size..(at + count).ceil_div(block_size) {
+    invariant index == at / block_size + http.BodyWriter.add.calls.size
+
+    block = read_block(file, expected, index)
+    block_start = index * block_size
+    body.add(block[max(at - block_start, 0)..min(at + count - block_start, block_size)])
+  }
+}
+
+fn read_block(file: io.File, hashes: Hashes, index: Size) -> List<u8> {
+  claim if succeeds { blocks.hash_of(result) == hashes[index] }
+
+  var block = List.filled(block_size, u8(0))
+  size = file.read_at(index * block_size, edit block)
+  block.truncate(size)
+  if blocks.hash_of(block) != hashes[index] { fail Damage.wrong_block(index * block_size) }
+  block
+}
+
+// The server logs only some of the failures that repeat, so each of these gets a line of its own.
+fn logging_damage(
+  key: FileKey,
+  content: Content,
+  read: fn() fails Damage | io.Error | error.Error,
+) {
+  read() catch e {
+    match e {
+      Damage(damage) => {
+        Log.line(
+          "the stored copy of {key.publisher}/{key.name} is damaged, at {path_of(content.id)}: {damage}"
+        )
+        fail error.other("a stored copy is damaged")
+      }
+      io.Error(failure) => {
+        if failure.reason is not :canceled {
+          Log.line("couldn't read {key.publisher}/{key.name}: {failure}")
+        }
+
+        fail failure
+      }
+      error.Error(failure) => fail failure
+    }
+  }
 }
 
 // An address never has other bytes. It's private because a cache that doesn't check tokens mustn't

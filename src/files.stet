@@ -55,14 +55,15 @@ fn show(reader: Reader, request: Request) -> FileView {
 }
 
 fn download(reader: Reader, edit stream: http.Stream, request: Request) {
-  claim before contents.send(_, _, content, start, end) {
-    start == 0
+  claim before contents.send(_, _, sent, content, start, end) {
+    sent == reader.key
+      and start == 0
       and end == content.size
       and any State.file(_, key) returned file { key == reader.key and content == file.content }
   }
 
   content = database.read(request, state => state.file(reader.key).content)
-  contents.send(request, edit stream, content, 0, content.size)
+  contents.send(request, edit stream, reader.key, content, 0, content.size)
 }
 
 fn upload(owner: Owner, edit stream: http.Stream, request: Request) {

@@ -8,6 +8,7 @@ import server/config
 import server/http
 import server/saved_state
 import ./access
+import ./blocks
 import ./contents
 import ./files
 import ./proposals
@@ -42,7 +43,12 @@ fn main() {
   system.private_file_modes()  // so that this machine's other users can't read what it saves
   host = settings.host("HOST") else "127.0.0.1"
   port = settings.port("PORT") else 8080
-  http_config = http.Config { max_body: 65_536, logged_params: ["publisher", "name"] }
+  http_config = http.Config {
+    max_body: 65_536,
+    logged_params: ["publisher", "name"],
+    // A slow download holds the block that it has checked, as well as what's waiting to be sent.
+    expected_memory_per_long_call: blocks.block_size + 65_536,
+  }
 
   // Check the settings first, since opening the data may upgrade it, and that can't be undone.
   http_config.validate(host)

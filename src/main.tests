@@ -609,15 +609,20 @@ fn has_all_of(reply: Reply, wanted: [u8]) -> Bool {
   reply.end is :status(200 | 206) and reply.bytes() == wanted
 }
 
+// `Reply.bytes` refuses a reply that was broken off.
+fn arrived_in(reply: Reply) -> [u8] {
+  if reply.binary.is_empty() { reply.body.bytes } else { reply.binary }
+}
+
 // Whether the read got a 500 that isn't for keeping, or was broken off with no wrong byte sent.
 fn stops_short_of(reply: Reply, wanted: [u8]) -> Bool {
   match reply.end {
     :status(500) => not reply.contains("immutable")
     :truncated => {
-      arrived = reply.bytes()
+      arrived = arrived_in(reply)
       arrived.size < wanted.size
         and wanted.starts_with(arrived)
-        and reply.header("content-length") == "{wanted.size}"
+        and reply.header_text.lines().has("content-length: {wanted.size}")
     }
     else => false
   }
@@ -654,6 +659,66 @@ test "a changed byte isn't sent in a segment of either a new or a retiring layou
     expect publish(propose(2, 10)).status() == 201
     write_file(stored_path(), with_byte_changed(sample_bytes(1000), 999))
     expect read_part(each("segments/100/1000", "segments/0/1000")).status() == 500
+  })
+}
+
+test "a stored copy that's missing gets 503, and is logged by name" {
+  with_server(() => {
+    _ = upload("the whole film")
+    remove_file(stored_path())
+    since = checkpoint()
+    expect read_part("content").status() == 503 and since.was_logged("ann/film")
+  })
+}
+
+// The last version that kept no hashes wrote this store, on being sent `old_film` as ann/film.
+const store_without_hashes = embed "../test/store_without_hashes/"
+
+fn old_film() -> List<u8> { List.filled_by(5 << 20, i => u8(i % 251)) }
+
+fn start_on_old_data() {
+  restore_store(store_without_hashes.map(((name, bytes)) => ("data/{name}", copy bytes)))
+  write_file(stored_path(), old_film())
+}
+
+test "a file from before hashes were kept is served, and is checked once it's uploaded again" {
+  with_server(() => {
+    start_on_old_data()
+    expect current_layout().int_at("segments.size") == 2
+    expect fetch_all(current_layout()) == old_film()
+    expect read_part("segments/4194304/5242880", "bytes=5-9").bytes()
+      == old_film()[4194309..4194314]
+
+    // An upload that's refused mustn't leave its hashes.
+    expect upload(with_byte_changed(old_film(), 0)).status() == 409
+    expect fetch_all(current_layout()) == old_film()
+
+    expect upload(old_film()).status() == 200 and fetch_all(current_layout()) == old_film()
+    write_file(stored_path(), with_byte_changed(old_film(), 0))
+    expect read_part("segments/0/4194304").status() == 500
+  })
+}
+
+test "no part of a file without hashes is sent from a copy of the wrong size" {
+  with_server(() => {
+    start_on_old_data()
+    write_file(stored_path(), damaged(old_film(), each(Damage.cut_short, Damage.grown), 4_500_000))
+    since = checkpoint()
+    expect read_part("content", "bytes=0-9").status() == 500 and since.was_logged("ann/film")
+  })
+}
+
+test "whatever fails while a damaged copy is mended, no read beside it gets a wrong byte" {
+  with_server(() => {
+    bytes = sample_bytes(140_000)
+    _ = upload(bytes)
+    write_file(stored_path(), with_byte_changed(bytes, 139_999))
+    (mended, beside) = simulate(() => tasks.all(() => upload(bytes), () => read_part("content")))
+    if beside.end is :status(200) | :truncated { expect bytes.starts_with(arrived_in(beside)) }
+
+    after = read_part("content")
+    expect has_all_of(after, bytes)
+      or (mended.end is not :status(200) and stops_short_of(after, bytes))
   })
 }
 

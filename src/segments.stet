@@ -164,15 +164,15 @@ fn send_segment(
     key == reader.key and span.start == start and span.end == end and Clock.now returned at
   }
 
-  claim before contents.send(_, _, content, from, to) {
-    from == start and to == end and find_segment returned content
+  claim before contents.send(_, _, key, content, from, to) {
+    key == reader.key and from == start and to == end and find_segment returned content
   }
 
   if start >= end { fail error.not_found() }
   now = Clock.now()
   content =
     database.read(request, state => find_segment(state, reader.key, Span { start, end }, now))
-  contents.send(request, edit stream, content, start, end)
+  contents.send(request, edit stream, reader.key, content, start, end)
 }
 
 // Returns the content that a segment is a part of.

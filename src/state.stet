@@ -89,6 +89,12 @@ pub const database = saved_state.Database<State>.new()
 // Fails with 404 if there's no such file.
 pub fn State.file(self, key: FileKey) -> File { error.found(@files.get(key)) }
 
+pub fn State.hashes_of(self, key: FileKey) -> Hashes? {
+  claim result == @hashes.row(key)
+
+  @hashes.get(key)
+}
+
 pub fn State.latest_record(self, key: FileKey) -> Size { @records.get(key)?.latest else 0 }
 
 pub fn State.has_requests(self, key: FileKey) -> Bool {

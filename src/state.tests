@@ -47,28 +47,28 @@ test "a file is never replaced or removed" {
 
 const other_key = FileKey { ..key, name: "other" }
 
-fn hashes_of(block: Str) -> Hashes { Frozen.of([blocks.hash_of(block)]) }
+fn hashes_for(block: Str) -> Hashes { Frozen.of([blocks.hash_of(block)]) }
 
 fn add_other_file(edit state: State) {
   state.files.insert(other_key, file_with("new"))
-  state.hashes.insert(other_key, hashes_of("0123456789"))
+  state.hashes.insert(other_key, hashes_for("0123456789"))
 }
 
 test "only its publisher adds a file" {
   by = each(Caller.all)
   rule = if by == :ann { none } else { some("only its publisher adds a file") }
   expect broken_rule(add_other_file, by: by) == rule
-  expect broken_rule(state => state.hashes.insert(key, hashes_of("0123456789")), by: by) == rule
+  expect broken_rule(state => state.hashes.insert(key, hashes_for("0123456789")), by: by) == rule
 }
 
 test "a new file has hashes, and hashes never change" {
   rule = "a new file has hashes, and hashes never change"
   expect broken_rule(state => state.files.insert(other_key, file_with("new")), by: :ann) == rule
-  expect broken_rule(state => state.hashes.insert(other_key, hashes_of("a")), by: :ann) == rule
+  expect broken_rule(state => state.hashes.insert(other_key, hashes_for("a")), by: :ann) == rule
 
   var before = state_with()
   add_other_file(edit before)
-  expect broken_rule(state => state.hashes.put(other_key, hashes_of("a")), before, :ann) == rule
+  expect broken_rule(state => state.hashes.put(other_key, hashes_for("a")), before, :ann) == rule
   expect broken_rule(state => state.hashes.remove(other_key), before, :ann) == rule
 }
 

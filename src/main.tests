@@ -135,6 +135,27 @@ fn restore_store(backup: [(Text, List<u8>)]) {
   start([])
 }
 
+test "a start with the files' bytes but no store is refused, until one is restored or they're moved" {
+  with_server(() => {
+    expect upload("hello").status() == 201
+    (backup, path) = (back_up_store(), stored_path())
+    since = checkpoint()
+    restore_store([])
+    start([])
+    expect since.exit_codes() == [1, 1] and anonymous().get("/healthz").end is :refused
+    expect since.was_logged("Restore the store") and since.was_logged("aside to start afresh")
+    expect back_up_store().is_empty()
+
+    restore_store(backup)
+    expect read_part("segments/0/5").body == "hello"
+    expect upload("world").text_at("error") == "name_taken"
+
+    remove_file(path)
+    restore_store([])
+    expect upload("world").status() == 201
+  })
+}
+
 test "a start with no store, or an older one, keeps the bytes of every acknowledged upload" {
   with_server(() => {
     expect client("bo").put("/files/bo/song", "la", :text).status() == 201

@@ -6,8 +6,8 @@ import server/access_test { Customer }
 import server/request_search
 import server/scenarios {
   Reply, TestClient, anonymous, as_user, checkpoint, close, count_files_containing, kill,
-  move_clock, power_loss, read_file_bytes, remove_file, set_disk_fault, start, stored_rows, wait,
-  write, write_file,
+  move_clock, power_loss, program_is_running, read_file_bytes, remove_file, set_disk_fault, start,
+  stored_rows, wait, write, write_file,
 }
 import server/two_worlds
 
@@ -129,7 +129,7 @@ fn back_up_store() -> List<(Text, List<u8>)> {
 
 // Stops the server, and starts it with just these as the store's own files.
 fn restore_store(backup: [(Text, List<u8>)]) {
-  kill()
+  if program_is_running() { kill() }
   for (path, _) in back_up_store() { remove_file(path) }
   for (path, bytes) in backup { write_file(path, bytes) }
   start([])
@@ -142,7 +142,7 @@ test "a start with the files' bytes but no store is refused, until one is restor
     since = checkpoint()
     restore_store([])
     start([])
-    expect since.exit_codes() == [1, 1] and anonymous().get("/healthz").end is :refused
+    expect since.exit_codes() == [1, 1] and not since.output().contains("ready")
     expect since.was_logged("Restore the store") and since.was_logged("aside to start afresh")
     expect back_up_store().is_empty()
 
@@ -153,6 +153,48 @@ test "a start with the files' bytes but no store is refused, until one is restor
     remove_file(path)
     restore_store([])
     expect upload("world").status() == 201
+  })
+}
+
+type Fate = kept | removed | emptied | cut_to_a_byte | zeroed
+
+test "however the store's files are lost, and however often it's started, no name is freed" {
+  set_time_limit(2m)
+  (first_journal, second_journal) = (each(Fate.all), each(Fate.all))
+  (others, bytes) = each((Fate.kept, "hello"), (Fate.removed, "hello"), (Fate.removed, ""))
+  setting = each("DATA_THERE=0", "DATA_THERE=1")
+  with_server(() => {
+    expect upload(bytes).status() == 201
+    kill()
+    backup = back_up_store()
+    for (path, saved) in backup {
+      fate = match path {
+        "data/state.0" => first_journal
+        "data/state.1" => second_journal
+        else => others
+      }
+
+      match fate {
+        :kept => {}
+        :removed => remove_file(path)
+        :emptied => write_file(path, [])
+        :cut_to_a_byte => write_file(path, saved[..1])
+        :zeroed => write_file(path, List.filled(saved.size, u8(0)))
+      }
+    }
+
+    for args in [setting, "DATA_THERE=0"] {
+      since = checkpoint()
+      start([args])
+      if program_is_running() {
+        expect upload("world").status() == 409
+      } else {
+        expect since.exit_codes() is [code] and code != 0
+      }
+    }
+
+    restore_store(backup)
+    expect has_all_of(read_part("content"), bytes)
   })
 }
 

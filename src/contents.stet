@@ -10,7 +10,11 @@ import ./blocks { block_size, Hashes }
 import ./layout { Offset }
 import ./state { database, Content, FileKey, State }
 
-fn folder() -> Path { "{database.upload_folder().path}/contents" }
+const id_size = 16  // in bytes, before it's written in hex
+
+pub fn folder_in(data: Path) -> Path { "{data}/contents" }
+
+fn folder() -> Path { folder_in(database.upload_folder().path) }
 
 fn path_of(id: Str) -> Path { "{folder()}/{id}" }
 
@@ -25,7 +29,7 @@ pub fn receive(request: http.Request, edit stream: http.Stream) -> Upload {
     any io.save_with(path, _, _) returned _ { path_of(result.content.id) returned path }
   }
 
-  id = codec.hex(Random.bytes(16))
+  id = codec.hex(Random.bytes(id_size))
   var hash = sha256.Sha256.new(), hasher = blocks.Hasher()
   io.save_with(path_of(id), add => stream.each_chunk(request, chunk => {
     hash.add(chunk)
@@ -59,8 +63,15 @@ pub fn renew(stored: Content, repeat: Content) {
   io.rename(path_of(repeat.id), path_of(stored.id))
 }
 
+// Whether a data folder has the bytes of any upload that finished arriving. Only those are named
+// by an id, unlike an unfinished one, or the lost+found of a disk that's mounted there.
+pub fn has_any_in(data: Path) -> Bool {
+  names = io.list_names(folder_in(data)) catch io.Error { reason: :missing, .. } { return false }
+  names.any(name => codec.from_hex(name)?.size == id_size)
+}
+
 // Makes the folder, and removes the uploads that never finished arriving. A whole file is kept even
-// if no row refers to it, since the store may be missing, or older than the folder.
+// if no row refers to it, since the store may be older than the folder.
 pub fn prepare(known_ids: Set<Text>) {
   claim never uses files except [files.read, io.make_folders, file_changes.remove_temps]
 

@@ -2,6 +2,7 @@
 // that must always hold, and README.md says what checks each of them.
 
 import cores
+import error
 import settings
 import system
 import server/config
@@ -19,7 +20,7 @@ import ./state { database }
 // Only these change the files on disk, and only an upload removes or renews one.
 claim never uses files except [
   files.read,
-  saved_state.Database.open,
+  saved_state.Database.open_in,
   saved_state.Database.attend,
   saved_state.Store,
   contents.prepare,
@@ -39,7 +40,24 @@ fn add_routes(edit router: http.Router<Text>) {
   router.health("/healthz", () => true)
 }
 
+// An empty store would give the files' names to other bytes, under addresses that edges have
+// cached.
+fn refuse_lost_store(data: Path) {
+  claim never uses files except [files.read]
+  claim if succeeds {
+    contents.has_any_in(data) returned false or state.is_stored_in(data) returned true
+  }
+
+  if contents.has_any_in(data) and not state.is_stored_in(data) {
+    fail error.other(
+      "{data} has uploaded files but no store. Restore the store, or move {contents.folder_in(data)} aside to start afresh"
+    )
+  }
+}
+
 fn main() {
+  claim before saved_state.Database.open_in(_, folder, _) { refuse_lost_store(folder) returned _ }
+
   system.private_file_modes()  // so that this machine's other users can't read what it saves
   host = settings.host("HOST") else "127.0.0.1"
   port = settings.port("PORT") else 8080
@@ -53,7 +71,9 @@ fn main() {
   // Check the settings first, since opening the data may upgrade it, and that can't be undone.
   http_config.validate(host)
   tokens = access.tokens_from_env()
-  with saved_state.Store = database.open() {
+  data = settings.path("DATA") else "data"
+  refuse_lost_store(data)
+  with saved_state.Store = database.open_in(data) {
     // No upload is under way yet, and the open store keeps other processes out.
     contents.prepare(Set.of(database.state().files.all().map(row => row.value().content.id)))
 

@@ -100,19 +100,23 @@ test "when two uploads want one name, one gets it and the other leaves nothing b
   })
 }
 
+fn kill_during_upload() {
+  slow = client("ann").with_slow_body(10s)
+  _ = tasks.all(
+    () => slow.put("{film}2", "half a film".repeat(100_000), :text),
+    () => {
+      wait(5s)
+      kill()
+    },
+  )
+
+  expect count_files_containing("half a film") == 1
+}
+
 test "a start removes what an interrupted upload left" {
   with_server(() => {
     _ = upload("the whole film")
-    slow = client("ann").with_slow_body(10s)
-    _ = tasks.all(
-      () => slow.put("{film}2", "half a film".repeat(100_000), :text),
-      () => {
-        wait(5s)
-        kill()
-      },
-    )
-
-    expect count_files_containing("half a film") == 1
+    kill_during_upload()
     start([])
     expect count_files_containing("half a film") == 0
     expect count_files_containing("the whole film") == 1
@@ -141,7 +145,7 @@ test "a start with the files' bytes but no store is refused, until one is restor
     (backup, path) = (back_up_store(), stored_path())
     since = checkpoint()
     restore_store([])
-    start([])
+    start([each("DATA_THERE=0", "DATA_THERE=1")])
     expect since.exit_codes() == [1, 1] and not since.output().contains("ready")
     expect since.was_logged("Restore the store") and since.was_logged("aside to start afresh")
     expect back_up_store().is_empty()
@@ -150,9 +154,19 @@ test "a start with the files' bytes but no store is refused, until one is restor
     expect read_part("segments/0/5").body == "hello"
     expect upload("world").text_at("error") == "name_taken"
 
+    start(["DATA_THERE=0"])
     remove_file(path)
     restore_store([])
     expect upload("world").status() == 201
+  })
+}
+
+test "with no store and no finished upload, the server starts empty" {
+  with_server(() => {
+    kill_during_upload()
+    write_file("data/contents/lost+found/note", "not an upload")
+    restore_store([])
+    expect upload("hello").status() == 201 and count_files_containing("half a film") == 0
   })
 }
 
@@ -198,7 +212,7 @@ test "however the store's files are lost, and however often it's started, no nam
   })
 }
 
-test "a start with no store, or an older one, keeps the bytes of every acknowledged upload" {
+test "a start with an older store keeps the bytes of every acknowledged upload" {
   with_server(() => {
     expect client("bo").put("/files/bo/song", "la", :text).status() == 201
     older = back_up_store()
@@ -206,7 +220,7 @@ test "a start with no store, or an older one, keeps the bytes of every acknowled
     latest = back_up_store()
 
     since = checkpoint()
-    restore_store(each(older[..0], older[..]))
+    restore_store(older)
     expect client("ann").get(film).status() == 404
     expect count_files_containing("the whole film") == 1
     expect since.was_logged("no row refers to")

@@ -1,5 +1,6 @@
 // The stored data, and the rules that every change to it follows.
 import error
+import io
 import server/saved_state { Tx }
 import server/store
 import ./access
@@ -85,6 +86,17 @@ pub type State {
 pub State is store.Tables { requests as store.key_version(2, by: in_first_record) }
 
 pub const database = saved_state.Database<State>.new()
+
+// A journal of the store's that's no larger than this is blank.
+const journal_header_size = 64
+
+// Whether a data folder has a store. The library can't be asked, short of opening the store, which
+// makes an empty one if there's none. It keeps the rows in either of two journals.
+pub fn is_stored_in(data: Path) -> Bool {
+  ["state.0", "state.1"].any(name => {
+    io.stat("{data}/{name}") is some(journal) and journal.size > journal_header_size
+  })
+}
 
 // Fails with 404 if there's no such file.
 pub fn State.file(self, key: FileKey) -> File { error.found(@files.get(key)) }

@@ -1,4 +1,5 @@
 // These tests run the real server on a simulated network, disk and clock.
+import gzip
 import json
 import random
 import tasks
@@ -78,6 +79,32 @@ test "however a request shows that it has only part of a file, nothing of it is 
     if hangs_up { close("ann") }
     wait(2m)
     expect client("ann").get(film).status() == 404 and count_files_containing("half a") == 0
+  })
+}
+
+fn gzipped(bytes: [u8]) -> List<u8> { gzip.compress(bytes, :gzip) }
+
+fn upload_encoded(encoding: Str, bytes: [u8]) -> Reply {
+  client("ann").with_header("content-encoding", encoding).call_with_bytes("PUT", film, bytes)
+}
+
+test "an encoded upload is refused" {
+  with_server(() => {
+    for encoding in ["gzip", "GZip", "br", "identity, gzip"] {
+      refused = upload_encoded(encoding, gzipped("hello"))
+      expect refused.status() == 415 and refused.text_at("error") == "unsupported_encoding"
+      expect client("ann").get(film).status() == 404
+    }
+
+    plain = upload_encoded("Identity", "hello")
+    expect plain.status() == 201 and plain.int_at("size") == 5
+  })
+}
+
+test "a gzip file that's sent with no encoding is an ordinary file" {
+  with_server(() => {
+    expect upload(gzipped("hello")).status() == 201
+    expect has_all_of(read_part("content"), gzipped("hello"))
   })
 }
 

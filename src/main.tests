@@ -7,8 +7,8 @@ import server/access_test { Customer }
 import server/request_search
 import server/scenarios {
   Reply, TestClient, anonymous, as_user, checkpoint, close, count_files_containing, kill,
-  move_clock, power_loss, program_is_running, read_file_bytes, remove_file, set_disk_fault, start,
-  stored_rows, wait, write, write_file,
+  move_clock, power_loss, program_is_running, read_file, read_file_bytes, remove_file,
+  set_disk_fault, start, stored_rows, wait, write, write_bytes, write_file,
 }
 import server/two_worlds
 
@@ -98,6 +98,46 @@ test "an encoded upload is refused" {
 
     plain = upload_encoded("Identity", "hello")
     expect plain.status() == 201 and plain.int_at("size") == 5
+  })
+}
+
+// The body has the stored file's bytes, so that if it were taken it would replace the damaged copy.
+test "however a request says that its body is encoded, nothing is stored or replaced" {
+  codings: List<List<u8>> = [
+    "x-gzip",
+    "deflate",
+    "ZSTD",
+    "aws-chunked",
+    "gzip, identity",
+    "identity,br",
+    "identityx",
+    "identity;q=1",
+    "gzip\r\nContent-Encoding: identity",
+    "identity\r\nCONTENT-ENCODING: gzip",
+    "gzip\r\ncontent-range: bytes 0-8/9",
+    [0xff],
+  ]
+
+  rest_of_request = each(
+    "content-length: 9\r\n\r\nsome film",
+    "transfer-encoding: chunked\r\n\r\n9\r\nsome film\r\n0\r\n\r\n",
+    "content-length: 0\r\n\r\n",
+  )
+
+  path = each(film, "{film}2")
+  with_server(() => {
+    _ = upload("some film")
+    write_file(stored_path(), "some flim")
+    head = "PUT {path} HTTP/1.1\r\nhost: localhost\r\nauthorization: Bearer [REDACTED]"
+    for coding in codings {
+      request = concat(["{head}\r\ncontent-encoding: ", coding, "\r\n{rest_of_request}"])
+      reply = write_bytes("ann", request, 1s).bytes()
+      expect reply.starts_with("HTTP/1.1 415") and reply.contains("unsupported_encoding")
+      close("ann")
+    }
+
+    expect stored_rows("files").size == 1 and read_file(stored_path()) == "some flim"
+    expect count_files_containing("some film") == 0
   })
 }
 

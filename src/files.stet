@@ -78,6 +78,16 @@ fn upload(owner: Owner, edit stream: http.Stream, request: Request) {
     any save_row(by, saved) returned _ { by.key == owner.key and contents.receive returned saved }
   }
 
+  // The body is stored as it's sent, and served with no encoding.
+  if request.header_bytes("content-encoding") is some(encoding)
+      and not encoding.equals_no_case_ascii("identity") {
+    fail error.new(
+      415,
+      "send the file as it is, with no Content-Encoding",
+      code: "unsupported_encoding",
+    )
+  }
+
   // HTTP asks for this refusal (RFC 9110, 14.5), or a part would be stored as the whole.
   if request.header("content-range") is not none {
     fail error.bad_request("send the whole file, with no Content-Range", code: "partial_upload")

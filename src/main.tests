@@ -154,7 +154,29 @@ test "only its publisher uploads a file" {
     expect client("mallory").put(film, "abc", :text).status() == 401
     expect client(each("bo", "edge", "olga")).put(film, "abc", :text).status() == 403
     expect client("edge").put("/files/edge/film", "abc", :text).status() == 403
-    expect client("ann").put("/files/ann/a%20b", "abc", :text).status() == 404
+  })
+}
+
+const name_rule = "1 to 200 letters, digits, dots, dashes or underscores, and not begin with a dot"
+
+fn is_bad_name(reply: Reply) -> Bool {
+  reply.status() == 400
+    and reply.text_at("error") == "bad_name"
+    and reply.text_at("message").contains(name_rule)
+}
+
+test "a publisher who uploads under a bad name is told the rule" {
+  with_server(() => {
+    ann = client("ann")
+    expect ann.put("/files/ann/{"a".repeat(200)}", "abc", :text).status() == 201
+    before = ann.get("/files").body
+    for name in ["my%20film.mp4", ".x", "%C3%A9", "a".repeat(201)] {
+      path = "/files/ann/{name}"
+      expect is_bad_name(ann.put(path, "abc", :text)) and ann.get("/files").body == before
+      expect ann.get(path).status() == 404 and client("edge").get("{path}/content").status() == 404
+      expect anonymous().put(path, "abc", :text).status() == 401
+      for other in ["bo", "edge"] { expect client(other).put(path, "abc", :text).status() == 404 }
+    }
   })
 }
 

@@ -180,6 +180,28 @@ test "a publisher who uploads under a bad name is told the rule" {
   })
 }
 
+test "whichever character is in a name, an upload is either taken or told what's wrong" {
+  allowed = "abcdefghijklmnopqrstuvwxyzABCDEFGHIJKLMNOPQRSTUVWXYZ0123456789.-_"
+  (prefix, suffix) = each(("", ""), ("", "x"), ("x", ""), (".", ""))
+  with_server(() => {
+    var taken = 0
+    for byte in u8(0)..=u8(255) {
+      name = "{prefix}{Char(byte)}{suffix}"
+      reply = client("ann").put("/files/ann/{name.percent_encode()}", "abc", :text)
+      if byte < ' ' or byte is '/' | 0x7f or name is "." | ".." {
+        expect reply.status() == 400 and reply.text_at("error") == "odd_path"
+      } else if allowed.bytes.has(byte) and not name.starts_with(".") {
+        expect reply.status() == 201
+        taken += 1
+      } else {
+        expect is_bad_name(reply)
+      }
+    }
+
+    expect stored_rows("files").size == taken
+  })
+}
+
 test "when two uploads want one name, one gets it and the other leaves nothing behind" {
   with_server(() => {
     statuses = simulate(only: [], () => tasks.map_index(2, i => upload("version {i}").status()))

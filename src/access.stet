@@ -6,7 +6,7 @@ import server/config
 import server/http { SignedIn }
 import server/saved_state { Tx }
 import server/verbs { NoDatabase }
-import ./state { FileKey, Name }
+import ./state { name_rule, FileKey, Name }
 
 // Roles aren't ranked: an operator can't upload or report.
 table Role  | number: Int {
@@ -63,16 +63,24 @@ pub fn is_by_edge(tx: Tx) -> Bool { tx.role == Role.edge.number }
 
 pub fn is_by_operator(tx: Tx) -> Bool { tx.role == Role.operator.number }
 
+// A name that's read with the rest of the path would get 404 before its owner could be told why.
+data UploadPath { publisher: Name, name: http.Later<Name> }
+
 // The publisher whose name is in the path.
 pub check Owner { pub by: SignedIn<Text>, pub key: FileKey }
 
 pub Owner is verbs.Caller<Text> {
   checks = ["publisher", "owner"]
 
-  fn admit(take by: SignedIn<Text>, given: FileKey, edit _tx: NoDatabase) -> Owner {
+  fn admit(take by: SignedIn<Text>, given: UploadPath, edit _tx: NoDatabase) -> Owner {
+    name = given.name.read() catch e {
+      if by.role != Role.publisher.number or by.id != given.publisher { fail e }
+      fail error.bad_request("a file's name {name_rule}", code: "bad_name")
+    }
+
     require_role(by, :publisher)
     if by.id != given.publisher { fail error.forbidden("upload under your own name") }
-    Owner { by, key: given }
+    Owner { by, key: FileKey { publisher: given.publisher, name } }
   }
 }
 

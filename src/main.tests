@@ -157,12 +157,11 @@ test "only its publisher uploads a file" {
   })
 }
 
-const name_rule = "1 to 200 letters, digits, dots, dashes or underscores, and not begin with a dot"
-
 fn is_bad_name(reply: Reply) -> Bool {
   reply.status() == 400
     and reply.text_at("error") == "bad_name"
-    and reply.text_at("message").contains(name_rule)
+    and reply.text_at("message")
+      .contains("1 to 200 letters, digits, dots, dashes or underscores, and not begin with a dot")
 }
 
 test "a publisher who uploads under a bad name is told the rule" {
@@ -188,7 +187,7 @@ test "whichever character is in a name, an upload is either taken or told what's
     for byte in u8(0)..=u8(255) {
       name = "{prefix}{Char(byte)}{suffix}"
       reply = client("ann").put("/files/ann/{name.percent_encode()}", "abc", :text)
-      if byte < ' ' or byte is '/' | 0x7f or name is "." | ".." {
+      if byte < ' ' or byte is '/' | 0x7f or name is "." | ".." | ".;" | ".\\" {
         expect reply.status() == 400 and reply.text_at("error") == "odd_path"
       } else if allowed.bytes.has(byte) and not name.starts_with(".") {
         expect reply.status() == 201

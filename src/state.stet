@@ -10,9 +10,10 @@ import ./history { History }
 import ./layout { Layout, Offset, Span }
 
 // A name goes into a URL's path as it is.
-pub type Name = Text
-  where is_name(it),
-    "must be 1 to 200 letters, digits, dots, dashes or underscores, and not begin with a dot"
+pub type Name = Text where is_name(it)
+
+pub const name_rule: Literal =
+  "must be 1 to 200 letters, digits, dots, dashes or underscores, and not begin with a dot"
 
 fn is_name(text: Str) -> Bool {
   1 <= text.size <= 200

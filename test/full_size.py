@@ -1,7 +1,7 @@
 #!/usr/bin/env python3
 """Takes one file from upload to a new layout on the built server, with the longest names, the
-largest reports, the most ranges and the most segments. FILE_BYTES sets the file's size, as
-slow/largest_file.sh does."""
+largest reports, the most ranges and the most segments, and then damages it. FILE_BYTES sets the
+file's size, as slow/largest_file.sh does."""
 import bisect
 import collections
 import hashlib
@@ -9,14 +9,16 @@ import http.client
 import itertools
 import json
 import os
+import pathlib
 import random
 import subprocess
 import time
 
 SIZE = int(os.environ.get("FILE_BYTES", 100_000_000))
-PUBLISHER = "p" * 200
-FILE = f"/files/{PUBLISHER}/{'f' * 200}"
+PUBLISHER, NAME = "p" * 200, "f" * 200
+FILE = f"/files/{PUBLISHER}/{NAME}"
 CHARGE = 100
+LOG = pathlib.Path("server.log")
 ROLES = {"PUBLISHER": PUBLISHER, "EDGE": "edge", "OPERATOR": "olga"}
 
 rng = random.Random(1)
@@ -33,7 +35,8 @@ def chunks(start, end):
 
 def start_server():
     tokens = {f"{role}_TOKENS": f"{name}:{name}-0123456789abcdef" for role, name in ROLES.items()}
-    server = subprocess.Popen([os.environ["PROGRAM"]], env=os.environ | tokens, stdout=subprocess.PIPE)
+    with LOG.open("a") as log:
+        server = subprocess.Popen([os.environ["PROGRAM"]], env=os.environ | tokens, stdout=subprocess.PIPE, stderr=log)
     assert server.stdout.readline(), "the server didn't start"
     return server
 
@@ -126,6 +129,27 @@ def upload():
     assert json.load(reply)["sha256"] == digest.hexdigest()
 
 
+def check_damage():
+    """A change to the last byte breaks off the whole file, but not a small read that's clear of it."""
+    [stored] = pathlib.Path(os.environ.get("DATA", "data"), "contents").iterdir()
+    with stored.open("r+b") as file:
+        file.seek(SIZE - 1)
+        file.write(bytes([block[(SIZE - 1) % len(block)] ^ 1]))
+
+    reply, at = send("edge", "GET", FILE + "/content"), 0
+    while arrived := reply.read(1 << 20):
+        assert arrived == b"".join(chunks(at, at + len(arrived)))
+        at += len(arrived)
+    assert SIZE - (1 << 20) <= at < SIZE == int(reply.getheader("content-length"))
+    [line] = [line for line in LOG.read_text().splitlines() if "copy of" in line]
+    assert PUBLISHER in line and NAME in line
+
+    end, began = SIZE - (1 << 20) - 1, time.monotonic()
+    reply = send("edge", "GET", FILE + "/content", headers={"range": f"bytes={end - 100}-{end - 1}"})
+    assert reply.read() == b"".join(chunks(end - 100, end))
+    print(f"small read: {time.monotonic() - began:.4f} s")
+
+
 def scattered_ranges():
     starts = rng.sample(range(SIZE - 50_000), 100_000)
     return [{"start": at, "end": at + rng.randint(1, 50_000), "count": rng.randint(1, 1000)} for at in starts]
@@ -166,8 +190,10 @@ try:
     check_joins(2)
     assert call("olga", "GET", "/requests")["requests"] == sum(wanted["count"] for wanted in ranges)
     call("olga", "DELETE", "/requests")
+    check_damage()
 
     server.terminate()
     assert server.wait(30) == 0
 finally:
     server.kill()
+    print(LOG.read_text())

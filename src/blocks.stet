@@ -36,7 +36,7 @@ pub fn Hasher.add(edit self, chunk: [u8]) {
 
 pub fn Hasher.finish(take self) -> Hashes {
   if not @unfinished.is_empty() { @end_block() }
-  Frozen.of(take @hashes)
+  Frozen.of(copy @hashes[..])  // The store keeps this, so it's copied to leave no spare room.
 }
 
 fn Hasher.end_block(edit self) {

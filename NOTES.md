@@ -1,33 +1,8 @@
 # Notes
 
 ## Open questions
-- **What if the segment limit is below the current layout's count, and nothing within it is as
-  cheap?** The spec asks for both the limit and "never costs more". The service keeps both, and
-  proposes nothing (409). So an operator can't trade cost for fewer segments, except by raising the
-  charge per fetch.
-- **Which requests are "the recorded requests", when edges go on reporting?** All that are recorded
-  at the moment of asking. A proposal is costed again whenever it's shown or published, and is
-  refused (409) while it costs more than the current layout.
-- **May a file be replaced or deleted?** The spec doesn't say, and either would break the promise
-  about older segments. So neither is offered, and a new version takes a new name.
 - **Should a segment have a largest size?** The spec gives none, so a long stretch that nobody has
   read becomes one long segment.
-- **Who removes stored bytes that no row refers to?** A crash or a disk error at the end of an upload
-  can leave them, outside any quota. A start can't tell those from a file whose row is in a store that
-  hasn't been restored yet. So it keeps both, and logs their paths for whoever runs it to remove.
-- **Should the server refuse to start with files but no store?** Today it does so only with
-  `DATA_THERE=1`. Otherwise it starts empty, and a name can be given other bytes under addresses that
-  edges have cached. Always refusing would make someone clear DATA/contents to start afresh.
-- **Should bytes be checked as they're served?** A stored copy that's damaged but has the right size
-  is served, and edges keep it. Catching that takes a stored hash for each block, and hashing each read.
-- **How often does an edge report?** Each has 100,000 idempotency keys a day, about one report a second
-  for all files together, and then gets 429 for a report with a key. Each further key would take about
-  400 bytes of memory for a day. A report that covered many files would need fewer.
-- **How many files have long records at once?** Only memory limits that. A full record takes 4 to
-  25 MB, by the length of its names. Once memory is full, reports get 507, and so may other writes,
-  until an operator clears some records. The alternative is to keep records on disk, or to age them out.
-- **Should an upload's `Content-Encoding` be undone?** The body is stored as it's sent and the header
-  is dropped, so a gzipped body becomes a gzipped file. It could be unpacked or refused instead.
 
 ## Rules that must always hold
 1. The segments of any layout, joined in order, are exactly the file that I uploaded.
@@ -41,8 +16,17 @@
    upload's bytes, even if the store is missing or older.
 6. Only I upload under my name, and no other publisher sees my files. Only edges report requests,
    and only operators change layouts.
+7. Every byte that I'm sent from a checked file is the byte that was uploaded at that place, whatever
+   has happened to the stored copy.
+8. Losing the store never frees a name while the files' bytes are still in DATA.
+9. A refused upload stores nothing, and leaves its name as it was.
 
 ## Other rules
+- A file is never replaced or deleted. A new version takes a new name.
+- If nothing within the segment limit is as cheap as the current layout, nothing is proposed (409
+  `costs_more`). So an operator can trade cost for fewer segments only by raising the charge per fetch.
+- "The recorded requests" are all that are recorded at the moment of asking. A proposal is costed again
+  whenever it's shown or published, and is refused while it costs more than the current layout.
 - Of several cheapest layouts, the one with the fewest segments is proposed.
 - A file with no recorded requests gets no proposal (409 `no_requests`). Nor does one whose record is
   cleared while the proposal is being worked out (409 `record_cleared`).
@@ -54,8 +38,16 @@
 - A segment's address is its place in the file, so one that layouts share lasts as long as any of
   them. After that it gets 404.
 - Segments are sent as private and immutable, so an edge has to be told to keep them.
-- A file whose stored copy is missing gets 503 for its bytes, and one of the wrong size 500, until its
-  publisher uploads it again.
+- A stored copy that's missing, or that the disk can't read, gets 503 for its bytes, and is logged by
+  name. One of the wrong size gets 500 for a read that comes within 128 KiB of the file's end, and for
+  every read if it's unchecked.
+- Uploading an unchecked file again adds its hashes to the store, so it gets 507 while memory is full.
+- A crash or a disk error at the end of an upload can leave bytes that no row refers to, outside any
+  quota. They're kept, and each start logs their paths for whoever runs it to remove.
+- A store whose journals are both missing or blank counts as no store, and that refusal exits with 1.
+- A bad name gets `bad_name` only from an upload in the publisher's own space. Anyone else who's signed
+  in gets 404.
+- A `Content-Encoding` has to be just the one word `identity`, so an empty one or a list gets 415.
 - An empty file has a layout with no segments.
 - Another publisher's file gets 404, as if it weren't there.
 - The server won't start if a name or a token is listed for two roles.

@@ -1,6 +1,5 @@
 // A file is hashed in blocks of one size, whatever its layout, so that a read can be checked
 // without reading the whole file.
-import arrays
 import sha256
 
 // A read hashes each block that it touches, and holds one in memory, so a larger size makes reads
@@ -16,7 +15,9 @@ pub fn hash_of(block: [u8]) -> Hash {
   claim result[..] == sha256.sha256(block)[..16]
 
   digest = sha256.sha256(block)
-  arrays.filled_by(i => digest[i])
+  var hash: Hash = [0; 16]
+  for i in 0..hash.size { hash[i] = digest[i] }
+  hash
 }
 
 // Hashes the blocks of a file that arrives in chunks of any size.

@@ -1,8 +1,9 @@
 # Notes
 
 ## Open questions
-- **Should a segment have a largest size?** The spec gives none, so a long stretch that nobody has
-  read becomes one long segment.
+- **Should an operator be able to accept a dearer layout, to bring a file under the ceiling?** Today
+  they can't. So a file stays listed while it has no recorded requests, or while every layout that fits
+  costs more even at a charge of 0, as when the ceiling takes nearly all of its 4,096 segments.
 
 ## Rules that must always hold
 1. The segments of any layout, joined in order, are exactly the file that I uploaded.
@@ -10,24 +11,35 @@
    recorded requests.
 3. An older layout's segments keep the same bytes until the retirement that was announced, and that
    time never moves.
-4. A proposal is the cheapest layout within my segment limit, and is cut only at observed endpoints.
-5. An upload, a report or a publication that was acknowledged survives a crash, and a report that's
-   retried under its idempotency key within a day counts once. A start never removes an acknowledged
-   upload's bytes, even if the store is missing or older.
+4. With no size limit, a proposal is the cheapest layout within my segment limit, and is cut only at
+   observed endpoints. Under one, it's the cheapest that's within both limits and cut only at observed
+   endpoints, multiples of the size limit, and boundaries of the layout that was current when I asked.
+5. An upload, a report, a publication or a change of the ceiling that was acknowledged survives a
+   crash, and a report that's retried under its idempotency key within a day counts once. A start never
+   removes an acknowledged upload's bytes, even if the store is missing or older.
 6. Only I upload under my name, and no other publisher sees my files. Only edges report requests,
-   and only operators change layouts.
+   and only operators change layouts or use the ceiling's routes.
 7. Every byte that I'm sent from a checked file is the byte that was uploaded at that place, whatever
    has happened to the stored copy.
 8. Losing the store never frees a name while the files' bytes are still in DATA.
 9. A refused upload stores nothing, and leaves its name as it was.
+10. No layout that I publish has a segment larger than the ceiling at that moment, or than the size
+    that I asked for.
 
 ## Other rules
 - A file is never replaced or deleted. A new version takes a new name.
-- If nothing within the segment limit is as cheap as the current layout, nothing is proposed (409
-  `costs_more`). So an operator can trade cost for fewer segments only by raising the charge per fetch.
+- If nothing within the limits is as cheap as the current layout, nothing is proposed (409
+  `costs_more`), even if the current layout is over the ceiling. So an operator can trade cost for fewer
+  segments only by raising the charge per fetch.
 - "The recorded requests" are all that are recorded at the moment of asking. A proposal is costed again
   whenever it's shown or published, and is refused while it costs more than the current layout.
-- Of several cheapest layouts, the one with the fewest segments is proposed.
+- Of several cheapest layouts, one with the fewest segments is proposed. Under a size limit, that's the
+  current layout if it fits and ties on both counts.
+- A `max_segment_bytes` of null is the same as leaving it out.
+- A request for a proposal gets the first of these that applies: `no_requests`, `too_few_segments`,
+  `record_cleared`, `over_ceiling`, `costs_more`. A refused one leaves the earlier proposal in place.
+- A proposal is judged against the ceiling by its segments, and not by the size limit that it was
+  planned under. Showing or publishing it gets `over_ceiling` ahead of `costs_more` and `unchanged`.
 - A file with no recorded requests gets no proposal (409 `no_requests`). Nor does one whose record is
   cleared while the proposal is being worked out (409 `record_cleared`).
 - A file has one proposal at a time. A new one replaces it, and publishing it or clearing the record

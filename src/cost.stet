@@ -16,7 +16,7 @@ pub type FetchCharge = Int where 0 <= it <= max_fetch_charge
 // A range that people asked for, and how many times they did.
 pub data Demand { span: Span, count: RequestCount }
 
-pub data Cost is Json { wasted_bytes: Int, fetches: Int, total: Int }
+pub data Cost is Json { wasted_bytes: Int, fetches: Int, total: Int, largest_segment: Int }
 
 // This is the definition of cost, which the claims use and the code doesn't.
 pub spec fn total_cost(layout: Layout, demands: [Demand], charge: Int) -> Int {
@@ -58,6 +58,7 @@ spec fn is_cost(shown: Cost, layout: Layout, demands: [Demand], charge: Int) -> 
   shown.total == total_cost(layout, demands, charge)
     and shown.wasted_bytes == total_cost(layout, demands, 0)
     and shown.fetches == total_fetches(layout, demands)
+    and shown.largest_segment == layout.largest_segment()
 }
 
 pub fn cost_of(layout: Layout, demands: [Demand], charge: FetchCharge) -> Cost {
@@ -74,7 +75,8 @@ pub fn cost_of(layout: Layout, demands: [Demand], charge: FetchCharge) -> Cost {
     fetches += demand.count * fetches_each
   }
 
-  Cost { wasted_bytes, fetches, total: wasted_bytes + charge * fetches }
+  total = wasted_bytes + charge * fetches
+  Cost { wasted_bytes, fetches, total, largest_segment: layout.largest_segment() }
 }
 
 fn waste_and_fetches(layout: Layout, wanted: Span) -> (Int, Int) {

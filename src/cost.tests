@@ -10,9 +10,12 @@ fn demand(start: Offset, end: Offset, count: RequestCount) -> Demand {
 
 test "a request pays for each segment that it overlaps, and not for one that it only touches" {
   thirds = cut_at([0, 10, 20, 30])
-  expect cost_of(thirds, [], 5) == Cost { wasted_bytes: 0, fetches: 0, total: 0 }
-  expect cost_of(thirds, [demand(10, 20, 1)], 5) == Cost { wasted_bytes: 0, fetches: 1, total: 5 }
-  expect cost_of(thirds, [demand(9, 21, 2)], 5) == Cost { wasted_bytes: 36, fetches: 6, total: 66 }
+  expect cost_of(thirds, [], 5)
+    == Cost { wasted_bytes: 0, fetches: 0, total: 0, largest_segment: 10 }
+  expect cost_of(thirds, [demand(10, 20, 1)], 5)
+    == Cost { wasted_bytes: 0, fetches: 1, total: 5, largest_segment: 10 }
+  expect cost_of(thirds, [demand(9, 21, 2)], 5)
+    == Cost { wasted_bytes: 36, fetches: 6, total: 66, largest_segment: 10 }
 }
 
 test "the largest costs fit" {

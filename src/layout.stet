@@ -58,6 +58,17 @@ pub fn Layout.segments(self) -> List<Span> {
   List.filled_by(@segment_count(), i => @segment(i))
 }
 
+// The size of the largest segment, or 0 for an empty file.
+pub fn Layout.largest_segment(self) -> Offset {
+  claim every i in 1..@boundaries.size { @boundaries[i] - @boundaries[i - 1] <= result }
+  claim result == 0
+    or any i in 1..@boundaries.size { @boundaries[i] - @boundaries[i - 1] == result }
+
+  var largest = 0
+  for i in 1..@boundaries.size { largest = max(largest, @boundaries[i] - @boundaries[i - 1]) }
+  largest
+}
+
 // Returns the index of the segment that holds a byte.
 pub fn Layout.index_at(self, offset: Offset) -> Int {
   require offset < @file_size()

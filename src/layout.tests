@@ -6,6 +6,13 @@ expect evenly_cut(8 * mib).boundaries == [0, 4 * mib, 8 * mib]
 expect evenly_cut(8 * mib + 1).boundaries == [0, 4 * mib, 8 * mib, 8 * mib + 1]
 expect evenly_cut(max_file_size).segment_count() == max_segments
 
+expect evenly_cut(0).largest_segment() == 0
+
+test "the largest segment is found wherever it is" {
+  layout = with_boundaries(each([0, 7], [0, 7, 8, 10], [0, 1, 8, 10], [0, 1, 3, 10], [0, 7, 14]))
+  expect layout?.largest_segment() == 7
+}
+
 test "boundaries have to rise from 0" {
   expect with_boundaries([0, 3, 10]) is not none
   expect with_boundaries(each([], [1, 3], [0, 3, 3], [0, 5, 3])) is none

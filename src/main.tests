@@ -600,8 +600,9 @@ test "a proposal is compared with the current layout, which it leaves alone" {
     proposal = propose(8, 10)
     expect proposal.status() == 201 and proposal.json_at("boundaries") == "[0,100,900,1000]"
     expect proposal.json_at("comparison.current")
-      == `{"wasted_bytes":8100,"fetches":10,"total":8200}`
-    expect proposal.json_at("comparison.proposed") == `{"wasted_bytes":0,"fetches":12,"total":120}`
+      == `{"wasted_bytes":8100,"fetches":10,"total":8200,"largest_segment":1000}`
+    expect proposal.json_at("comparison.proposed")
+      == `{"wasted_bytes":0,"fetches":12,"total":120,"largest_segment":800}`
     expect proposal.int_at("comparison.savings") == 8080
     expect proposal.int_at("comparison.refill_bytes") == 1000
 

@@ -11,6 +11,9 @@ const first_segment_size = 4 << 20
 // A position in a file, or a file's size.
 pub type Offset = Int where 0 <= it <= max_file_size
 
+// The most bytes that a segment may have.
+pub type SizeLimit = Int where 1 <= it <= max_file_size
+
 // The bytes from `start` up to, but not including, `end`.
 pub data Span is Json { start: Offset, end: Offset } where start < end
 
@@ -67,6 +70,15 @@ pub fn Layout.largest_segment(self) -> Offset {
   var largest = 0
   for i in 1..@boundaries.size { largest = max(largest, @boundaries[i] - @boundaries[i - 1]) }
   largest
+}
+
+pub fn Layout.fits(self, limit: SizeLimit?) -> Bool {
+  claim result == every i in 1..@boundaries.size {
+    if limit is some(bytes) { @boundaries[i] - @boundaries[i - 1] <= bytes }
+  }
+
+  bytes = limit else return true
+  @largest_segment() <= bytes
 }
 
 // Returns the index of the segment that holds a byte.

@@ -10,7 +10,9 @@ expect evenly_cut(0).largest_segment() == 0
 
 test "the largest segment is found wherever it is" {
   layout = with_boundaries(each([0, 7], [0, 7, 8, 10], [0, 1, 8, 10], [0, 1, 3, 10], [0, 7, 14]))
-  expect layout?.largest_segment() == 7
+    else panic("they rise")
+  expect layout.largest_segment() == 7
+  expect layout.fits(none) and layout.fits(7) and not layout.fits(6)
 }
 
 test "boundaries have to rise from 0" {

@@ -1,8 +1,9 @@
 // Why the planner's search misses no cheaper layout.
 part of planner
 
-spec fn step_cost(start: Point, end: Point, charge: Int) -> Int {
-  (end.offset - start.offset + charge) * (end.started - start.ended)
+spec fn step_cost(start: Point, end: Point, prices: Prices) -> Int {
+  (end.offset - start.offset + prices.charge) * (end.started - start.ended)
+    + fine_per_byte * max(end.offset - start.offset - prices.max_size, 0)
 }
 
 spec fn is_no_later(a: Point, b: Point) -> Bool {
@@ -25,14 +26,14 @@ spec fn ends_by(events: [Event], offset: Int) -> Int {
   events.sum(event => if event.offset <= offset { event.ending } else { 0 })
 }
 
-spec fn are_events_of(events: [Event], file_size: Int, demands: [Demand]) -> Bool {
+spec fn are_events_of(events: [Event], cuts: [Offset], demands: [Demand]) -> Bool {
   (every offset: Offset {
     starts_before(events, offset) == started_before(demands, offset)
   })
     and (every offset: Offset { ends_by(events, offset) == ended_by(demands, offset) })
     and every offset: Offset {
       events.any(event => event.offset == offset)
-        == (offset == file_size or is_endpoint(offset, demands))
+        == (cuts.has(offset) or is_endpoint(offset, demands))
     }
 }
 
@@ -56,7 +57,7 @@ spec fn is_tally_of(points: [Point], events: [Event]) -> Bool {
     and every event in events { points.any(point => point.offset == event.offset) }
 }
 
-spec fn are_points_of(points: [Point], file_size: Int, demands: [Demand]) -> Bool {
+spec fn are_points_of(points: [Point], cuts: [Offset], demands: [Demand]) -> Bool {
   are_rising(points)
     and points.size > 0
     and points[0].offset == 0
@@ -66,7 +67,7 @@ spec fn are_points_of(points: [Point], file_size: Int, demands: [Demand]) -> Boo
     })
     and every offset: Offset {
       points.any(point => point.offset == offset)
-        == (offset == 0 or offset == file_size or is_endpoint(offset, demands))
+        == (offset == 0 or cuts.has(offset) or is_endpoint(offset, demands))
     }
 }
 
@@ -78,10 +79,10 @@ proof fn split_events(events: [Event], count: Int, offset: Int) {
 }
 
 // No point can be reached more cheaply than `best` says, by a segment from any earlier one.
-spec fn has_no_shortcut(points: [Point], charge: Int, penalty: Int, best: [Arrival]) -> Bool {
+spec fn has_no_shortcut(points: [Point], prices: Prices, penalty: Int, best: [Arrival]) -> Bool {
   best.size == points.size >= 2 and best[0].cost == 0 and every end in 0..points.size {
     every start in 0..end {
-      best[end].cost <= best[start].cost + step_cost(points[start], points[end], charge) + penalty
+      best[end].cost <= best[start].cost + step_cost(points[start], points[end], prices) + penalty
     }
   }
 }
@@ -89,7 +90,7 @@ spec fn has_no_shortcut(points: [Point], charge: Int, penalty: Int, best: [Arriv
 spec fn Search.cost_by(self, start: Int, end: Int) -> Int {
   require 0 <= start < @best.size and 0 <= end < @best.size and @best.size == @points.size
 
-  @best[start].cost + step_cost(@points[start], @points[end], @charge) + @penalty
+  @best[start].cost + step_cost(@points[start], @points[end], @prices) + @penalty
 }
 
 // The arrival at `end` is the cheapest whose last segment starts at one of the first `count`
@@ -102,12 +103,12 @@ spec fn Search.is_best_of(self, end: Int, count: Int) -> Bool {
     and every start in 0..count { @best[end].cost <= @cost_by(start, end) }
 }
 
-proof fn quadrangle_inequality(a: Point, b: Point, c: Point, d: Point, charge: Int) {
+proof fn quadrangle_inequality(a: Point, b: Point, c: Point, d: Point, prices: Prices) {
   require is_no_later(a, b), is_no_later(c, d)
-  claim step_cost(a, c, charge) + step_cost(b, d, charge)
-    <= step_cost(a, d, charge) + step_cost(b, c, charge)
+  claim step_cost(a, c, prices) + step_cost(b, d, prices)
+    <= step_cost(a, d, prices) + step_cost(b, c, prices)
 
-  // The two sides differ by the sum of these.
+  // Apart from the fines, the two sides differ by the sum of these.
   prove (d.offset - c.offset) * (b.ended - a.ended) >= 0
   prove (b.offset - a.offset) * (d.started - c.started) >= 0
 }
@@ -126,33 +127,33 @@ proof fn only_starts_between_matter(search: Search, left: Int, middle: Int, righ
 
   claim every start in 0..left + 1 { search.best[middle].cost <= search.cost_by(start, middle) }
 
-  (points, charge) = (search.points, search.charge)
+  (points, prices) = (search.points, search.prices)
   (earliest, latest) = (search.best[left].previous, search.best[right].previous)
   prove every start in 0..earliest {
     search.cost_by(earliest, middle) <= search.cost_by(start, middle)
   } by {
     // `earliest` is no worse at `left`, and its lead can only grow.
-    quadrangle_inequality(points[start], points[earliest], points[left], points[middle], charge)
+    quadrangle_inequality(points[start], points[earliest], points[left], points[middle], prices)
   }
 
   prove every start in latest + 1..left + 1 {
     search.cost_by(latest, middle) <= search.cost_by(start, middle)
   } by {
-    quadrangle_inequality(points[latest], points[start], points[middle], points[right], charge)
+    quadrangle_inequality(points[latest], points[start], points[middle], points[right], prices)
   }
 }
 
-spec fn Search.is_finished(self, file_size: Int, demands: [Demand]) -> Bool {
+spec fn Search.is_finished(self, file_size: Offset, demands: [Demand]) -> Bool {
   @penalty >= 0
-    and are_points_of(@points, file_size, demands)
-    and has_no_shortcut(@points, @charge, @penalty, @best)
+    and are_points_of(@points, [file_size], demands)
+    and has_no_shortcut(@points, @prices, @penalty, @best)
 }
 
 // The cost of reaching `end`, which needn't be a point, by a segment that starts at one.
 spec fn Search.cost_to(self, start: Int, end: Int, demands: [Demand]) -> Int {
   require 0 <= start < @points.size == @best.size
 
-  @best[start].cost + segment_load(demands, @points[start].offset, end, @charge) + @penalty
+  @best[start].cost + segment_load(demands, @points[start].offset, end, @prices.charge) + @penalty
 }
 
 spec fn Search.is_bound_at(self, end: Int, bound: Int, demands: [Demand]) -> Bool {
@@ -168,12 +169,12 @@ proof fn no_layout_beats(search: Search, layout: Layout, demands: [Demand]) {
   require search.is_finished(layout.file_size(), demands)
   claim search.best[search.best.size - 1].cost
       - demands.sum(demand => demand.count * (demand.span.end - demand.span.start))
-    <= total_cost(layout, demands, search.charge) + search.penalty * layout.segment_count()
+    <= total_cost(layout, demands, search.prices.charge) + search.penalty * layout.segment_count()
 
   last = search.points.size - 1
   end = search.points[last].offset
   prove end == layout.file_size()
-  cost.cost_is_load_less_what_was_wanted(layout, demands, search.charge)
+  cost.cost_is_load_less_what_was_wanted(layout, demands, search.prices.charge)
   bounds_first_segments(search, layout, layout.segment_count(), search.best[last].cost, demands)
 }
 
@@ -187,12 +188,13 @@ proof fn bounds_first_segments(
   require 1 <= count < layout.boundaries.size, search.is_finished(layout.file_size(), demands)
   require search.is_bound_at(layout.boundaries[count], bound, demands)
   claim bound
-    <= cost.loads(layout.boundaries, count, demands, search.charge) + search.penalty * count
+    <= cost.loads(layout.boundaries, count, demands, search.prices.charge) + search.penalty * count
   decreases count
 
   if count > 1 {
     last = layout.segment(count - 1)
-    rest = bound - segment_load(demands, last.start, last.end, search.charge) - search.penalty
+    rest =
+      bound - segment_load(demands, last.start, last.end, search.prices.charge) - search.penalty
     prove every from in 0..search.points.size {
       if search.points[from].offset < last.start {
         rest <= search.cost_to(from, last.start, demands)
@@ -219,7 +221,7 @@ proof fn a_cut_moves_to_a_point(
   require search.is_bound_at(last.end, bound, demands)
   claim bound
     <= search.cost_to(from, last.start, demands)
-      + segment_load(demands, last.start, last.end, search.charge)
+      + segment_load(demands, last.start, last.end, search.prices.charge)
       + search.penalty
 
   (points, cut, end) = (search.points, last.start, last.end)
@@ -237,7 +239,7 @@ proof fn a_cut_moves_to_a_point(
         prove is_endpoint(demand.span.start, demands) and is_endpoint(demand.span.end, demands)
       }
 
-      one_side_is_no_worse(demands, start, low, cut, high, end, search.charge)
+      one_side_is_no_worse(demands, start, low, cut, high, end, search.prices.charge)
     }
   }
 }

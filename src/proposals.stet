@@ -70,7 +70,7 @@ fn review(state: State, key: FileKey, proposal: Proposal) -> ProposalView {
 
 fn propose(operator: Operator, request: Request, terms: Terms) -> Response {
   // The planner is given this file's requests and the operator's terms, and its layout is proposed.
-  claim before planner.cheapest_layout(_, demands, charge, limit) {
+  claim before planner.cheapest_layout(_, demands, charge, limit, _) {
     charge == terms.fetch_charge
       and limit == terms.max_segments
       and any State.demands(_, key) returned found { key == operator.key and found == demands }
@@ -79,17 +79,17 @@ fn propose(operator: Operator, request: Request, terms: Terms) -> Response {
   claim before review(_, key, proposal) {
     key == operator.key
       and proposal.charge == terms.fetch_charge
-      and any planner.cheapest_layout(_, _, _, _) returned found { found == proposal.layout }
+      and any planner.cheapest_layout(_, _, _, _, _) returned found { found == proposal.layout }
   }
 
   key = operator.key
-  (size, record, demands) = database.read(
+  (current, record, demands) = database.read(
     request,
-    state => (state.file(key).content.size, state.latest_record(key), state.demands(key)),
+    state => (state.file(key).history.current.layout, state.latest_record(key), state.demands(key)),
   )
   planned = request.compute(() => {
     if demands.is_empty() { return none }
-    some(planner.cheapest_layout(size, demands, terms.fetch_charge, terms.max_segments))
+    some(planner.cheapest_layout(current, demands, terms.fetch_charge, terms.max_segments, none))
   })
 
   // Refusals come inside the write, since a repeat has to get its first reply in place of them.

@@ -583,8 +583,9 @@ test "a report's idempotency key lasts for a day" {
   })
 }
 
-fn propose(max_segments: Int, fetch_charge: Int) -> Reply {
-  terms = json.object().put("max_segments", max_segments).put("fetch_charge", fetch_charge)
+fn propose(max_segments: Int, fetch_charge: Int, max_segment_bytes: Int? = none) -> Reply {
+  var terms = json.object().put("max_segments", max_segments).put("fetch_charge", fetch_charge)
+  if max_segment_bytes is some(bytes) { terms = terms.put("max_segment_bytes", bytes) }
   client("olga").post("{film}/proposal", terms.finish())
 }
 
@@ -864,8 +865,12 @@ const store_without_hashes = embed "../test/store_without_hashes/"
 
 fn old_film() -> List<u8> { List.filled_by(5 << 20, i => u8(i % 251)) }
 
+fn restore_embedded(store: [(Str, [u8])]) {
+  restore_store(store.map(((name, bytes)) => ("data/{name}", copy bytes)))
+}
+
 fn start_on_old_data() {
-  restore_store(store_without_hashes.map(((name, bytes)) => ("data/{name}", copy bytes)))
+  restore_embedded(store_without_hashes)
   write_file(stored_path(), old_film())
 }
 
@@ -1027,6 +1032,104 @@ test "whatever fails, a publication happens once, and both layouts are whole" {
   })
 }
 
+const mib = 1 << 20
+
+// A film of which only the first bytes are read, ten times.
+fn upload_with_start_read(size: Size, bytes_read: Int) {
+  expect upload(List.filled(size, u8(7))).status() == 201
+  expect report([(0, bytes_read, 10)]).status() == 200
+}
+
+fn shown_proposal() -> Reply { client("olga").get("{film}/proposal") }
+
+fn is_conflict(reply: Reply, code: Str) -> Bool {
+  reply.status() == 409 and reply.text_at("error") == code
+}
+
+test "a size limit splits what nobody has read, if there are enough segments" {
+  with_server(() => {
+    upload_with_start_read(1000, 100)
+    roomy = propose(8, 5, 300)
+    expect roomy.json_at("boundaries") == "[0,100,300,600,900,1000]"
+    expect roomy.int_at("max_segment_bytes") == 300
+    for (side, total, largest) in [("current", 9050, 1000), ("proposed", 50, 300)] {
+      expect roomy.int_at("comparison.{side}.total") == total
+      expect roomy.int_at("comparison.{side}.largest_segment") == largest
+    }
+
+    tight = propose(4, 5, 300)
+    expect tight.json_at("boundaries") == "[0,300,600,900,1000]"
+    expect tight.int_at("comparison.proposed.total") == 2050
+
+    refused = propose(3, 5, 300)
+    expect is_conflict(refused, "too_few_segments") and refused.text_at("message").contains(" 4 ")
+    expect shown_proposal().body == tight.body
+
+    unlimited = propose(3, 5)
+    expect unlimited.json_at("boundaries") == "[0,100,1000]"
+    expect unlimited.json_at("max_segment_bytes") == "null"
+  })
+}
+
+test "under a size limit, the current layout is proposed if nothing is better" {
+  with_server(() => {
+    upload_with_start_read(1000, 100)
+    _ = report([(100, 550, 1)])
+    expect publish(propose(3, 0)).status() == 201
+    _ = client("olga").delete("{film}/requests")
+    expect is_conflict(propose(2, 5, 450), "no_requests")
+
+    _ = report([(0, 100, 10)])
+    same = propose(3, 5, 450)
+    expect same.json_at("boundaries") == "[0,100,550,1000]"
+    expect same.int_at("comparison.savings") == 0 and same.int_at("comparison.refill_bytes") == 0
+    expect is_conflict(publish(same), "unchanged")
+  })
+}
+
+test "a size limit doesn't excuse a dearer layout" {
+  with_server(() => {
+    _ = upload(sample_bytes(1000))
+    _ = report([(0, 1000, 1)])
+    expect is_conflict(propose(8, 5, 500), "costs_more")
+
+    free = propose(8, 0, 500)
+    expect free.json_at("boundaries") == "[0,500,1000]" and free.int_at("comparison.savings") == 0
+    expect is_conflict(propose(8, 5, 500), "costs_more") and shown_proposal().body == free.body
+    expect publish(free).int_at("comparison.proposed.largest_segment") == 500
+    expect fetch_all(current_layout()) == sample_bytes(1000)
+  })
+}
+
+test "a size limit is from 1 byte to 16 GiB, or null" {
+  with_server(() => {
+    upload_with_start_read(4096, 100)
+    expect propose(4096, 0, 1).int_at("boundaries.size") == 4097
+    expect propose(1, 0, 17_179_869_184).json_at("boundaries") == "[0,4096]"
+    before = shown_proposal().body
+    for bytes in [0, -1, 17_179_869_185] { expect propose(8, 0, bytes).status() == 400 }
+    expect shown_proposal().body == before
+
+    terms = `{"max_segments":8,"fetch_charge":0,"max_segment_bytes":null}`
+    expect client("olga").post("{film}/proposal", terms).json_at("max_segment_bytes") == "null"
+  })
+}
+
+// The last version with no size limits wrote this store. It has "0123456789" as ann/film, ten reads
+// of its first four bytes, and a proposal.
+const store_without_ceiling = embed "../test/store_without_ceiling/"
+
+test "a proposal from before size limits has none, and can be published" {
+  with_server(() => {
+    restore_embedded(store_without_ceiling)
+    write_file(stored_path(), "0123456789")
+    saved = shown_proposal()
+    expect saved.json_at("max_segment_bytes") == "null"
+      and saved.json_at("boundaries") == "[0,4,10]"
+    expect publish(saved).status() == 201 and fetch_all(current_layout()) == "0123456789".bytes
+  })
+}
+
 test "a proposal that's retried after a clear gets its first reply" {
   with_server(() => {
     upload_popular_film()
@@ -1118,7 +1221,7 @@ fn set_up_publisher(name: Str) -> Customer {
   proposal = olga.post("{file}/proposal", `{"max_segments":2,"fetch_charge":1}`)
   approval = json.object().put("proposal", proposal.text_at("id")).put("retire_after_seconds", 60)
   _ = olga.post("{file}/layouts", approval.finish())
-  _ = olga.post("{file}/proposal", `{"max_segments":3,"fetch_charge":1}`)
+  _ = olga.post("{file}/proposal", `{"max_segments":4,"fetch_charge":1,"max_segment_bytes":6}`)
   _ = edge.get("{file}/segments/0/2")
   _ = olga.get("{file}/proposal")
   _ = olga.get("{file}/requests")

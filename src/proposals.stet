@@ -7,6 +7,7 @@ import server/verbs { Verbs }
 import ./access { Operator }
 import ./cost { is_comparison, total_cost, Comparison, FetchCharge }
 import ./history { max_retiring, Retiring }
+import ./layout { SizeLimit }
 import ./planner { SegmentLimit }
 import ./state { database, FileKey, Proposal, State }
 
@@ -19,14 +20,21 @@ pub fn add_routes(edit router: http.Router<Text>) {
   router.write("POST /files/:publisher/:name/layouts", publish)
 }
 
-data Terms is Json { max_segments: SegmentLimit, fetch_charge: FetchCharge }
+data Terms is Json {
+  max_segments: SegmentLimit,
+  fetch_charge: FetchCharge,
+  max_segment_bytes: SizeLimit?,
+}
 
-data ProposalView is Json {
+data ProposalView {
   id: Text,
   fetch_charge: Int,
+  max_segment_bytes: SizeLimit?,
   boundaries: List<Int>,
   comparison: Comparison,
 }
+
+ProposalView is Json { writes_null = true }
 
 // Whether `shown` is the true comparison of a proposal with its file's current layout.
 spec fn compares(shown: Comparison, state: State, key: FileKey, proposal: Proposal) -> Bool {
@@ -47,6 +55,7 @@ fn review(state: State, key: FileKey, proposal: Proposal) -> ProposalView {
     state.has_requests(key)
       and result.id == proposal.id
       and result.fetch_charge == proposal.charge
+      and result.max_segment_bytes == proposal.size_limit
       and result.boundaries == proposal.layout.boundaries
       and compares(result.comparison, state, key, proposal)
       and result.comparison.proposed.total <= result.comparison.current.total
@@ -63,6 +72,7 @@ fn review(state: State, key: FileKey, proposal: Proposal) -> ProposalView {
   ProposalView {
     id: proposal.id,
     fetch_charge: proposal.charge,
+    max_segment_bytes: proposal.size_limit,
     boundaries: proposal.layout.boundaries,
     comparison,
   }
@@ -70,9 +80,10 @@ fn review(state: State, key: FileKey, proposal: Proposal) -> ProposalView {
 
 fn propose(operator: Operator, request: Request, terms: Terms) -> Response {
   // The planner is given this file's requests and the operator's terms, and its layout is proposed.
-  claim before planner.cheapest_layout(_, demands, charge, limit, _) {
+  claim before planner.cheapest_layout(_, demands, charge, limit, size_limit) {
     charge == terms.fetch_charge
       and limit == terms.max_segments
+      and size_limit == terms.max_segment_bytes
       and any State.demands(_, key) returned found { key == operator.key and found == demands }
   }
 
@@ -87,19 +98,24 @@ fn propose(operator: Operator, request: Request, terms: Terms) -> Response {
     request,
     state => (state.file(key).history.current.layout, state.latest_record(key), state.demands(key)),
   )
+  size_limit = terms.max_segment_bytes
+  needed = planner.segments_needed(current.file_size(), size_limit)
   planned = request.compute(() => {
-    if demands.is_empty() { return none }
-    some(planner.cheapest_layout(current, demands, terms.fetch_charge, terms.max_segments, none))
+    if demands.is_empty() or needed > terms.max_segments { return none }
+    some(
+      planner.cheapest_layout(current, demands, terms.fetch_charge, terms.max_segments, size_limit)
+    )
   })
 
   // Refusals come inside the write, since a repeat has to get its first reply in place of them.
   database.write(request, operator.by, (state, tx) => {
-    layout = planned else fail no_requests()
+    if demands.is_empty() { fail no_requests() }
+    layout = planned else fail too_few_segments(needed)
     if state.latest_record(key) != record {
       fail error.conflict("the requests were cleared meanwhile", code: "record_cleared")
     }
 
-    proposal = Proposal { id: tx.new_id(), layout, charge: terms.fetch_charge }
+    proposal = Proposal { id: tx.new_id(), layout, charge: terms.fetch_charge, size_limit }
     shown = review(state, key, proposal)
     state.proposals.put(key, proposal)
     http.json_of(201, shown)
@@ -193,6 +209,13 @@ fn make_current(edit state: State, key: FileKey, approval: Approval, now: Moment
 
 fn no_requests() -> error.Error {
   error.conflict("no requests are recorded for this file", code: "no_requests")
+}
+
+fn too_few_segments(needed: Int) -> error.Error {
+  error.conflict(
+    "it takes {needed} segments of that size to cover the file",
+    code: "too_few_segments",
+  )
 }
 
 fn no_such_proposal() -> error.Error {

@@ -7,7 +7,7 @@ import ./access
 import ./blocks { Hashes }
 import ./cost { cost_of, total_cost, Demand, FetchCharge, RequestCount }
 import ./history { History }
-import ./layout { Layout, Offset, Span }
+import ./layout { Layout, Offset, SizeLimit, Span }
 
 // A name goes into a URL's path as it is.
 pub type Name = Text where is_name(it)
@@ -72,8 +72,10 @@ pub RequestIndexes is store.Indexes<RangeKey, RequestCount> {
   }
 }
 
-// A file has at most one proposal. Its id tells it from the one that it replaced.
-pub data Proposal { id: Text, layout: Layout, charge: FetchCharge }
+// A file has at most one proposal. Its id tells it from the one that it replaced, and `size_limit`
+// is the one that it was planned under.
+pub data Proposal { id: Text, layout: Layout, charge: FetchCharge, size_limit: SizeLimit? = none }
+  where layout.fits(size_limit)
 
 pub type State {
   pub files: store.Table<FileKey, File, store.InMemory, FileIndexes> = store.Table(),

@@ -1,0 +1,2 @@
+
+78129451 2440 8 2 1988

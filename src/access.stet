@@ -122,3 +122,15 @@ pub Operator is verbs.Caller<Text> {
     Operator { by, key: given }
   }
 }
+
+// An operator, on a route that's about no one file.
+pub check ServiceOperator { pub by: SignedIn<Text> }
+
+pub ServiceOperator is verbs.Caller<Text> {
+  checks = ["operator"]
+
+  fn admit(take by: SignedIn<Text>, _given: (), edit _tx: NoDatabase) -> ServiceOperator {
+    require_role(by, :operator)
+    ServiceOperator { by }
+  }
+}

@@ -14,6 +14,9 @@ pub type Offset = Int where 0 <= it <= max_file_size
 // The most bytes that a segment may have.
 pub type SizeLimit = Int where 1 <= it <= max_file_size
 
+// A size limit for the whole service. It's never so low that a new file wouldn't fit.
+pub type Ceiling = Int where first_segment_size <= it <= max_file_size
+
 // The bytes from `start` up to, but not including, `end`.
 pub data Span is Json { start: Offset, end: Offset } where start < end
 

@@ -10,6 +10,7 @@ import server/http
 import server/saved_state
 import ./access
 import ./blocks
+import ./ceiling
 import ./contents
 import ./files
 import ./proposals
@@ -37,6 +38,7 @@ fn add_routes(edit router: http.Router<Text>) {
   segments.add_routes(edit router)
   reports.add_routes(edit router)
   proposals.add_routes(edit router)
+  ceiling.add_routes(edit router)
   router.health("/healthz", () => true)
 }
 

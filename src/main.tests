@@ -1115,14 +1115,68 @@ test "a size limit is from 1 byte to 16 GiB, or null" {
   })
 }
 
+fn set_ceiling(bytes: Int) -> Reply {
+  client("olga").put("/ceiling", json.object().put("bytes", bytes).finish())
+}
+
+fn remove_ceiling() -> Reply { client("olga").delete("/ceiling") }
+
+fn ceiling_now() -> Text { client("olga").get("/ceiling").json_at("bytes") }
+
+test "there's no ceiling until it's set, or once it's removed" {
+  with_server(() => {
+    expect client("olga").get("/ceiling").body == `{"bytes":null}`
+    expect remove_ceiling().status() == 204
+    for bytes in [4_194_304, 17_179_869_184] {
+      reply = set_ceiling(bytes)
+      expect reply.status() == 200 and reply.body == "\{\"bytes\":{bytes}}"
+      expect ceiling_now() == "{bytes}"
+    }
+
+    expect remove_ceiling().status() == 204 and ceiling_now() == "null"
+  })
+}
+
+test "a ceiling needs a size in range and an operator" {
+  with_server(() => {
+    _ = set_ceiling(8 * mib)
+    for bytes in [4_194_303, 17_179_869_185] { expect set_ceiling(bytes).status() == 400 }
+    for body in [`{"bytes":null}`, `{}`] {
+      expect client("olga").put("/ceiling", body).status() == 400
+    }
+
+    for (caller, status) in [(client("ann"), 403), (client("edge"), 403), (anonymous(), 401)] {
+      expect caller.get("/ceiling").status() == status
+      expect caller.put("/ceiling", `{"bytes":4194304}`).status() == status
+      expect caller.delete("/ceiling").status() == status
+    }
+
+    expect ceiling_now() == "8388608"
+  })
+}
+
+test "whatever fails, a change of the ceiling that was acknowledged is kept" {
+  removes = each(false, true)
+  with_server(() => {
+    _ = set_ceiling(8 * mib)
+    reply = simulate(() => if removes { remove_ceiling() } else { set_ceiling(4 * mib) })
+    power_loss()
+    start([])
+    expect ceiling_now() == (if removes { "null" } else { "4194304" })
+      or (reply.end is not :status(200 | 204) and ceiling_now() == "8388608")
+  })
+}
+
 // The last version with no size limits wrote this store. It has "0123456789" as ann/film, ten reads
 // of its first four bytes, and a proposal.
 const store_without_ceiling = embed "../test/store_without_ceiling/"
 
-test "a proposal from before size limits has none, and can be published" {
+test "data from before size limits has no ceiling, and its proposal can be published" {
   with_server(() => {
     restore_embedded(store_without_ceiling)
     write_file(stored_path(), "0123456789")
+    expect ceiling_now() == "null"
+
     saved = shown_proposal()
     expect saved.json_at("max_segment_bytes") == "null"
       and saved.json_at("boundaries") == "[0,4,10]"
@@ -1225,7 +1279,9 @@ fn set_up_publisher(name: Str) -> Customer {
   _ = edge.get("{file}/segments/0/2")
   _ = olga.get("{file}/proposal")
   _ = olga.get("{file}/requests")
+  _ = olga.put("/ceiling", `{"bytes":4194304}`)
   staff_only: List<Text> = [
+    "/ceiling",
     "/files/:publisher/:name/requests",
     "/files/:publisher/:name/proposal",
     "POST /files/:publisher/:name/layouts",

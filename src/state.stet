@@ -7,7 +7,7 @@ import ./access
 import ./blocks { Hashes }
 import ./cost { cost_of, total_cost, Demand, FetchCharge, RequestCount }
 import ./history { History }
-import ./layout { Layout, Offset, SizeLimit, Span }
+import ./layout { Ceiling, Layout, Offset, SizeLimit, Span }
 
 // A name goes into a URL's path as it is.
 pub type Name = Text where is_name(it)
@@ -84,6 +84,8 @@ pub type State {
   pub records: store.Table<FileKey, Records, store.InMemory, RecordIndexes> = store.Table(),
   pub requests: store.Table<RangeKey, RequestCount, store.InMemory, RequestIndexes> = store.Table(),
   pub proposals: store.Table<FileKey, Proposal> = store.Table(),
+  // Layouts and proposals from before it was set may be over it.
+  pub ceiling: Ceiling? = none,
 }
 
 pub State is store.Tables { requests as store.key_version(2, by: in_first_record) }
@@ -157,7 +159,7 @@ pub fn State.demands(self, key: FileKey) -> List<Demand> {
 pub State is saved_state.Stored {
   fn rules(before: State, after: State, edit tx: Tx) {
     // A new table won't compile until it's listed here.
-    State { files, hashes, records, requests, proposals } = after
+    State { files, hashes, records, requests, proposals, ceiling } = after
 
     same_contents = files.all_changes(before.files, (_, old_file, new_file) => {
       was = old_file else return true
@@ -270,6 +272,9 @@ pub State is saved_state.Stored {
     operator_cuts = files.all_old_rows(before.files, _ => access.is_by_operator(tx))
       and proposals.all_changes(before.proposals, (_, _, _) => access.is_by_operator(tx))
     tx.guard_rule("only operators change layouts and proposals", operator_cuts)
+
+    operator_sets = ceiling == before.ceiling or access.is_by_operator(tx)
+    tx.guard_rule("only operators change the ceiling", operator_sets)
   }
 }
 

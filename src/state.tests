@@ -209,3 +209,11 @@ test "only operators change layouts and proposals" {
   expect broken_rule(propose_again, by: by) == rule
   expect broken_rule(state => state.proposals.remove(key), by: by) == rule
 }
+
+test "only operators change the ceiling" {
+  by = each(Caller.all)
+  rule = if by == :olga { none } else { some("only operators change the ceiling") }
+  before = State { ..state_with(), ceiling: 8 << 20 }
+  expect broken_rule(state => { state.ceiling = 4 << 20 }, by: by) == rule
+  expect broken_rule(state => { state.ceiling = each(none, some(16 << 20)) }, before, by) == rule
+}

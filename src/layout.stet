@@ -41,7 +41,7 @@ pub fn with_boundaries(take boundaries: List<Offset>) -> Layout? {
 
 // The layout of a file that has just been uploaded.
 pub fn evenly_cut(file_size: Offset) -> Layout {
-  claim result.file_size() == file_size
+  claim result.file_size() == file_size and result.fits(first_segment_size)
 
   count = file_size.ceil_div(first_segment_size)
   Layout { boundaries: List.filled_by(count + 1, i => min(i * first_segment_size, file_size)) }

@@ -1167,6 +1167,157 @@ test "whatever fails, a change of the ceiling that was acknowledged is kept" {
   })
 }
 
+fn boundaries_of(proposal: Reply) -> List<Int> {
+  json.decode<List<Int>>(proposal.json_at("boundaries"))
+}
+
+test "the ceiling limits a proposal that asks for no size" {
+  with_server(() => {
+    _ = set_ceiling(4 * mib)
+    upload_with_start_read(64 * mib, mib)
+    multiples = List.filled_by(16, i => (i + 1) * 4 * mib)
+    roomy = propose(17, 0)
+    expect boundaries_of(roomy) == [0, mib] + multiples
+    expect roomy.int_at("max_segment_bytes") == 4_194_304
+    expect roomy.int_at("comparison.savings") == 31_457_280
+    expect roomy.int_at("comparison.refill_bytes") == 4_194_304
+
+    expect boundaries_of(propose(16, 0)) == [0] + multiples
+    expect is_conflict(propose(15, 0), "too_few_segments")
+    expect propose(64, 0, 2 * mib).int_at("max_segment_bytes") == 2 * mib
+  })
+}
+
+test "a proposal waits while it's over the ceiling, and a published layout is served regardless" {
+  with_server(() => {
+    upload_with_start_read(20 * mib, mib)
+    proposal = propose(16, 0)
+    expect boundaries_of(proposal) == [0, mib, 20 * mib]
+    _ = set_ceiling(19_922_943)
+    expect is_conflict(shown_proposal(), "over_ceiling")
+    expect is_conflict(publish(proposal), "over_ceiling") and current_layout().int_at("number") == 1
+    _ = set_ceiling(19_922_944)
+    expect publish(proposal).status() == 201
+
+    (published, large_segment) = (current_layout().body, "segments/{mib}/{20 * mib}")
+    _ = set_ceiling(8 * mib)
+    kill()
+    start([])
+    expect ceiling_now() == "8388608" and current_layout().body == published
+    expect has_all_of(read_part(large_segment), List.filled(19 * mib, u8(7)))
+
+    smaller = propose(16, 0, 16 * mib)
+    expect boundaries_of(smaller) == [0, mib, 8 * mib, 16 * mib, 20 * mib]
+    expect smaller.int_at("max_segment_bytes") == 8_388_608
+    expect smaller.int_at("comparison.savings") == 0
+    expect smaller.int_at("comparison.refill_bytes") == 19_922_944
+    expect publish(smaller, 3600).status() == 201
+
+    wait(59m)
+    expect read_part(large_segment).status() == 200
+    wait(2m)
+    expect read_part(large_segment).status() == 404
+  })
+}
+
+// A film that's just too large to be one segment under the lowest ceiling, and its proposal, which
+// is to read its first byte apart from the rest.
+fn propose_large_segment() -> Reply {
+  upload_with_start_read(4 * mib + 2, 1)
+  propose(2, 1)
+}
+
+test "over_ceiling comes before costs_more and unchanged, which are back once it's removed" {
+  other_refusal = each("costs_more", "unchanged")
+  with_server(() => {
+    var proposal = propose_large_segment()
+    if other_refusal == "costs_more" {
+      _ = report([(5, 6, 100_000_000 - 10)])
+    } else {
+      _ = publish(proposal)
+      proposal = propose(2, 1)
+    }
+
+    _ = set_ceiling(4 * mib)
+    expect is_conflict(shown_proposal(), "over_ceiling")
+    expect is_conflict(publish(proposal), "over_ceiling")
+    _ = remove_ceiling()
+    expect is_conflict(publish(proposal), other_refusal)
+  })
+}
+
+test "a layout that's over the ceiling isn't replaced by a dearer one" {
+  with_server(() => {
+    _ = publish(propose_large_segment())
+    _ = report([(1, 4 * mib + 2, 1)])
+    _ = set_ceiling(4 * mib)
+    expect is_conflict(propose(8, 1), "costs_more")
+    expect publish(propose(8, 0)).status() == 201
+  })
+}
+
+// The slow disk holds the ceiling back until the planner has read that there's none.
+test "a proposal that the ceiling overtakes is refused, and leaves the earlier one" {
+  with_server(() => {
+    earlier = propose_large_segment()
+    set_disk_fault(:slow(2s))
+    (_, overtaken) = tasks.all(
+      () => set_ceiling(4 * mib),
+      () => {
+        wait(1s)
+        propose(2, 0)
+      },
+    )
+
+    expect is_conflict(overtaken, "over_ceiling")
+    _ = remove_ceiling()
+    expect shown_proposal().body == earlier.body
+  })
+}
+
+test "however a publication and a new ceiling overlap, no layout is published after it" {
+  delay = each(-1500ms, -500ms, 0s, 500ms, 1500ms)
+  with_server(() => {
+    proposal = propose_large_segment()
+    set_disk_fault(:slow(1s))
+    (number_at_ceiling, published) = tasks.all(
+      () => {
+        wait(2s)
+        expect set_ceiling(4 * mib).status() == 200
+        current_layout().int_at("number")
+      },
+      () => {
+        wait(2s + delay)
+        publish(proposal)
+      },
+    )
+
+    expect current_layout().int_at("number") == number_at_ceiling
+    expect if number_at_ceiling == 2 {
+      published.status() == 201
+    } else {
+      is_conflict(published, "over_ceiling")
+    }
+  })
+}
+
+test "a repeat gets its first reply, whatever the ceiling would now say" {
+  with_server(() => {
+    upload_with_start_read(8 * mib + 1, 1)
+    (proposer, publisher) = (
+      client("olga").with_header("idempotency-key", "a"),
+      client("olga").with_header("idempotency-key", "b"),
+    )
+    terms = `{"max_segments":2,"fetch_charge":0}`
+    proposal = proposer.post("{film}/proposal", terms)
+    published = publish_by(publisher, proposal, 60)
+
+    _ = set_ceiling(each(4 * mib, 5 * mib))
+    expect proposer.post("{film}/proposal", terms).body == proposal.body
+    expect published.status() == 201 and publish_by(publisher, proposal, 60).body == published.body
+  })
+}
+
 // The last version with no size limits wrote this store. It has "0123456789" as ann/film, ten reads
 // of its first four bytes, and a proposal.
 const store_without_ceiling = embed "../test/store_without_ceiling/"

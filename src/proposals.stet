@@ -48,11 +48,12 @@ spec fn compares(shown: Comparison, state: State, key: FileKey, proposal: Propos
     )
 }
 
-// Every proposal that an operator sees comes from here. It's costed afresh, since edges go on
-// reporting, even while the planner runs.
+// Every proposal that an operator sees comes from here. It's judged afresh, since edges go on
+// reporting and the ceiling may change, even while the planner runs.
 fn review(state: State, key: FileKey, proposal: Proposal) -> ProposalView {
   claim if succeeds {
     state.has_requests(key)
+      and proposal.layout.fits(state.ceiling)
       and result.id == proposal.id
       and result.fetch_charge == proposal.charge
       and result.max_segment_bytes == proposal.size_limit
@@ -63,6 +64,10 @@ fn review(state: State, key: FileKey, proposal: Proposal) -> ProposalView {
 
   current = state.file(key).history.current.layout
   if not state.has_requests(key) { fail no_requests() }
+  if not proposal.layout.fits(state.ceiling) {
+    fail error.conflict("the proposal has a segment over the ceiling", code: "over_ceiling")
+  }
+
   comparison = cost.compare(current, proposal.layout, state.demands(key), proposal.charge)
     else fail error.conflict(
       "the current layout is cheaper on the requests that are now recorded",
@@ -78,27 +83,50 @@ fn review(state: State, key: FileKey, proposal: Proposal) -> ProposalView {
   }
 }
 
+// The smaller of the size that was asked for and the ceiling, or whichever there is.
+fn size_limit_for(state: State, asked: SizeLimit?) -> SizeLimit? {
+  claim result == asked or result == state.ceiling
+  claim if asked is some(bytes) { result is some(limit) and limit <= bytes }
+  claim if state.ceiling is some(bytes) { result is some(limit) and limit <= bytes }
+
+  ceiling = state.ceiling else return asked
+  min(asked else ceiling, ceiling)
+}
+
 fn propose(operator: Operator, request: Request, terms: Terms) -> Response {
-  // The planner is given this file's requests and the operator's terms, and its layout is proposed.
-  claim before planner.cheapest_layout(_, demands, charge, limit, size_limit) {
+  // The planner is given this file's layout and requests, and the operator's terms under the
+  // ceiling. Its layout is proposed.
+  claim before planner.cheapest_layout(current, demands, charge, limit, size_limit) {
     charge == terms.fetch_charge
       and limit == terms.max_segments
-      and size_limit == terms.max_segment_bytes
+      and (any size_limit_for(_, asked) returned found {
+        asked == terms.max_segment_bytes and found == size_limit
+      })
+      and (any State.file(_, key) returned file {
+        key == operator.key and file.history.current.layout == current
+      })
       and any State.demands(_, key) returned found { key == operator.key and found == demands }
   }
 
   claim before review(_, key, proposal) {
     key == operator.key
       and proposal.charge == terms.fetch_charge
-      and any planner.cheapest_layout(_, _, _, _, _) returned found { found == proposal.layout }
+      and any planner.cheapest_layout(_, _, _, _, size_limit) returned found {
+        found == proposal.layout and size_limit == proposal.size_limit
+      }
   }
 
   key = operator.key
-  (current, record, demands) = database.read(
+  (current, record, demands, size_limit) = database.read(
     request,
-    state => (state.file(key).history.current.layout, state.latest_record(key), state.demands(key)),
+    state => (
+      state.file(key).history.current.layout,
+      state.latest_record(key),
+      state.demands(key),
+      size_limit_for(state, terms.max_segment_bytes),
+    ),
   )
-  size_limit = terms.max_segment_bytes
+
   needed = planner.segments_needed(current.file_size(), size_limit)
   planned = request.compute(() => {
     if demands.is_empty() or needed > terms.max_segments { return none }
@@ -161,6 +189,14 @@ fn make_current(edit state: State, key: FileKey, approval: Approval, now: Moment
         <= total_cost(before.history.current.layout, (old state).demands(key), proposal.charge)
   }
 
+  // No segment is published that's over the ceiling, or over the size that it was planned under.
+  claim if succeeds {
+    (old state).proposals.row(key) is some(proposal)
+      and state.files.row(key) is some(after)
+      and after.history.current.layout.fits(state.ceiling)
+      and after.history.current.layout.fits(proposal.size_limit)
+  }
+
   // The retirement that's announced gives the notice that was asked for, and is the one that's
   // saved.
   claim if succeeds {
@@ -174,13 +210,14 @@ fn make_current(edit state: State, key: FileKey, approval: Approval, now: Moment
       })
   }
 
-  // The file's proposal is accepted if it's new, no dearer on some requests, and there's room for
-  // the old layout.
+  // The file's proposal is accepted if it's new, under the ceiling, no dearer on some requests, and
+  // there's room for the old layout.
   claim if (old state).proposals.row(key) is some(proposal)
       and (old state).files.row(key) is some(file)
       and proposal.id == approval.proposal
       and (old state).has_requests(key)
       and proposal.layout != file.history.current.layout
+      and proposal.layout.fits((old state).ceiling)
       and file.history.retiring.count(older => now < older.retires_at) < max_retiring
       and total_cost(proposal.layout, (old state).demands(key), proposal.charge)
         <= total_cost(file.history.current.layout, (old state).demands(key), proposal.charge) {

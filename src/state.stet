@@ -210,6 +210,19 @@ pub State is saved_state.Stored {
     kept_costs = tx.keeps_rule("a new layout is a proposal that costs no more", only_by_proposal)
     proved require kept_costs
 
+    under_ceiling = files.all_changes(before.files, (_, old_file, new_file) => {
+      file = new_file else return true
+      file.history.current.layout.fits(ceiling)
+        or (old_file is some(was) and file.history.current.layout == was.history.current.layout)
+    })
+      and proposals.all_changes(before.proposals, (_, _, new_proposal) => {
+        proposal = new_proposal else return true
+        proposal.layout.fits(ceiling)
+      })
+
+    kept_ceiling = tx.keeps_rule("a new layout or proposal is under the ceiling", under_ceiling)
+    proved require kept_ceiling
+
     // On no requests, any layout would pass as no dearer.
     has_evidence = proposals.all_changes(before.proposals, (key, _, new_proposal) => {
       new_proposal is none or after.has_requests(key)

@@ -217,3 +217,27 @@ test "only operators change the ceiling" {
   expect broken_rule(state => { state.ceiling = 4 << 20 }, by: by) == rule
   expect broken_rule(state => { state.ceiling = each(none, some(16 << 20)) }, before, by) == rule
 }
+
+test "a new layout or proposal is under the ceiling" {
+  (size, largest) = (12 << 20, (8 << 20) + 1)
+  first = File(Content { id: "large", size, sha256: "hash" })
+  uneven = layout.with_boundaries([0, 5, largest + 5, size]) else panic("they rise")
+  var before = state_with(first), recut = copy first
+  before.proposals.put(key, proposal_for(uneven))
+  recut.history.publish(uneven, Moment.epoch(), Moment.from_seconds(1))
+
+  before.ceiling = each(largest - 1, largest)
+  rule = if before.ceiling == largest {
+    none
+  } else {
+    some("a new layout or proposal is under the ceiling")
+  }
+
+  another = Proposal { ..proposal_for(uneven), id: "another" }
+  expect broken_rule(state => state.proposals.put(key, another), before) == rule
+  expect broken_rule(state => state.files.put(key, recut), before) == rule
+
+  // What's already there doesn't stop the ceiling from being lowered.
+  before.files.put(key, recut)
+  expect broken_rule(state => { state.ceiling = 4 << 20 }, before) is none
+}

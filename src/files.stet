@@ -1,10 +1,11 @@
 // The routes for files.
 import error
+import format
 import json { Json }
 import server/http { Request, SignedIn }
 import server/slots
 import server/verbs { Verbs }
-import ./access { Owner, Reader }
+import ./access { Owner, Reader, ServiceOperator }
 import ./contents { Upload }
 import ./layout { max_file_size }
 import ./state { database, Content, File, FileKey, State }
@@ -20,6 +21,7 @@ pub fn add_routes(edit router: http.Router<Text>) {
   uploads = http.Options { max_body: max_file_size, stream_body: true, time_limit: 12h }
   router.with(uploads, group => group.write_stream("PUT /files/:publisher/:name", upload))
   router.read("GET /files", list)
+  router.read("GET /ceiling/files", list_over_ceiling)
   router.read("GET /files/:publisher/:name", show)
   router.stream("GET /files/:publisher/:name/content", download)
 }
@@ -33,10 +35,10 @@ fn view(key: FileKey, content: Content) -> FileView {
 type PageSize = Int where 1 <= it <= 200
 data Wanted is http.Query { from: Text = "", limit: PageSize = 50 }
 
-data FilesView { files: List<FileView>, next: Text? }
-FilesView is Json { writes_null = true }
+data FilesView<Entry> { files: List<Entry>, next: Text? }
+FilesView<Entry: Json> is Json { writes_null = true }
 
-fn list(caller: SignedIn<Text>, request: Request, wanted: Wanted) -> FilesView {
+fn list(caller: SignedIn<Text>, request: Request, wanted: Wanted) -> FilesView<FileView> {
   database.read(request, state => {
     all_files = state.files.all_by(it => it.publisher)
     visible = if access.sees_every_file(caller) {
@@ -46,6 +48,25 @@ fn list(caller: SignedIn<Text>, request: Request, wanted: Wanted) -> FilesView {
     }
 
     page = visible.page(wanted.from, wanted.limit, (key, file) => some(view(key, file.content)))
+    FilesView { files: page.items, next: page.next }
+  })
+}
+
+data OverCeiling is Json { file: format.Flat<FileView>, largest_segment: Int }
+
+fn list_over_ceiling(
+  _: ServiceOperator,
+  request: Request,
+  wanted: Wanted,
+) -> FilesView<OverCeiling> {
+  database.read(request, state => {
+    ceiling = state.ceiling else return FilesView<OverCeiling> { files: [], next: none }
+    page = state.files.all_by(it => it.publisher).page(wanted.from, wanted.limit, (key, file) => {
+      largest_segment = file.history.current.layout.largest_segment()
+      if largest_segment <= ceiling { return none }
+      some(OverCeiling { file: format.Flat(view(key, file.content)), largest_segment })
+    })
+
     FilesView { files: page.items, next: page.next }
   })
 }

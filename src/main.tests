@@ -1121,6 +1121,10 @@ fn set_ceiling(bytes: Int) -> Reply {
 
 fn remove_ceiling() -> Reply { client("olga").delete("/ceiling") }
 
+fn over_ceiling(query: Str = "") -> Reply { client("olga").get("/ceiling/files?{query}") }
+
+const no_files = `{"files":[],"next":null}`
+
 fn ceiling_now() -> Text { client("olga").get("/ceiling").json_at("bytes") }
 
 test "there's no ceiling until it's set, or once it's removed" {
@@ -1147,6 +1151,7 @@ test "a ceiling needs a size in range and an operator" {
 
     for (caller, status) in [(client("ann"), 403), (client("edge"), 403), (anonymous(), 401)] {
       expect caller.get("/ceiling").status() == status
+      expect caller.get("/ceiling/files").status() == status
       expect caller.put("/ceiling", `{"bytes":4194304}`).status() == status
       expect caller.delete("/ceiling").status() == status
     }
@@ -1197,7 +1202,7 @@ test "a proposal waits while it's over the ceiling, and a published layout is se
     expect is_conflict(shown_proposal(), "over_ceiling")
     expect is_conflict(publish(proposal), "over_ceiling") and current_layout().int_at("number") == 1
     _ = set_ceiling(19_922_944)
-    expect publish(proposal).status() == 201
+    expect publish(proposal).status() == 201 and over_ceiling().body == no_files
 
     (published, large_segment) = (current_layout().body, "segments/{mib}/{20 * mib}")
     _ = set_ceiling(8 * mib)
@@ -1205,13 +1210,15 @@ test "a proposal waits while it's over the ceiling, and a published layout is se
     start([])
     expect ceiling_now() == "8388608" and current_layout().body == published
     expect has_all_of(read_part(large_segment), List.filled(19 * mib, u8(7)))
+    expect over_ceiling().text_at("files.0.name") == "film"
+    expect over_ceiling().int_at("files.0.largest_segment") == 19_922_944
 
     smaller = propose(16, 0, 16 * mib)
     expect boundaries_of(smaller) == [0, mib, 8 * mib, 16 * mib, 20 * mib]
     expect smaller.int_at("max_segment_bytes") == 8_388_608
     expect smaller.int_at("comparison.savings") == 0
     expect smaller.int_at("comparison.refill_bytes") == 19_922_944
-    expect publish(smaller, 3600).status() == 201
+    expect publish(smaller, 3600).status() == 201 and over_ceiling().body == no_files
 
     wait(59m)
     expect read_part(large_segment).status() == 200
@@ -1315,6 +1322,68 @@ test "a repeat gets its first reply, whatever the ceiling would now say" {
     _ = set_ceiling(each(4 * mib, 5 * mib))
     expect proposer.post("{film}/proposal", terms).body == proposal.body
     expect published.status() == 201 and publish_by(publisher, proposal, 60).body == published.body
+  })
+}
+
+// Publishes a layout whose first segment is 1 MiB, and whose second is the rest of the file.
+fn cut_after_first_mib(file: Str) {
+  _ = client("edge").post("{file}/requests", `{"ranges":[{"start":0,"end":1048576}]}`)
+  proposal = client("olga").post("{file}/proposal", `{"max_segments":2,"fetch_charge":0}`)
+  approval = json.object().put("proposal", proposal.text_at("id")).finish()
+  expect client("olga").post("{file}/layouts", approval).status() == 201
+}
+
+test "the files over the ceiling are listed, until it's removed" {
+  set_time_limit(2m)
+  with_server(() => {
+    for name in ["a", "b", "c"] {
+      _ = client("ann").call_with_bytes("PUT", "/files/ann/{name}", List.filled(20 * mib, u8(7)))
+    }
+
+    for name in ["a", "c"] { cut_after_first_mib("/files/ann/{name}") }
+    expect over_ceiling().body == no_files
+    _ = set_ceiling(4 * mib)
+    first = over_ceiling("limit=1")
+    plain_entry = client("olga").get("/files").json_at("files.0")
+    expect first.text_at("files.0.name") == "a"
+    expect first.json_at("files")
+      == "[{plain_entry.trim_suffix("}")},\"largest_segment\":19922944}]"
+
+    second = over_ceiling("limit=1&from={first.text_at("next")}")
+    expect second.text_at("files.0.name") == "c" and second.json_at("next") == "null"
+    for limit in [0, 201] { expect over_ceiling("limit={limit}").status() == 400 }
+
+    _ = remove_ceiling()
+    expect over_ceiling().body == no_files and ceiling_now() == "null"
+  })
+}
+
+test "every page of files over the ceiling but the last is full, whatever lies between them" {
+  set_time_limit(2m)
+  large = ["ann/b", "ann/e", "bo/a", "bo/c"]
+  with_server(() => {
+    for path in ["bo/d", "bo/c", "bo/b", "bo/a", "ann/e", "ann/d", "ann/c", "ann/b", "ann/a"] {
+      size = if large.has(path) { 5 * mib + 1 } else { 0 }
+      _ = client(path.cut('/').0).call_with_bytes("PUT", "/files/{path}", List.filled(size, u8(7)))
+      if size > 0 { cut_after_first_mib("/files/{path}") }
+    }
+
+    _ = set_ceiling(4 * mib)
+    for limit in 1..=5 {
+      var from: Text? = ""
+      for wanted in large.chunks(limit) {
+        page = json.parse(over_ceiling("limit={limit}&from={from else panic("there's more")}").body)
+        var listed = List<Text>()
+        for file in page.at("files").items() {
+          listed.push("{file.at("publisher").text()}/{file.at("name").text()}")
+        }
+
+        expect listed.join(" ") == wanted.join(" ")
+        from = page.at("next").opt_text()
+      }
+
+      expect from is none
+    }
   })
 }
 
@@ -1433,6 +1502,7 @@ fn set_up_publisher(name: Str) -> Customer {
   _ = olga.put("/ceiling", `{"bytes":4194304}`)
   staff_only: List<Text> = [
     "/ceiling",
+    "/ceiling/files",
     "/files/:publisher/:name/requests",
     "/files/:publisher/:name/proposal",
     "POST /files/:publisher/:name/layouts",

@@ -8,6 +8,7 @@ import hashlib
 import http.client
 import itertools
 import json
+import math
 import os
 import pathlib
 import random
@@ -49,10 +50,10 @@ def send(name, method, path, body=None, headers={}):
     return reply
 
 
-def call(name, method, path, value=None):
+def call(name, method, path, value=None, under=FILE):
     began = time.monotonic()
     body = value and json.dumps(value)
-    text = send(name, method, FILE + path, body, {"content-type": "application/json"}).read()
+    text = send(name, method, under + path, body, {"content-type": "application/json"}).read()
     print(f"{method} {path}: {time.monotonic() - began:.2f} s")
     return text and json.loads(text)
 
@@ -67,10 +68,18 @@ def cost(boundaries, ranges):
     return total
 
 
-def least_cost(ranges, penalty):
-    """The least that any layout cut at endpoints costs, if each of its segments also costs `penalty`.
-    The planner divides and conquers. This keeps a queue of the starts that may yet be the best."""
-    offsets = sorted({0, SIZE} | {wanted[side] for wanted in ranges for side in ("start", "end")})
+def largest_segment(boundaries):
+    return max(end - start for start, end in zip(boundaries, boundaries[1:]))
+
+
+def current_boundaries():
+    return [0] + [segment["end"] for segment in call("edge", "GET", "/layout")["segments"]]
+
+
+def least_cost(ranges, offsets, max_size, penalty):
+    """The least that any layout that fits and is cut at `offsets` costs, if each of its segments also
+    costs `penalty`. The planner divides and conquers. This keeps a queue of the starts that may yet be
+    the best."""
     starting, ending = collections.Counter(), collections.Counter()
     for wanted in ranges:
         starting[wanted["start"]] += wanted["count"]
@@ -80,6 +89,8 @@ def least_cost(ranges, penalty):
     best, count = [0], len(offsets)
 
     def by_way_of(start, end):
+        if offsets[end] - offsets[start] > max_size:
+            return math.inf
         return best[start] + (offsets[end] - offsets[start] + CHARGE) * (started[end] - ended[start]) + penalty
 
     queue = collections.deque([(0, 1)])  # Each is a start, and the first end that it's the best for.
@@ -97,16 +108,31 @@ def least_cost(ranges, penalty):
     return best[-1] - sum(wanted["count"] * (wanted["end"] - wanted["start"]) for wanted in ranges)
 
 
-def propose_cheapest(ranges):
+def propose_cheapest(ranges, size_limit=None):
     """Whatever the penalty, no layout within the limit costs less than the least cost with it, less a
     penalty for each segment allowed. The cheapest meets that if it's what the last segment saved."""
-    shorter = call("olga", "POST", "/proposal", {"max_segments": 4095, "fetch_charge": CHARGE})
-    proposal = call("olga", "POST", "/proposal", {"max_segments": 4096, "fetch_charge": CHARGE})
+    terms = {"fetch_charge": CHARGE}
+    allowed = {0, SIZE} | {wanted[side] for wanted in ranges for side in ("start", "end")}
+    if size_limit:
+        terms["max_segment_bytes"] = size_limit
+        allowed |= {*range(0, SIZE, size_limit), *current_boundaries()}
+
+    shorter = call("olga", "POST", "/proposal", terms | {"max_segments": 4095})
+    proposal = call("olga", "POST", "/proposal", terms | {"max_segments": 4096})
+    max_size = size_limit or SIZE
+    assert allowed.issuperset(proposal["boundaries"]) and largest_segment(proposal["boundaries"]) <= max_size
     total = cost(proposal["boundaries"], ranges)
     penalty = cost(shorter["boundaries"], ranges) - total
     assert len(proposal["boundaries"]) == 4097 and penalty > 0
-    assert total == least_cost(ranges, penalty) - penalty * 4096
+    assert total == least_cost(ranges, sorted(allowed), max_size, penalty) - penalty * 4096
     return proposal
+
+
+def check_listed(boundaries):
+    largest, ceiling = largest_segment(boundaries), call("olga", "GET", "/ceiling", under="")["bytes"]
+    listed = call("olga", "GET", "/ceiling/files", under="")["files"]
+    assert ceiling == 4 << 20
+    assert [file["largest_segment"] for file in listed] == ([largest] if largest > ceiling else [])
 
 
 def check_joins(number):
@@ -175,17 +201,20 @@ try:
     call("olga", "DELETE", "/requests")
 
     ranges = report(scattered_ranges())
-    first = [0] + [segment["end"] for segment in call("edge", "GET", "/layout")["segments"]]
+    first = current_boundaries()
+    propose_cheapest(ranges, size_limit=SIZE // 4000)
     proposal = propose_cheapest(ranges)
     assert proposal["comparison"]["current"]["total"] == cost(first, ranges)
     assert proposal["comparison"]["proposed"]["total"] == cost(proposal["boundaries"], ranges)
     assert proposal["comparison"]["savings"] > 0
     assert call("olga", "GET", "/proposal") == proposal
     call("olga", "POST", "/layouts", {"proposal": proposal["id"]})
+    call("olga", "PUT", "/ceiling", {"bytes": 4 << 20}, under="")
 
     server.kill()
     server.wait()
     server = start_server()
+    check_listed(proposal["boundaries"])
     check_joins(1)
     check_joins(2)
     assert call("olga", "GET", "/requests")["requests"] == sum(wanted["count"] for wanted in ranges)

@@ -74,7 +74,8 @@ pub fn cheapest_layout(
     result == current
   }
 
-  points = points_of(other_cuts(current, size_limit), demands)
+  cuts = other_cuts(current, size_limit)
+  points = points_of(cuts, demands)
   prices = Prices { charge, max_size: size_limit else max_file_size }
   found = cheapest_route(points, prices, limit)
 
@@ -87,11 +88,10 @@ pub fn cheapest_layout(
       lower_bound <= total_cost(other, demands, charge)
     }
   } by {
-    no_layout_beats(
-      Search { points, prices, penalty: found.penalty, best: found.best },
-      other,
-      demands,
-    )
+    search = Search { points, prices, penalty: found.penalty, best: found.best }
+    search_accounts_for_rival(search, other, current, cuts, demands, limit, size_limit)
+    no_layout_beats(search, other, cuts, demands)
+    prove found.penalty * other.segment_count() <= found.penalty * limit
   }
 
   if layout.with_boundaries(found.route.map(index => points[index].offset)) is some(cheapest)
@@ -111,9 +111,23 @@ pub fn cheapest_layout(
 
 // The places to cut at besides the endpoints, in no order. The file's end is always one.
 fn other_cuts(current: Layout, size_limit: SizeLimit?) -> List<Offset> {
+  claim are_other_cuts(result, current, size_limit)
+
   bytes = size_limit else return [current.file_size()]
-  multiples: List<Offset> = List.filled_by(current.file_size() / bytes + 1, i => i * bytes)
-  multiples + current.boundaries
+  multiples_up_to(current.file_size(), bytes) + current.boundaries
+}
+
+fn multiples_up_to(end: Offset, step: SizeLimit) -> List<Offset> {
+  claim every offset: Offset { result.has(offset) == (offset <= end and offset % step == 0) }
+
+  multiples: List<Offset> = List.filled_by(end / step + 1, i => i * step)
+  prove every offset: Offset {
+    if offset <= end and offset % step == 0 {
+      offset / step < multiples.size and multiples[offset / step] == offset
+    }
+  }
+
+  multiples
 }
 
 // A place where the file may be cut, with how many requests start before it, and how many end at or

@@ -3,8 +3,10 @@ part of planner
 
 spec fn step_cost(start: Point, end: Point, prices: Prices) -> Int {
   (end.offset - start.offset + prices.charge) * (end.started - start.ended)
-    + fine_per_byte * max(end.offset - start.offset - prices.max_size, 0)
+    + fine(end.offset - start.offset, prices)
 }
+
+spec fn fine(size: Int, prices: Prices) -> Int { fine_per_byte * max(size - prices.max_size, 0) }
 
 spec fn is_no_later(a: Point, b: Point) -> Bool {
   a.offset <= b.offset and a.started <= b.started and a.ended <= b.ended
@@ -39,6 +41,16 @@ spec fn are_events_of(events: [Event], cuts: [Offset], demands: [Demand]) -> Boo
 
 spec fn is_endpoint(offset: Int, demands: [Demand]) -> Bool {
   demands.any(demand => demand.span.start == offset or demand.span.end == offset)
+}
+
+spec fn are_other_cuts(cuts: [Offset], current: Layout, size_limit: SizeLimit?) -> Bool {
+  every cut: Offset {
+    cuts.has(cut)
+      == (cut == current.file_size()
+        or (size_limit is some(bytes)
+          and cut <= current.file_size()
+          and (cut % bytes == 0 or current.boundaries.has(cut))))
+  }
 }
 
 spec fn counts_events(point: Point, events: [Event]) -> Bool {
@@ -143,9 +155,10 @@ proof fn only_starts_between_matter(search: Search, left: Int, middle: Int, righ
   }
 }
 
-spec fn Search.is_finished(self, file_size: Offset, demands: [Demand]) -> Bool {
+spec fn Search.is_finished(self, file_size: Int, cuts: [Offset], demands: [Demand]) -> Bool {
   @penalty >= 0
-    and are_points_of(@points, [file_size], demands)
+    and are_points_of(@points, cuts, demands)
+    and @points[@points.size - 1].offset == file_size
     and has_no_shortcut(@points, @prices, @penalty, @best)
 }
 
@@ -153,7 +166,10 @@ spec fn Search.is_finished(self, file_size: Offset, demands: [Demand]) -> Bool {
 spec fn Search.cost_to(self, start: Int, end: Int, demands: [Demand]) -> Int {
   require 0 <= start < @points.size == @best.size
 
-  @best[start].cost + segment_load(demands, @points[start].offset, end, @prices.charge) + @penalty
+  @best[start].cost
+    + segment_load(demands, @points[start].offset, end, @prices.charge)
+    + fine(end - @points[start].offset, @prices)
+    + @penalty
 }
 
 spec fn Search.is_bound_at(self, end: Int, bound: Int, demands: [Demand]) -> Bool {
@@ -162,20 +178,59 @@ spec fn Search.is_bound_at(self, end: Int, bound: Int, demands: [Demand]) -> Boo
   }
 }
 
-// With its penalties, every layout costs at least as much as the search's arrival at the file's
-// end.
-proof fn no_layout_beats(search: Search, layout: Layout, demands: [Demand]) {
+// The segment fits, and starts at a point. If no segment is too large, it may start anywhere.
+spec fn Search.accounts_for(self, segment: Span, file_size: Int) -> Bool {
+  segment.end - segment.start <= @prices.max_size
+    and (file_size <= @prices.max_size or @points.any(point => point.offset == segment.start))
+}
+
+proof fn search_accounts_for_rival(
+  search: Search,
+  rival: Layout,
+  current: Layout,
+  cuts: [Offset],
+  demands: [Demand],
+  limit: Int,
+  size_limit: SizeLimit?,
+) {
+  require is_rival(rival, current, demands, limit, size_limit)
+  require are_other_cuts(cuts, current, size_limit), are_points_of(search.points, cuts, demands)
+  require search.prices.max_size == (size_limit else max_file_size)
+  require demands.all(demand => demand.span.end <= current.file_size())
+  claim search.points[search.points.size - 1].offset == rival.file_size()
+  claim every i in 0..rival.segment_count() {
+    search.accounts_for(rival.segment(i), rival.file_size())
+  }
+
+  end = search.points[search.points.size - 1].offset
+  prove cuts.has(current.file_size())
+  prove search.points.any(point => point.offset == current.file_size())
+  prove end == 0 or cuts.has(end) or is_endpoint(end, demands)
+}
+
+// With its penalties, every such layout costs at least as much as the search's arrival at the
+// file's end.
+proof fn no_layout_beats(search: Search, layout: Layout, cuts: [Offset], demands: [Demand]) {
   require layout.file_size() > 0 and demands.all(demand => demand.span.end <= layout.file_size())
-  require search.is_finished(layout.file_size(), demands)
+  require search.is_finished(layout.file_size(), cuts, demands)
+  require every i in 0..layout.segment_count() {
+    search.accounts_for(layout.segment(i), layout.file_size())
+  }
+
   claim search.best[search.best.size - 1].cost
       - demands.sum(demand => demand.count * (demand.span.end - demand.span.start))
     <= total_cost(layout, demands, search.prices.charge) + search.penalty * layout.segment_count()
 
   last = search.points.size - 1
-  end = search.points[last].offset
-  prove end == layout.file_size()
   cost.cost_is_load_less_what_was_wanted(layout, demands, search.prices.charge)
-  bounds_first_segments(search, layout, layout.segment_count(), search.best[last].cost, demands)
+  bounds_first_segments(
+    search,
+    layout,
+    layout.segment_count(),
+    search.best[last].cost,
+    cuts,
+    demands,
+  )
 }
 
 proof fn bounds_first_segments(
@@ -183,9 +238,14 @@ proof fn bounds_first_segments(
   layout: Layout,
   count: Int,
   bound: Int,
+  cuts: [Offset],
   demands: [Demand],
 ) {
-  require 1 <= count < layout.boundaries.size, search.is_finished(layout.file_size(), demands)
+  require 1 <= count < layout.boundaries.size, search.is_finished(layout.file_size(), cuts, demands)
+  require every i in 0..layout.segment_count() {
+    search.accounts_for(layout.segment(i), layout.file_size())
+  }
+
   require search.is_bound_at(layout.boundaries[count], bound, demands)
   claim bound
     <= cost.loads(layout.boundaries, count, demands, search.prices.charge) + search.penalty * count
@@ -200,10 +260,10 @@ proof fn bounds_first_segments(
         rest <= search.cost_to(from, last.start, demands)
       }
     } by {
-      a_cut_moves_to_a_point(search, from, last, layout.file_size(), bound, demands)
+      a_cut_moves_to_a_point(search, from, last, layout.file_size(), bound, cuts, demands)
     }
 
-    bounds_first_segments(search, layout, count - 1, rest, demands)
+    bounds_first_segments(search, layout, count - 1, rest, cuts, demands)
   }
 }
 
@@ -214,10 +274,12 @@ proof fn a_cut_moves_to_a_point(
   last: Span,
   file_size: Offset,
   bound: Int,
+  cuts: [Offset],
   demands: [Demand],
 ) {
   require 0 <= from < search.points.size and search.points[from].offset < last.start
-  require last.end <= file_size, search.is_finished(file_size, demands)
+  require last.end <= file_size, search.is_finished(file_size, cuts, demands)
+  require search.accounts_for(last, file_size)
   require search.is_bound_at(last.end, bound, demands)
   claim bound
     <= search.cost_to(from, last.start, demands)
@@ -233,6 +295,7 @@ proof fn a_cut_moves_to_a_point(
     prove from == next - 1 or search.best[next - 1].cost <= search.cost_to(from, low, demands)
     prove if high < end { bound <= search.cost_to(next, end, demands) }
     if cut < high {
+      prove file_size <= search.prices.max_size
       prove every demand in demands {
         not low < demand.span.start < high and not low < demand.span.end < high
       } by {

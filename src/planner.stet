@@ -91,7 +91,6 @@ pub fn cheapest_layout(
     search = Search { points, prices, penalty: found.penalty, best: found.best }
     search_accounts_for_rival(search, other, current, cuts, demands, limit, size_limit)
     no_layout_beats(search, other, cuts, demands)
-    prove found.penalty * other.segment_count() <= found.penalty * limit
   }
 
   if layout.with_boundaries(found.route.map(index => points[index].offset)) is some(cheapest)

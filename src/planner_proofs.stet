@@ -287,7 +287,6 @@ proof fn a_cut_moves_to_a_point(
       + search.penalty
 
   (points, cut, end) = (search.points, last.start, last.end)
-  prove points.any(point => point.offset == file_size)
   if points.find_where(point => point.offset >= cut) is some(next) {
     (start, low, high) = (points[from].offset, points[next - 1].offset, points[next].offset)
     prove from < next and start <= low < cut <= high
@@ -295,6 +294,7 @@ proof fn a_cut_moves_to_a_point(
     prove from == next - 1 or search.best[next - 1].cost <= search.cost_to(from, low, demands)
     prove if high < end { bound <= search.cost_to(next, end, demands) }
     if cut < high {
+      // The cut isn't at a point, so no segment is too large, and moving it can't bring a fine.
       prove file_size <= search.prices.max_size
       prove every demand in demands {
         not low < demand.span.start < high and not low < demand.span.end < high

@@ -1,36 +1,42 @@
 # Notes
 
 ## Open questions
-- **Should an operator be able to accept a dearer layout, to bring a file under the ceiling?** Today
-  they can't. So a file stays listed while it has no recorded requests, or while every layout that fits
-  costs more even at a charge of 0, as when the ceiling takes nearly all of its 4,096 segments.
+- **Should a restore be let off rules 2 and 10?** The ticket for going back doesn't name them, so they
+  stand. A restore gets 409 `costs_more` if the earlier layout is dearer on the recorded requests at the
+  charge that's given, `over_ceiling` if it has a segment over the ceiling, and `no_requests` if there's
+  nothing to cost it on. So going back can take more than one call: the record still has the requests
+  that favored the newer layout, and they may have to be cleared and reported afresh.
 
 ## Rules that must always hold
 1. The segments of any layout, joined in order, are exactly the file that I uploaded.
-2. A layout that's proposed to me, or that I publish, never costs more than the current one on the
-   recorded requests.
+2. A layout that's proposed to me, or that I publish or restore, never costs more than the current one
+   on the recorded requests.
 3. An older layout's segments keep the same bytes until the retirement that was announced, and that
    time never moves.
 4. With no size limit, a proposal is the cheapest layout within my segment limit, and is cut only at
    observed endpoints. Under one, it's the cheapest that's within both limits and cut only at observed
    endpoints, multiples of the size limit, and boundaries of the layout that was current when I asked.
-5. An upload, a report, a publication or a change of the ceiling that was acknowledged survives a
-   crash, and a report that's retried under its idempotency key within a day counts once. A start never
-   removes an acknowledged upload's bytes, even if the store is missing or older.
+5. An upload, a report, a publication, a restore or a change of the ceiling that was acknowledged
+   survives a crash, and a report that's retried under its idempotency key within a day counts once. A
+   start never removes an acknowledged upload's bytes, even if the store is missing or older.
 6. Only I upload under my name, and no other publisher sees my files. Only edges report requests,
    and only operators change layouts or use the ceiling's routes.
 7. Every byte that I'm sent from a checked file is the byte that was uploaded at that place, whatever
    has happened to the stored copy.
 8. Losing the store never frees a name while the files' bytes are still in DATA.
 9. A refused upload stores nothing, and leaves its name as it was.
-10. No layout that I publish has a segment larger than the ceiling at that moment, or than the size
-    that I asked for.
+10. No layout that I publish or restore has a segment larger than the ceiling at that moment, or than
+    the size that I asked for.
+11. A restored layout has exactly the segments that it had before, at the same addresses.
+12. A refused restore changes nothing.
 
 ## Other rules
 - A file is never replaced or deleted. A new version takes a new name.
 - If nothing within the limits is as cheap as the current layout, nothing is proposed (409
   `costs_more`), even if the current layout is over the ceiling. So an operator can trade cost for fewer
   segments only by raising the charge per fetch.
+- A file that's over the ceiling stays listed while it has no recorded requests, or while every layout
+  that fits costs more even at a charge of 0.
 - "The recorded requests" are all that are recorded at the moment of asking. A proposal is costed again
   whenever it's shown or published, and is refused while it costs more than the current layout.
 - Of several cheapest layouts, one with the fewest segments is proposed. Under a size limit, that's the
@@ -45,6 +51,10 @@
 - A file has one proposal at a time. A new one replaces it, and publishing it or clearing the record
   removes it. Publishing any other id gets 409 `no_such_proposal`.
 - A proposal that saves nothing may be published, unless it is the current layout (409 `unchanged`).
+- A restore gets the first of these that applies: 404, `retired`, `unchanged`, `too_many_retiring`,
+  `no_requests`, `over_ceiling`, `costs_more`. One that saves nothing is allowed.
+- A restore asks for no size, so only the ceiling limits its segments, and not the `max_segment_bytes`
+  of any proposal.
 - Publishing keeps the recorded requests. Only reports add to them, and fetches from this server don't.
 - A clear takes effect at once, even if memory is full. The memory is freed in the seconds after it.
 - A segment's address is its place in the file, so one that layouts share lasts as long as any of

@@ -6,8 +6,8 @@ import server/http { Request, Response }
 import server/verbs { Verbs }
 import ./access { Operator }
 import ./cost { is_comparison, total_cost, Comparison, FetchCharge }
-import ./history { max_retiring, Retiring }
-import ./layout { SizeLimit }
+import ./history { max_retiring, History, Retiring }
+import ./layout { Layout, SizeLimit }
 import ./planner { SegmentLimit }
 import ./state { database, FileKey, Proposal, State }
 
@@ -62,18 +62,7 @@ fn review(state: State, key: FileKey, proposal: Proposal) -> ProposalView {
       and result.comparison.proposed.total <= result.comparison.current.total
   }
 
-  current = state.file(key).history.current.layout
-  if not state.has_requests(key) { fail no_requests() }
-  if not proposal.layout.fits(state.ceiling) {
-    fail error.conflict("the proposal has a segment over the ceiling", code: "over_ceiling")
-  }
-
-  comparison = cost.compare(current, proposal.layout, state.demands(key), proposal.charge)
-    else fail error.conflict(
-      "the current layout is cheaper on the requests that are now recorded",
-      code: "costs_more",
-    )
-
+  comparison = judge(state, key, proposal.layout, proposal.charge, "the proposal")
   ProposalView {
     id: proposal.id,
     fetch_charge: proposal.charge,
@@ -81,6 +70,27 @@ fn review(state: State, key: FileKey, proposal: Proposal) -> ProposalView {
     boundaries: proposal.layout.boundaries,
     comparison,
   }
+}
+
+// Compares a layout with the file's current one, and refuses it unless it's fit to replace that.
+// `subject` is what a refusal calls it.
+fn judge(
+  state: State,
+  key: FileKey,
+  layout: Layout,
+  charge: FetchCharge,
+  subject: Literal,
+) -> Comparison {
+  current = state.file(key).history.current.layout
+  if not state.has_requests(key) { fail no_requests() }
+  if not layout.fits(state.ceiling) {
+    fail error.conflict("{subject} has a segment over the ceiling", code: "over_ceiling")
+  }
+
+  cost.compare(current, layout, state.demands(key), charge) else fail error.conflict(
+    "the current layout is cheaper on the requests that are now recorded",
+    code: "costs_more",
+  )
 }
 
 // The smaller of the size that was asked for and the ceiling, or whichever there is.
@@ -229,8 +239,23 @@ fn make_current(edit state: State, key: FileKey, approval: Approval, now: Moment
   if proposal.id != approval.proposal { fail no_such_proposal() }
   comparison = review(state, key, proposal).comparison
 
-  retires_at = now + Duration.from_seconds(approval.retire_after_seconds)
-  file.history.publish(proposal.layout, now, retires_at) catch refusal {
+  retires_at =
+    replace_layout(edit file.history, proposal.layout, approval.retire_after_seconds, now)
+  number = file.history.current.number
+  state.files.put(key, file)
+  state.proposals.remove(key)
+  Published { number, previous_retires_at: retires_at, comparison }
+}
+
+// Returns when the layout that was current will retire.
+fn replace_layout(
+  edit history: History,
+  next: Layout,
+  notice: NoticeSeconds,
+  now: Moment,
+) -> Moment {
+  retires_at = now + Duration.from_seconds(notice)
+  history.publish(next, now, retires_at) catch refusal {
     fail match refusal {
       :unchanged => error.conflict("that is the current layout", code: "unchanged")
       :too_many_retiring =>
@@ -238,10 +263,7 @@ fn make_current(edit state: State, key: FileKey, approval: Approval, now: Moment
     }
   }
 
-  number = file.history.current.number
-  state.files.put(key, file)
-  state.proposals.remove(key)
-  Published { number, previous_retires_at: retires_at, comparison }
+  retires_at
 }
 
 fn no_requests() -> error.Error {

@@ -5,7 +5,7 @@ import server/http { Request }
 import server/verbs { Verbs }
 import ./access { Reader }
 import ./contents
-import ./history { Edition, History }
+import ./history { Edition, History, Retiring }
 import ./layout { joined, Layout, Offset, Span }
 import ./state { database, Content, FileKey, State }
 
@@ -75,11 +75,8 @@ fn view(key: FileKey, history: History, number: Int, now: Moment) -> LayoutView 
     }
   }
 
-  still_served = history.retiring_after(now)
-  retiring = still_served.map(older => RetiringView {
-    number: older.edition.number,
-    retires_at: older.retires_at,
-  })
+  retiring = history.retiring_after(now)
+    .map(older => RetiringView { number: older.edition.number, retires_at: older.retires_at })
 
   if number == history.current.number {
     return LayoutView {
@@ -90,16 +87,20 @@ fn view(key: FileKey, history: History, number: Int, now: Moment) -> LayoutView 
     }
   }
 
-  if not 1 <= number < history.current.number { fail error.not_found() }
-  wanted = still_served.first_where(older => older.edition.number == number)
-    else fail error.new(410, "that layout has retired", code: "retired")
-
+  wanted = older_layout(history, number, now)
   LayoutView {
     number,
     retires_at: wanted.retires_at,
     retiring,
     segments: segment_views(key, wanted.edition),
   }
+}
+
+// Fails with 404 if no older layout has had this number, and with 410 if it has retired.
+pub fn older_layout(history: History, number: Int, now: Moment) -> Retiring {
+  if not 1 <= number < history.current.number { fail error.not_found() }
+  history.retiring.first_where(older => older.edition.number == number and now < older.retires_at)
+    else fail error.new(410, "that layout has retired", code: "retired")
 }
 
 fn segment_views(key: FileKey, edition: Edition) -> List<SegmentView> {

@@ -237,3 +237,11 @@ pub fn compare(
     proposed.segments().sum(span => if current.has(span) { 0 } else { span.end - span.start })
   Comparison { current: before, proposed: after, savings: before.total - after.total, refill_bytes }
 }
+
+// Whether there's a charge at which the other layout costs no more than the current one.
+pub fn is_ever_no_dearer(current: Layout, other: Layout, demands: [Demand]) -> Bool {
+  // A total is linear in the charge, so only the lowest and the highest need trying.
+  (before, after) =
+    (cost_of(current, demands, max_fetch_charge), cost_of(other, demands, max_fetch_charge))
+  after.wasted_bytes <= before.wasted_bytes or after.total <= before.total
+}

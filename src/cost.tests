@@ -33,3 +33,11 @@ test "only the segments that changed are refilled, and a dearer layout has no co
   expect compare(fine, fine, demands, 5) is some(Comparison { savings: 0, refill_bytes: 0, .. })
   expect compare(fine, coarse, demands, 5) is none
 }
+
+test "a layout with fewer fetches is no dearer only if the highest charge makes up for its waste" {
+  extra = each(0, 1)
+  size = max_fetch_charge + 2 + extra
+  (fine, coarse) = (cut_at([0, 1, 2, size]), cut_at([0, size]))
+  expect is_ever_no_dearer(fine, coarse, [demand(0, 2, 1)]) == (extra == 0)
+  expect is_ever_no_dearer(coarse, fine, [demand(0, size, 1)])
+}

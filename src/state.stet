@@ -197,17 +197,20 @@ pub State is saved_state.Stored {
     proved require kept_proposals
 
     // Such a change may not edit the file's requests too, or it could be judged on stale ones.
-    only_by_proposal = files.all_changes(before.files, (key, old_file, new_file) => {
+    // A publication uses up its proposal, so it can't pass as a restore.
+    cost_no_more = files.all_changes(before.files, (key, old_file, new_file) => {
       (some(was), some(file)) = (old_file, new_file) else return true
-      if file.history.current.layout == was.history.current.layout { return true }
-      before.proposals.get(key) is some(proposal)
-        and proposal.layout == file.history.current.layout
-        and before.is_no_dearer(key, proposal)
+      next = file.history.current.layout
+      if next == was.history.current.layout { return true }
+      is_restored =
+        proposals.get(key) == before.proposals.get(key) and before.may_restore(key, next, tx.now)
+      (is_restored or before.may_publish(key, next))
         and after.latest_record(key) == before.latest_record(key)
         and requests.all_changes(before.requests, (place, _, _) => place.0 != key)
     })
 
-    kept_costs = tx.keeps_rule("a new layout is a proposal that costs no more", only_by_proposal)
+    kept_costs =
+      tx.keeps_rule("a new layout is proposed or restored, and costs no more", cost_no_more)
     proved require kept_costs
 
     under_ceiling = files.all_changes(before.files, (_, old_file, new_file) => {
@@ -301,6 +304,17 @@ fn State.is_no_dearer(self, key: FileKey, proposal: Proposal) -> Bool {
   demands = @demands(key)
   cost_of(proposal.layout, demands, proposal.charge).total
     <= cost_of(file.history.current.layout, demands, proposal.charge).total
+}
+
+fn State.may_publish(self, key: FileKey, next: Layout) -> Bool {
+  @proposals.get(key) is some(proposal) and proposal.layout == next and @is_no_dearer(key, proposal)
+}
+
+// A restore's charge isn't saved, so it's the route that holds it to the one that was asked for.
+fn State.may_restore(self, key: FileKey, next: Layout, now: Moment) -> Bool {
+  file = @files.get(key) else return false
+  file.history.retiring.any(older => now < older.retires_at and older.edition.layout == next)
+    and cost.is_ever_no_dearer(file.history.current.layout, next, @demands(key))
 }
 
 // A layout that's replaced gets a retirement in the future, and until then neither of them changes.

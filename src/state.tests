@@ -114,20 +114,57 @@ test "a proposal that's saved costs no more than the current layout" {
     == "a new proposal costs no more than the current layout"
 }
 
-const is_a_cheaper_proposal = "a new layout is a proposal that costs no more"
+const costs_no_more = "a new layout is proposed or restored, and costs no more"
 
 test "a new layout costs no more than the one that it replaces" {
   expect broken_rule(publish, state_with_whole_reads(each(4, 5))) is none
-  expect broken_rule(publish, state_with_whole_reads(6)) == is_a_cheaper_proposal
+  expect broken_rule(publish, state_with_whole_reads(6)) == costs_no_more
 }
 
-test "a new layout has to be the file's proposal" {
+test "a layout that the file has never had has to be its proposal" {
   var before = state_with()
   before.proposals.put(key, proposal_for(cut_at(4)))
-  expect broken_rule(publish, before) == is_a_cheaper_proposal
+  expect broken_rule(publish, before) == costs_no_more
 
   before.proposals.remove(key)
-  expect broken_rule(publish, before) == is_a_cheaper_proposal
+  expect broken_rule(publish, before) == costs_no_more
+}
+
+// Makes the file's first layout, which is one segment, current again.
+fn restore(edit state: State) {
+  var file = state.files.get(key) else panic("the file is there")
+  file.history.publish(layout.evenly_cut(10), Moment.epoch(), Moment.from_seconds(60)) catch _ {
+    panic("the file has been cut in half")
+  }
+
+  state.files.put(key, file)
+}
+
+// At a high charge, a read of the whole makes up for what the first layout wastes.
+fn state_worth_restoring(retires_in: Int = 1) -> State {
+  var state = state_with(file_retiring_in(retires_in))
+  state.requests.put((key, 0, 0, 10), 1)
+  state
+}
+
+test "a layout comes back only until it retires" {
+  expect broken_rule(restore, state_worth_restoring(retires_in: 1)) is none
+  expect broken_rule(restore, state_worth_restoring(retires_in: 0)) == costs_no_more
+}
+
+test "a layout that's dearer at every charge doesn't come back" {
+  expect broken_rule(restore, state_with(file_retiring_in(1))) == costs_no_more
+}
+
+test "a proposal for a retiring layout is still held to its own charge" {
+  var before = state_worth_restoring()
+  before.proposals.put(key, proposal_for(layout.evenly_cut(10)))
+  broken = broken_rule(state => {
+    restore(edit state)
+    state.proposals.remove(key)
+  }, before)
+
+  expect broken == costs_no_more
 }
 
 test "a change can't both record requests and publish a layout that ignores them" {
@@ -136,7 +173,7 @@ test "a change can't both record requests and publish a layout that ignores them
     publish(edit state)
   }, state_with_whole_reads(5))
 
-  expect broken == is_a_cheaper_proposal
+  expect broken == costs_no_more
 }
 
 test "requests are dropped only with the whole record" {
@@ -156,7 +193,7 @@ test "a change can't both clear the record and publish a layout" {
     publish(edit state)
   }, state_with_whole_reads(5))
 
-  expect broken == is_a_cheaper_proposal
+  expect broken == costs_no_more
 }
 
 test "no layout is proposed or published without requests" {
@@ -168,6 +205,10 @@ test "no layout is proposed or published without requests" {
   propose_again(edit cleared)
   expect broken_rule(publish, cleared) == rule
   expect broken_rule(state => state.records.put(key, Records { latest: 1, sweep_at: none })) == rule
+
+  var recut = state_worth_restoring()
+  clear(edit recut)
+  expect broken_rule(restore, recut) == rule
 }
 
 test "a record starts empty, and never comes back once it's cleared" {
@@ -206,6 +247,7 @@ test "only operators change layouts and proposals" {
   by = each(Caller.all)
   rule = if by == :olga { none } else { some("only operators change layouts and proposals") }
   expect broken_rule(publish, by: by) == rule
+  expect broken_rule(restore, state_worth_restoring(), by) == rule
   expect broken_rule(propose_again, by: by) == rule
   expect broken_rule(state => state.proposals.remove(key), by: by) == rule
 }

@@ -1414,6 +1414,201 @@ test "a proposal that's retried after a clear gets its first reply" {
   })
 }
 
+fn restore_by(sender: TestClient, number: Int, charge: Int, seconds: Int? = none) -> Reply {
+  var terms = json.object().put("fetch_charge", charge)
+  if seconds is some(notice) { terms = terms.put("retire_after_seconds", notice) }
+  sender.post("{film}/layouts/{number}/restore", terms.finish())
+}
+
+fn restore(number: Int, charge: Int, seconds: Int? = none) -> Reply {
+  restore_by(client("olga"), number, charge, seconds)
+}
+
+// Layout 2 sets a film's first 100 bytes apart, and then people take to reading the whole of it.
+// Layout 1 is cheaper again at a charge of 5, but not at 4.
+fn publish_and_regret(seconds: Int = 3600) -> Reply {
+  _ = upload(sample_bytes(1000))
+  _ = report([(0, 100, 10)])
+  published = publish(propose(2, 0), seconds)
+  expect published.int_at("number") == 2 and report([(0, 1000, 2000)]).status() == 200
+  published
+}
+
+fn ends_of(layout: Reply) -> List<Int> {
+  json.parse(layout.body).at("segments").items().map(segment => segment.at("end").int())
+}
+
+test "an earlier layout comes back under the next number, and stays through a crash" {
+  with_server(() => {
+    published = publish_and_regret()
+    restored = restore(1, 5)
+    expect restored.status() == 201 and restored.int_at("number") == 3
+    expect restored.is_time_near("previous_retires_at", 24h)
+    for (side, total, largest) in [("current", 20_050, 900), ("proposed", 19_050, 1000)] {
+      expect restored.int_at("comparison.{side}.total") == total
+      expect restored.int_at("comparison.{side}.largest_segment") == largest
+    }
+
+    expect restored.int_at("comparison.savings") == 1000
+    expect restored.int_at("comparison.refill_bytes") == 1000
+
+    kill()
+    start([])
+    current = current_layout()
+    expect current.int_at("number") == 3 and ends_of(current) == [1000]
+    expect current.int_at("retiring.size") == 2
+    for i, reply in [published, restored] {
+      expect current.int_at("retiring.{i}.number") == i + 1
+      expect current.text_at("retiring.{i}.retires_at") == reply.text_at("previous_retires_at")
+    }
+
+    expect has_all_of(read_part("segments/0/100"), sample_bytes(1000)[..100])
+    expect client("olga").get("{film}/requests").body == `{"requests":2010,"distinct_ranges":2}`
+
+    for number in [3, 1] { expect is_conflict(restore(number, 5), "unchanged") }
+    for number in [0, 4, -1] { expect restore(number, 5).status() == 404 }
+    again = restore(2, 0)
+    expect again.status() == 201 and again.int_at("number") == 4
+    expect again.int_at("comparison.savings") == 9000 and ends_of(current_layout()) == [100, 1000]
+  })
+}
+
+test "a restored layout's segments outlast its old number" {
+  with_server(() => {
+    _ = publish_and_regret(60)
+    expect restore(1, 5).status() == 201
+    wait(61s)
+    for reply in [layout_numbered(1), restore(1, 5)] {
+      expect reply.status() == 410 and reply.text_at("error") == "retired"
+    }
+
+    expect has_all_of(read_part("segments/0/1000"), sample_bytes(1000))
+  })
+}
+
+test "a restore leaves the file's proposal" {
+  with_server(() => {
+    _ = publish_and_regret()
+    proposal = propose(8, 0)
+    expect boundaries_of(proposal) == [0, 100, 1000] and proposal.int_at("comparison.savings") == 0
+    expect restore(1, 5).status() == 201
+
+    shown = shown_proposal()
+    expect shown.text_at("id") == proposal.text_at("id") and boundaries_of(shown) == [0, 100, 1000]
+    expect shown.int_at("comparison.savings") == 9000
+    published = publish(proposal)
+    expect published.status() == 201 and published.int_at("number") == 4
+  })
+}
+
+test "a restore needs a file, an operator and terms in range, and a repeat gets the first reply" {
+  with_server(() => {
+    expect restore(1, 5).status() == 404
+    _ = publish_and_regret()
+    for (caller, status) in [(client("ann"), 403), (client("edge"), 403), (anonymous(), 401)] {
+      expect restore_by(caller, 1, 5).status() == status
+    }
+
+    expect client("olga").post("{film}/layouts/1/restore", `{}`).status() == 400
+    for charge in [-1, 16_777_217] { expect restore(1, charge).status() == 400 }
+    for seconds in [59, 31_536_001] { expect restore(1, 5, seconds).status() == 400 }
+    expect current_layout().int_at("number") == 2
+
+    olga = client("olga").with_header("idempotency-key", "key")
+    (first, repeat) = (restore_by(olga, 1, 5), restore_by(olga, 1, 5))
+    expect first.status() == 201 and repeat.status() == 201 and repeat.body == first.body
+    expect current_layout().int_at("number") == 3
+  })
+}
+
+test "a restored layout has the addresses that it had before" {
+  set_time_limit(2m)
+  with_server(() => {
+    bytes = sample_bytes(20 * mib)
+    _ = upload(bytes)
+    first = current_layout().json_at("segments")
+    _ = report([(0, mib, 10)])
+    expect publish(propose(2, 0)).status() == 201 and ends_of(current_layout()) == [mib, 20 * mib]
+    _ = report([(10 * mib, 11 * mib, 10)])
+
+    restored = restore(1, 0)
+    expect restored.status() == 201
+    expect restored.int_at("comparison.current.total") == 188_743_680
+    expect restored.int_at("comparison.proposed.total") == 62_914_560
+    expect restored.int_at("comparison.savings") == 125_829_120
+    expect restored.int_at("comparison.refill_bytes") == 20_971_520
+
+    third = layout_numbered(3)
+    expect third.int_at("segments.size") == 5 and third.json_at("segments") == first
+    expect fetch_all(third) == bytes
+  })
+}
+
+// Whether a restore gets this 409, and leaves the file's layouts, record and proposal alone.
+fn is_restore_refused(number: Int, charge: Int, code: Str) -> Bool {
+  before = file_state()
+  is_conflict(restore(number, charge), code) and file_state() == before
+}
+
+test "a layout isn't restored while it's dearer at the charge that's given, but may tie" {
+  with_server(() => {
+    _ = publish_and_regret()
+    _ = propose(8, 0)
+    expect is_restore_refused(1, 4, "costs_more")
+
+    _ = report([(0, 1000, 249)])
+    expect is_restore_refused(1, 4, "costs_more")
+    _ = report([(0, 1000, 1)])
+    expect restore(1, 4).int_at("comparison.savings") == 0
+  })
+}
+
+test "a layout isn't restored on an empty record, where any would tie" {
+  with_server(() => {
+    _ = publish_and_regret()
+    _ = client("olga").delete("{film}/requests")
+    expect is_restore_refused(1, 5, "no_requests") and is_restore_refused(2, 5, "unchanged")
+
+    _ = report([(0, 1000, 1)])
+    expect restore(1, 5).status() == 201
+  })
+}
+
+test "a layout isn't restored while it has a segment over the ceiling" {
+  with_server(() => {
+    _ = publish(propose_large_segment())
+    _ = set_ceiling(4 * mib)
+    expect is_restore_refused(2, 1, "unchanged")
+    expect publish(propose(8, 0)).int_at("number") == 3
+
+    // Layout 2 would tie at first, and then be dearer.
+    expect is_restore_refused(2, 0, "over_ceiling")
+    _ = report([(5, 6, 1)])
+    expect is_restore_refused(2, 0, "over_ceiling")
+
+    _ = report([(1, 4 * mib + 2, 10)])
+    _ = set_ceiling(4 * mib + 1)
+    expect restore(2, 1).int_at("comparison.proposed.largest_segment") == 4 * mib + 1
+  })
+}
+
+test "a restore counts toward the limit on retiring layouts" {
+  with_server(() => {
+    _ = publish_and_regret(60)
+    for number in 1..100 {
+      expect restore(number, if number % 2 == 1 { 5 } else { 0 }, 3600).status() == 201
+    }
+
+    expect current_layout().int_at("retiring.size") == 100
+    for charge in [0, 5] { expect is_restore_refused(100, charge, "too_many_retiring") }
+    expect is_restore_refused(99, 0, "unchanged")
+
+    wait(61s)
+    restored = restore(100, 0, 7200)
+    expect restored.int_at("number") == 102 and restored.is_time_near("previous_retires_at", 2h)
+  })
+}
+
 type Write = report | clear | propose | publish
 
 fn write_with_key(kind: Write, key: Int, proposal_id: Str) -> Reply {
@@ -1500,12 +1695,15 @@ fn set_up_publisher(name: Str) -> Customer {
   _ = olga.get("{file}/proposal")
   _ = olga.get("{file}/requests")
   _ = olga.put("/ceiling", `{"bytes":4194304}`)
+  _ = edge.post("{file}/requests", `{"ranges":[{"start":0,"end":10}]}`)
+  _ = olga.post("{file}/layouts/1/restore", `{"fetch_charge":100,"retire_after_seconds":60}`)
   staff_only: List<Text> = [
     "/ceiling",
     "/ceiling/files",
     "/files/:publisher/:name/requests",
     "/files/:publisher/:name/proposal",
     "POST /files/:publisher/:name/layouts",
+    "POST /files/:publisher/:name/layouts/:number/restore",
   ]
 
   Customer { people: [publisher], staff: [edge, olga], staff_only }

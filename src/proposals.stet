@@ -1,5 +1,5 @@
 // The routes by which operators ask for a better layout, compare it with the current one, and
-// publish it.
+// publish it, or go back to an earlier one.
 import error
 import json { Json }
 import server/http { Request, Response }
@@ -9,6 +9,7 @@ import ./cost { is_comparison, total_cost, Comparison, FetchCharge }
 import ./history { max_retiring, History, Retiring }
 import ./layout { Layout, SizeLimit }
 import ./planner { SegmentLimit }
+import ./segments
 import ./state { database, FileKey, Proposal, State }
 
 pub fn add_routes(edit router: http.Router<Text>) {
@@ -18,6 +19,7 @@ pub fn add_routes(edit router: http.Router<Text>) {
 
   router.read("GET /files/:publisher/:name/proposal", show)
   router.write("POST /files/:publisher/:name/layouts", publish)
+  router.write("POST /files/:publisher/:name/layouts/:number/restore", restore)
 }
 
 data Terms is Json {
@@ -173,7 +175,9 @@ fn show(operator: Operator, request: Request) -> ProposalView {
 // From a minute to a year.
 type NoticeSeconds = Int where 60 <= it <= 365 * 86_400
 
-data Approval is Json { proposal: Text, retire_after_seconds: NoticeSeconds = 86_400 }
+const default_notice: NoticeSeconds = 86_400
+
+data Approval is Json { proposal: Text, retire_after_seconds: NoticeSeconds = default_notice }
 data Published is Json { number: Int, previous_retires_at: Moment, comparison: Comparison }
 
 fn publish(operator: Operator, request: Request, approval: Approval) -> Response {
@@ -245,6 +249,40 @@ fn make_current(edit state: State, key: FileKey, approval: Approval, now: Moment
   state.files.put(key, file)
   state.proposals.remove(key)
   Published { number, previous_retires_at: retires_at, comparison }
+}
+
+data RestoreTerms is Json {
+  fetch_charge: FetchCharge,
+  retire_after_seconds: NoticeSeconds = default_notice,
+}
+
+fn restore(operator: Operator, request: Request, number: Int, terms: RestoreTerms) -> Response {
+  database.write(request, operator.by, (state, tx) => {
+    http.json_of(201, bring_back(edit state, operator.key, number, terms, tx.now))
+  })
+}
+
+fn bring_back(
+  edit state: State,
+  key: FileKey,
+  number: Int,
+  terms: RestoreTerms,
+  now: Moment,
+) -> Published {
+  var file = state.file(key)
+  wanted = if number == file.history.current.number {
+    file.history.current.layout
+  } else {
+    segments.older_layout(file.history, number, now).edition.layout
+  }
+
+  // This edits only a copy, so that `unchanged` and `too_many_retiring` come ahead of the judging.
+  retires_at = replace_layout(edit file.history, wanted, terms.retire_after_seconds, now)
+  comparison = judge(state, key, wanted, terms.fetch_charge, "that layout")
+
+  new_number = file.history.current.number
+  state.files.put(key, file)
+  Published { number: new_number, previous_retires_at: retires_at, comparison }
 }
 
 // Returns when the layout that was current will retire.

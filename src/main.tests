@@ -1609,7 +1609,68 @@ test "a restore counts toward the limit on retiring layouts" {
   })
 }
 
-type Write = report | clear | propose | publish
+test "whatever fails, a restore happens once, and is kept if it was acknowledged" {
+  with_server(() => {
+    _ = publish_and_regret(86_400)
+    (before, olga) = (file_state(), client("olga").with_header("idempotency-key", "key"))
+    reply = simulate(() => restore_by(olga, 1, 5))
+    power_loss()
+    start([])
+    expect current_layout().int_at("number") == 3
+      or (reply.end is not :status(201) and file_state() == before)
+
+    retried = restore_by(olga, 1, 5)
+    if reply.end is :status(201) { expect retried.body == reply.body }
+    expect retried.int_at("number") == 3 and current_layout().int_at("number") == 3
+    for number in 1..=3 {
+      expect fetch_all(layout_numbered(number)) == sample_bytes(1000)
+    }
+  })
+}
+
+// The report makes layout 1 the dearer one again.
+test "when two operators restore while an edge reports, at most one does, and at no loss" {
+  with_server(() => {
+    _ = publish_and_regret()
+    replies = simulate(only: [], () => tasks.map_index(3, i => {
+      if i == 0 { report([(0, 100, 2)]) } else { restore(1, 5) }
+    }))
+
+    outcomes = replies[1..].map(reply => {
+      if reply.status() == 201 {
+        "saved {reply.int_at("comparison.savings")}"
+      } else {
+        reply.text_at("error")
+      }
+    })
+
+    expect (outcomes.sorted().join(", "), current_layout().int_at("number")) is (
+      "saved 1000, unchanged",
+      3,
+    ) | ("costs_more, costs_more", 2)
+  })
+}
+
+test "a restore that the ceiling overtakes is refused" {
+  with_server(() => {
+    _ = publish(propose_large_segment())
+    expect publish(propose(8, 0, 4 * mib)).int_at("number") == 3
+    set_disk_fault(:slow(2s))
+    (_, overtaken) = tasks.all(
+      () => set_ceiling(4 * mib),
+      () => {
+        wait(1s)
+        restore(2, 0)
+      },
+    )
+
+    expect is_conflict(overtaken, "over_ceiling")
+    _ = remove_ceiling()
+    expect restore(2, 0).int_at("number") == 4
+  })
+}
+
+type Write = report | clear | propose | publish | restore
 
 fn write_with_key(kind: Write, key: Int, proposal_id: Str) -> Reply {
   sender = client(if kind is :report { "edge" } else { "olga" })
@@ -1619,6 +1680,7 @@ fn write_with_key(kind: Write, key: Int, proposal_id: Str) -> Reply {
     :clear => sender.delete("{film}/requests")
     :propose => sender.post("{film}/proposal", `{"max_segments":3,"fetch_charge":1}`)
     :publish => sender.post("{film}/layouts", json.object().put("proposal", proposal_id).finish())
+    :restore => restore_by(sender, 1, 1_000_000)
   }
 }
 

@@ -1,7 +1,7 @@
 #!/usr/bin/env python3
-"""Takes one file from upload to a new layout on the built server, with the longest names, the
-largest reports, the most ranges and the most segments, and then damages it. FILE_BYTES sets the
-file's size, as slow/largest_file.sh does."""
+"""Takes one file from upload to a new layout and back on the built server, with the longest names,
+the largest reports, the most ranges and the most segments, and then damages it. FILE_BYTES sets the
+file's size and RETIRING how many layouts are left retiring, as slow/largest_file.sh does."""
 import bisect
 import collections
 import hashlib
@@ -16,6 +16,7 @@ import subprocess
 import time
 
 SIZE = int(os.environ.get("FILE_BYTES", 100_000_000))
+RETIRING = int(os.environ.get("RETIRING", 4))  # It has to be even.
 PUBLISHER, NAME = "p" * 200, "f" * 200
 FILE = f"/files/{PUBLISHER}/{NAME}"
 CHARGE = 100
@@ -128,6 +129,22 @@ def propose_cheapest(ranges, size_limit=None):
     return proposal
 
 
+def restore_in_turn(ranges, second):
+    """Layouts 2 and 3 are each the cheapest at a charge of their own, so they can take turns."""
+    charges = {2: CHARGE, 3: SIZE // 10_000}
+    third = call("olga", "POST", "/proposal", {"max_segments": 4096, "fetch_charge": charges[3]})
+    assert len(third["boundaries"]) == 4097
+    call("olga", "POST", "/layouts", {"proposal": third["id"]})
+
+    savings = cost(third["boundaries"], ranges) - cost(second["boundaries"], ranges)
+    for number in range(4, RETIRING + 2):
+        earlier = 2 + number % 2
+        restored = call("olga", "POST", f"/layouts/{earlier}/restore", {"fetch_charge": charges[earlier]})
+        assert restored["number"] == number
+        assert restored["comparison"]["savings"] == (savings if earlier == 2 else third["comparison"]["savings"])
+    return third["boundaries"]
+
+
 def check_listed(boundaries):
     largest, ceiling = largest_segment(boundaries), call("olga", "GET", "/ceiling", under="")["bytes"]
     listed = call("olga", "GET", "/ceiling/files", under="")["files"]
@@ -209,12 +226,14 @@ try:
     assert proposal["comparison"]["savings"] > 0
     assert call("olga", "GET", "/proposal") == proposal
     call("olga", "POST", "/layouts", {"proposal": proposal["id"]})
+    last = restore_in_turn(ranges, proposal)
     call("olga", "PUT", "/ceiling", {"bytes": 4 << 20}, under="")
 
     server.kill()
     server.wait()
     server = start_server()
-    check_listed(proposal["boundaries"])
+    assert current_boundaries() == last and len(call("edge", "GET", "/layout")["retiring"]) == RETIRING
+    check_listed(last)
     check_joins(1)
     check_joins(2)
     assert call("olga", "GET", "/requests")["requests"] == sum(wanted["count"] for wanted in ranges)

@@ -240,8 +240,42 @@ pub fn compare(
 
 // Whether there's a charge at which the other layout costs no more than the current one.
 pub fn is_ever_no_dearer(current: Layout, other: Layout, demands: [Demand]) -> Bool {
+  claim result == any charge: FetchCharge {
+    total_cost(other, demands, charge) <= total_cost(current, demands, charge)
+  }
+
   // A total is linear in the charge, so only the lowest and the highest need trying.
   (before, after) =
     (cost_of(current, demands, max_fetch_charge), cost_of(other, demands, max_fetch_charge))
+  prove every charge: FetchCharge {
+    if after.wasted_bytes > before.wasted_bytes and after.total > before.total {
+      total_cost(other, demands, charge) > total_cost(current, demands, charge)
+    }
+  } by {
+    total_is_linear(current, demands, charge)
+    total_is_linear(other, demands, charge)
+  }
+
   after.wasted_bytes <= before.wasted_bytes or after.total <= before.total
+}
+
+proof fn total_is_linear(layout: Layout, demands: [Demand], charge: Int) {
+  claim total_cost(layout, demands, charge)
+    == total_cost(layout, demands, 0) + charge * total_fetches(layout, demands)
+  decreases demands.size
+
+  if demands.last() is some(last) {
+    total_is_linear(layout, demands[..demands.size - 1], charge)
+    fetch_costs_are_linear(layout.boundaries, layout.segment_count(), last.span, charge)
+  }
+}
+
+proof fn fetch_costs_are_linear(boundaries: [Int], count: Int, wanted: Span, charge: Int) {
+  claim fetch_costs(boundaries, count, wanted, charge)
+    == fetch_costs(boundaries, count, wanted, 0) + charge * fetch_count(boundaries, count, wanted)
+  decreases count
+
+  if count > 0 {
+    fetch_costs_are_linear(boundaries, count - 1, wanted, charge)
+  }
 }

@@ -257,6 +257,10 @@ data RestoreTerms is Json {
 }
 
 fn restore(operator: Operator, request: Request, number: Int, terms: RestoreTerms) -> Response {
+  claim before bring_back(_, key, wanted, given, _) {
+    key == operator.key and wanted == number and given == terms
+  }
+
   database.write(request, operator.by, (state, tx) => {
     http.json_of(201, bring_back(edit state, operator.key, number, terms, tx.now))
   })
@@ -269,6 +273,65 @@ fn bring_back(
   terms: RestoreTerms,
   now: Moment,
 ) -> Published {
+  // The new layout is the retiring one with that number, which stays as it was.
+  claim if succeeds {
+    (old state).files.row(key) is some(before)
+      and state.files.row(key) is some(after)
+      and any older in before.history.retiring {
+        older.edition.number == number
+          and now < older.retires_at
+          and after.history.current.layout == older.edition.layout
+          and after.history.retiring.has(older)
+      }
+  }
+
+  // Going back never makes the recorded requests dearer, or breaks the ceiling.
+  claim if succeeds {
+    (old state).files.row(key) is some(before)
+      and state.files.row(key) is some(after)
+      and is_comparison(
+        result.comparison,
+        before.history.current.layout,
+        after.history.current.layout,
+        (old state).demands(key),
+        terms.fetch_charge,
+      )
+      and result.comparison.savings >= 0
+      and after.history.current.layout.fits(state.ceiling)
+  }
+
+  // It takes the next number, and the retirement that's announced is the one that's saved.
+  claim if succeeds {
+    (old state).files.row(key) is some(before)
+      and state.files.row(key) is some(after)
+      and result.number == after.history.current.number == before.history.current.number + 1
+      and result.previous_retires_at == now + Duration.from_seconds(terms.retire_after_seconds)
+      and after.history.retiring.has(Retiring {
+        edition: before.history.current,
+        retires_at: result.previous_retires_at,
+      })
+  }
+
+  // Only this file's row changes, and a refusal changes nothing.
+  claim identical(state, State { ..old state, files: state.files })
+  claim state.files.differs_only_at((old state).files, key)
+  claim if fails { identical(state, old state) }
+
+  // A retiring layout is accepted on the same conditions as a proposal.
+  claim if (old state).files.row(key) is some(file)
+      and (old state).has_requests(key)
+      and file.history.retiring.count(older => now < older.retires_at) < max_retiring
+      and any older in file.history.retiring {
+        older.edition.number == number
+          and now < older.retires_at
+          and older.edition.layout != file.history.current.layout
+          and older.edition.layout.fits((old state).ceiling)
+          and total_cost(older.edition.layout, (old state).demands(key), terms.fetch_charge)
+            <= total_cost(file.history.current.layout, (old state).demands(key), terms.fetch_charge)
+      } {
+    succeeds
+  }
+
   var file = state.file(key)
   wanted = if number == file.history.current.number {
     file.history.current.layout

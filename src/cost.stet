@@ -253,7 +253,7 @@ pub fn is_ever_no_dearer(current: Layout, other: Layout, demands: [Demand]) -> B
     }
   } by {
     total_is_linear(current, demands, charge)
-    total_is_linear(other, demands, charge)
+    total_is_linear(other, demands, charge)  // Two lines that are apart at both ends never cross.
   }
 
   after.wasted_bytes <= before.wasted_bytes or after.total <= before.total

@@ -50,3 +50,56 @@ These are documented or look deliberate, but each could hurt someone. The worst 
 8. **Should some memory be kept for proposals?** With `STET_MEMORY=512M`, long names and 38 full records,
    a proposal on a full record gets 500, so an operator has to clear some records without having used
    them. Clearing works. Near the limit a report may get 503, where README.md says 507.
+
+## 2027-01-09, a second review, at 11ea8b2
+**One bug found.** Everything below was run on the built server.
+
+### Bug: with memory full, a clear can be refused, and the server can stay stuck that way
+**Input**
+1. Start with `STET_MEMORY=512M`. Ann uploads 100,000 files of one byte, with names of 30 characters.
+   Nothing is reported for them.
+2. Bob uploads 200 files of 600,000 bytes. An edge fills their records in turn, 10,000 ranges to a report
+   (`5j` to `5j + 2`, for j below 100,000), until it gets 507. That took 1,113 reports.
+3. An operator frees memory by sending `DELETE FILE/requests` for every file, in the order that
+   `GET /files` lists them, one at a time, each under a new `Idempotency-Key`.
+
+**The right answer** is 204 for every clear, after which reports and uploads work again. NOTES.md says "A
+clear takes effect at once, even if memory is full", and README.md gives clearing as the way out of 507.
+
+**What it did.** After 52,434 clears it began to answer 507 `memory`. All 200 of Bob's files got that, so
+no record was cleared. One clear got through 90 s later, but reports and uploads still got 507. After a
+kill and a restart, 110 of Bob's full records were cleared every 20 s for six minutes, with no key, and
+all 2,200 tries got 507, as did each report and upload. Reads worked and `/healthz` said 200. A restart
+with `STET_MEMORY=1G` got it out.
+
+- With names of 200 characters and no keys, the refusals began after 40,911 clears. With names of 30 and
+  no keys, there were none.
+- **A shorter way to see it:** do step 2 alone, kill the server, and start it with `STET_MEMORY=460M`. It
+  starts, and the very first clear gets 507, with or without a key. At 480M it gets 204.
+
+### What else I tried
+- An upgrade from the build at 9f92fc1, with full records, the longest names, retiring layouts, proposals
+  and a report's key, and then a publication, a clear and a restore on that data. Also ten copies of DATA
+  that were taken during uploads, each of which started and served its files.
+- A publisher's 100,000 files and 20 more at once, and both lists paged through them, with publishers whose
+  names begin one another's.
+- 3,600 new, repeated and conflicting uploads whose client hung up just after the last byte. None left
+  stray bytes. Also uploads and downloads that trickled or stalled, a segment that retired while it was
+  read, and SIGTERM during an upload.
+- `HEAD`, `If-Range` and the other conditions, odd ranges, transfer encodings and odd JSON.
+- A journal that couldn't grow and then could, a limit of 256 open files, 118 records cleared together and
+  then a kill, and 30,000 proposals under keys.
+- Eight callers reporting, four proposing, publishing and restoring, and four fetching, all on one full
+  record for a minute. No layout's number was skipped or given twice, and no call took over 1.6 s.
+
+### For the owner to decide
+These are besides the eight above.
+
+1. **Should an upload's `Content-Digest` be checked?** `hellp`, sent with the SHA-256 of `hello`, gets 201.
+   Sending `hello` then gets `name_taken`, for good. HTTP lets a server ignore that header, and the reply
+   shows the true hash, but by then it's too late.
+2. **Should a clear refuse a query or a body?** `DELETE FILE/requests?before=2027-01-01` gets 204 and drops
+   the whole record, and so does one whose body names a single range. An operator who wants only the older
+   requests gone, as for a restore, might try that. A report refuses a field that it doesn't know.
+3. **Should full records leave room for downloads?** At 512M, 1,000 stalled downloads at once all begin,
+   as README.md says. Once reports have filled memory, 695 of them get 503 and don't wait.

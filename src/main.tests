@@ -2,6 +2,7 @@
 import gzip
 import json
 import random
+import runtime
 import tasks
 import server/access_test { Customer }
 import server/request_search
@@ -531,6 +532,18 @@ test "whatever fails, a clear drops all of the record or none, and a report besi
     if cleared.end is :status(204) { expect totals.int_at("requests") is 0 | 200 }
     if reported.end is :status(200) { expect totals.int_at("requests") != 10 }
     expect stored_rows("requests").size == totals.int_at("distinct_ranges")
+  })
+}
+
+fn clear_by(sender: TestClient) -> Reply { sender.delete("{film}/requests") }
+
+test "with memory full, a record is cleared after a restart" {
+  with_server(() => {
+    upload_popular_film()
+    runtime.simulate_memory_shortage(true)
+    kill()
+    start([])
+    expect clear_by(client("olga")).status() == 204 and recorded_requests() == 0
   })
 }
 

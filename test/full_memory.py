@@ -1,0 +1,126 @@
+#!/usr/bin/env python3
+"""Fills the built server's memory, and checks what has to work then. The counts are for a limit of
+512 MiB, which slow/full_memory.sh runs, and are scaled down with MEMORY_MIB."""
+import concurrent.futures
+import http.client
+import json
+import os
+import pathlib
+import subprocess
+import threading
+import time
+
+MEMORY_MIB = int(os.environ.get("MEMORY_MIB", 128))
+ROLES = {"PUBLISHER": ["ann", "bob"], "EDGE": ["edge"], "OPERATOR": ["olga", "otto"]}
+
+
+def scaled(count):
+    return count * MEMORY_MIB // 512
+
+
+BIG_FILES = [f"/files/bob/big{i:03}" for i in range(scaled(200))]
+
+# Together these fill a record.
+REPORTS = [
+    json.dumps({"ranges": [{"start": 5 * j, "end": 5 * j + 2} for j in range(first, first + 10_000)]})
+    for first in range(0, 100_000, 10_000)
+]
+
+
+class Server:
+    def __init__(self, port):
+        self.port, self.process, self.log = port, None, pathlib.Path(f"{port}.log")
+
+    def start(self, memory_mib=MEMORY_MIB):
+        """Kills it first, if it's running."""
+        self.kill()
+        settings = {"PORT": str(self.port), "DATA": f"data{self.port}", "STET_MEMORY": f"{memory_mib}M"}
+        for role, names in ROLES.items():
+            settings[f"{role}_TOKENS"] = ",".join(f"{name}:{name}-0123456789abcdef" for name in names)
+        with self.log.open("a") as log:
+            self.process = subprocess.Popen(
+                [os.environ["PROGRAM"]], env=os.environ | settings, stdout=subprocess.PIPE, stderr=log)
+        assert self.process.stdout.readline(), "the server didn't start"
+        self.thread = threading.local()
+
+    def kill(self):
+        if self.process:
+            self.process.kill()
+            self.process.wait()
+
+    def send(self, name, method, path, body=None, key=None):
+        if not hasattr(self.thread, "connection"):
+            self.thread.connection = http.client.HTTPConnection("127.0.0.1", self.port, timeout=120)
+        headers = {"authorization": f"Bearer {name}-0123456789abcdef", "content-type": "application/json"}
+        self.thread.connection.request(method, path, body, headers | ({"idempotency-key": key} if key else {}))
+        reply = self.thread.connection.getresponse()
+        return reply.status, reply.read()
+
+    def expect(self, wanted, name, method, path, body=None, key=None):
+        status, reply = self.send(name, method, path, body, key)
+        assert status == wanted, (method, path, status, reply)
+        return reply
+
+    def upload(self, files, size):
+        with concurrent.futures.ThreadPoolExecutor(4) as pool:
+            list(pool.map(lambda file: self.expect(201, file.split("/")[2], "PUT", file, bytes(size)), files))
+
+    def fill(self, files):
+        """Fills these files' records in turn, until a report is refused."""
+        for file in files:
+            for report in REPORTS:
+                if self.send("edge", "POST", f"{file}/requests", report)[0] == 507:
+                    return
+
+    def clear(self, files, with_keys=False):
+        for i, file in enumerate(files):
+            key = with_keys and file.split("/")[3]
+            self.expect(204, ROLES["OPERATOR"][i % 2], "DELETE", f"{file}/requests", key=key)
+
+    def expect_memory_back(self):
+        deadline = time.monotonic() + 60
+        while self.send("edge", "POST", f"{BIG_FILES[0]}/requests", REPORTS[0])[0] != 200:
+            assert time.monotonic() < deadline, "reports are still refused"
+            time.sleep(1)
+        self.upload(["/files/bob/another"], 1)
+
+
+def clear_every_file(server, name_size, with_keys, restarts):
+    small_files = [f"/files/ann/{i:0{name_size}}" for i in range(scaled(100_000))]
+    server.upload(small_files, 1)
+    server.upload(BIG_FILES, 600_000)
+    server.fill(BIG_FILES)
+    server.clear(small_files, with_keys)
+    if restarts:
+        server.start()
+    server.clear(BIG_FILES, with_keys)
+    server.expect_memory_back()
+
+
+def clears_under_keys(server):
+    clear_every_file(server, name_size=30, with_keys=True, restarts=False)
+
+
+def clears_around_a_restart(server):
+    clear_every_file(server, name_size=200, with_keys=False, restarts=True)
+
+
+CASES = [clears_under_keys, clears_around_a_restart]
+
+
+def run(index):
+    server, began = Server(int(os.environ["PORT"]) + index), time.monotonic()
+    try:
+        server.start()
+        CASES[index](server)
+        print(f"{CASES[index].__name__}: {time.monotonic() - began:.0f} s")
+    except Exception:
+        print(f"{CASES[index].__name__} failed, and its log ends:", *server.log.read_text().splitlines()[-10:], sep="\n")
+        raise
+    finally:
+        server.kill()
+
+
+if __name__ == "__main__":
+    with concurrent.futures.ProcessPoolExecutor(len(CASES)) as cases:
+        list(cases.map(run, range(len(CASES))))

@@ -30,6 +30,10 @@ fn client(name: Str) -> TestClient {
   as_user(name).with_header("authorization", "Bearer {name}-0123456789abcdef")
 }
 
+fn with_key(name: Str, key: Int) -> TestClient {
+  client(name).with_header("idempotency-key", "key-{key}")
+}
+
 const film = "/files/ann/film"
 
 // No two stretches of these bytes are alike, so a segment from the wrong place is noticed.
@@ -547,6 +551,63 @@ test "with memory full, a record is cleared after a restart" {
   })
 }
 
+// The rows that a clear could add, with the library's own for idempotency keys.
+fn rows_held() -> Int {
+  ["records", "requests", "kit_keys_used"].sum(name => stored_rows(name).size)
+}
+
+test "with memory full, any clear works, takes no more of it, and gives its record's back" {
+  set_time_limit(2m)
+  (range_count, clears_before) = (each(0, 1, 2, 1001), each(0, 1))
+  (has_key, restarts) = (each(false, true), each(false, true))
+  with_server(() => {
+    _ = upload(sample_bytes(2000))
+    for _ in 0..clears_before {
+      _ = report([(0, 1, 1)])
+      _ = clear_by(client("olga"))
+    }
+
+    if range_count > 0 { _ = report(List.filled_by(range_count, i => (i, i + 1, 1))) }
+    runtime.simulate_memory_shortage(true)
+    if restarts {
+      kill()
+      start([])
+    }
+
+    for i in 0..3 {
+      before = rows_held()
+      sender = if has_key { with_key("olga", i) } else { client("olga") }
+      expect clear_by(sender).status() == 204 and recorded_requests() == 0
+      expect rows_held() <= before
+    }
+
+    wait(1m)
+    expect stored_rows("requests").is_empty()
+  })
+}
+
+test "with memory full, a clear that was remembered isn't done again" {
+  with_server(() => {
+    upload_popular_film()
+    expect clear_by(with_key("olga", 0)).status() == 204
+    _ = report([(0, 1, 7)])
+    runtime.simulate_memory_shortage(true)
+    expect clear_by(with_key("olga", 0)).status() == 204 and recorded_requests() == 7
+    expect with_key("olga", 1).delete("{film}2/requests").status() == 404
+  })
+}
+
+test "whatever fails while memory is full, a clear that was acknowledged is kept" {
+  with_server(() => {
+    upload_popular_film()
+    runtime.simulate_memory_shortage(true)
+    cleared = simulate(() => clear_by(with_key("olga", 0)))
+    expect recorded_requests() == 0
+      or (recorded_requests() == 10 and cleared.end is not :status(204))
+    expect clear_by(with_key("olga", 0)).status() == 204 and recorded_requests() == 0
+  })
+}
+
 test "a report with a bad range records nothing" {
   with_server(() => {
     _ = upload("0123456789")
@@ -571,9 +632,7 @@ test "only edges report, and only operators see or clear the record" {
   })
 }
 
-fn report_with_key(i: Int) -> Reply {
-  report_by(client("edge").with_header("idempotency-key", "key-{i}"), [(0, 4, 1)])
-}
+fn report_with_key(i: Int) -> Reply { report_by(with_key("edge", i), [(0, 4, 1)]) }
 
 test "whatever fails, reports that are sent together and retried each count once" {
   with_server(() => {
@@ -1686,8 +1745,7 @@ test "a restore that the ceiling overtakes is refused" {
 type Write = report | clear | propose | publish | restore
 
 fn write_with_key(kind: Write, key: Int, proposal_id: Str) -> Reply {
-  sender = client(if kind is :report { "edge" } else { "olga" })
-    .with_header("idempotency-key", "key-{key}")
+  sender = with_key(if kind is :report { "edge" } else { "olga" }, key)
   match kind {
     :report => report_by(sender, [(key, key + 10, 1000)])
     :clear => sender.delete("{film}/requests")

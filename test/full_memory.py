@@ -3,6 +3,7 @@
 512 MiB, which slow/full_memory.sh runs, and are scaled down with MEMORY_MIB."""
 import concurrent.futures
 import http.client
+import itertools
 import json
 import os
 import pathlib
@@ -11,7 +12,8 @@ import threading
 import time
 
 MEMORY_MIB = int(os.environ.get("MEMORY_MIB", 128))
-ROLES = {"PUBLISHER": ["ann", "bob"], "EDGE": ["edge"], "OPERATOR": ["olga", "otto"]}
+LONG_NAME = "p" * 200
+ROLES = {"PUBLISHER": ["ann", "bob", LONG_NAME], "EDGE": ["edge"], "OPERATOR": ["olga", "otto"]}
 
 
 def scaled(count):
@@ -105,7 +107,26 @@ def clears_around_a_restart(server):
     clear_every_file(server, name_size=200, with_keys=False, restarts=True)
 
 
-CASES = [clears_under_keys, clears_around_a_restart]
+def clears_after_uploads(server):
+    """Uploads take what reports have left, and then the clears' keys have no room either."""
+    server.upload(BIG_FILES, 600_000)
+    server.fill(BIG_FILES)
+    small_files = []
+    for i in itertools.count():
+        file = f"/files/{LONG_NAME}/{i:0200}"
+        status, _ = server.send(LONG_NAME, "PUT", file, b"x")
+        if status != 201:
+            break
+        small_files.append(file)
+    assert status == 507
+    server.clear(small_files, with_keys=True)
+    server.start()
+    server.clear(BIG_FILES, with_keys=True)
+
+
+CASES = [clears_after_uploads]
+if MEMORY_MIB >= 512:  # These are slow, and show nothing more when they're scaled down.
+    CASES += [clears_under_keys, clears_around_a_restart]
 
 
 def run(index):

@@ -597,13 +597,14 @@ test "with memory full, a clear that was remembered isn't done again" {
   })
 }
 
+// The later of the two finds nothing to clear, but mustn't answer before the earlier one is saved.
 test "whatever fails while memory is full, a clear that was acknowledged is kept" {
   with_server(() => {
     upload_popular_film()
     runtime.simulate_memory_shortage(true)
-    cleared = simulate(() => clear_by(with_key("olga", 0)))
-    expect recorded_requests() == 0
-      or (recorded_requests() == 10 and cleared.end is not :status(204))
+    replies = simulate(() => tasks.map_index(2, i => clear_by(with_key("olga", i))))
+    expect recorded_requests() is 0 | 10
+    if replies.any(reply => reply.end is :status(204)) { expect recorded_requests() == 0 }
     expect clear_by(with_key("olga", 0)).status() == 204 and recorded_requests() == 0
   })
 }

@@ -1,6 +1,7 @@
 // The routes by which edges report the ranges that people asked for, and operators look at them.
 import error
 import json { Json }
+import server/config
 import server/http { Request, Response }
 import server/jobs
 import server/saved_state { Tx }
@@ -110,13 +111,26 @@ fn show(operator: Operator, request: Request) -> Totals {
 fn clear(operator: Operator, request: Request) -> Response {
   claim before forget(_, key, _) { key == operator.key }
 
-  database.write(request, operator.by, (state, tx) => {
-    tx.allow_when_full()  // This is how memory is freed.
-    forget(edit state, operator.key, tx.now)
+  // An idempotency key can take more memory than its clear frees. So while memory is full, the
+  // write only looks for an earlier reply, and the clear is saved without the key.
+  keeps_key = config.has_memory_for_growth()
+  response = database.write(request, operator.by, (state, tx) => {
+    tx.allow_when_full()
+    if keeps_key { forget(edit state, operator.key, tx.now) } else { tx.rollback() }
     http.empty(204)
   })
+
+  if not keeps_key and not response.is_repeat {
+    database.change(operator.by, (state, tx) => {
+      tx.allow_when_full()
+      forget(edit state, operator.key, tx.now)
+    })
+  }
+
+  response
 }
 
+// It removes as many rows as it adds, or more, since a store that's full refuses to grow.
 fn forget(edit state: State, key: FileKey, now: Moment) {
   // It clears all of this file's record, and none of another's.
   claim if succeeds and (old state).is_valid() {
@@ -127,8 +141,13 @@ fn forget(edit state: State, key: FileKey, now: Moment) {
   }
 
   _ = state.file(key)
-  state.records.put(key, Records { latest: state.latest_record(key) + 1, sweep_at: now })
   state.proposals.remove(key)  // With no requests, any layout would look as good.
+  if not state.has_requests(key) { return }
+
+  cleared = state.latest_record(key)
+  _ = state.requests.remove_range(:under((key, cleared)), rows_per_sweep)
+  sweep_at = if state.requests.count_under(key) > 0 { some(now) } else { none }
+  state.records.put(key, Records { latest: cleared + 1, sweep_at })
 }
 
 // Removes some rows of a file's oldest record, and is due again until only the latest has any.

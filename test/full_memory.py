@@ -1,12 +1,15 @@
 #!/usr/bin/env python3
 """Fills the built server's memory, and checks what has to work then. The counts are for a limit of
 512 MiB, which slow/full_memory.sh runs, and are scaled down with MEMORY_MIB."""
+import collections
 import concurrent.futures
+import contextlib
 import http.client
 import itertools
 import json
 import os
 import pathlib
+import socket
 import subprocess
 import threading
 import time
@@ -20,6 +23,7 @@ def scaled(count):
     return count * MEMORY_MIB // 512
 
 
+FILM = "/files/ann/film"
 BIG_FILES = [f"/files/bob/big{i:03}" for i in range(scaled(200))]
 
 # Together these fill a record.
@@ -67,12 +71,44 @@ class Server:
         with concurrent.futures.ThreadPoolExecutor(4) as pool:
             list(pool.map(lambda file: self.expect(201, file.split("/")[2], "PUT", file, bytes(size)), files))
 
+    def totals(self, file):
+        return json.loads(self.expect(200, "olga", "GET", f"{file}/requests"))
+
     def fill(self, files):
-        """Fills these files' records in turn, until a report is refused."""
-        for file in files:
+        """Fills these files' records in turn, until a report is refused. Returns how many are full."""
+        for full, file in enumerate(files):
             for report in REPORTS:
-                if self.send("edge", "POST", f"{file}/requests", report)[0] == 507:
-                    return
+                before = self.totals(file)
+                status, reply = self.send("edge", "POST", f"{file}/requests", report)
+                if status != 200:
+                    assert status == 507 and json.loads(reply)["error"] == "memory", (status, reply)
+                    assert self.totals(file) == before
+                    return full
+        return len(files)
+
+    def propose_and_publish(self, file):
+        terms = json.dumps({"max_segments": 4096, "fetch_charge": 0})
+        proposal = json.loads(self.expect(201, "olga", "POST", f"{file}/proposal", terms))
+        self.expect(201, "olga", "POST", f"{file}/layouts", json.dumps({"proposal": proposal["id"]}))
+
+    @contextlib.contextmanager
+    def stalled_downloads(self):
+        request = f"GET {FILM}/content HTTP/1.1\r\nhost: localhost\r\nauthorization: Bearer [REDACTED]\r\n\r\n"
+        with contextlib.ExitStack() as stack:
+            clients = [stack.enter_context(socket.socket()) for _ in range(scaled(1000))]
+            for client in clients:
+                client.setsockopt(socket.SOL_SOCKET, socket.SO_RCVBUF, 4096)
+                client.settimeout(60)
+                client.connect(("127.0.0.1", self.port))
+                client.sendall(request.encode())
+            begun = collections.Counter(client.recv(12, socket.MSG_WAITALL) for client in clients)
+            assert list(begun) == [b"HTTP/1.1 200"], begun
+            yield
+
+    def expect_room(self, full_file):
+        self.propose_and_publish(full_file)
+        with self.stalled_downloads():
+            pass
 
     def clear(self, files, with_keys=False):
         for i, file in enumerate(files):
@@ -124,9 +160,40 @@ def clears_after_uploads(server):
     server.clear(BIG_FILES, with_keys=True)
 
 
-CASES = [clears_after_uploads]
+def room_after_reports(server):
+    server.upload([FILM], 32 << 20)
+    server.upload(BIG_FILES, 600_000)
+    assert server.fill(BIG_FILES) >= scaled(50)
+    server.expect_room(BIG_FILES[0])
+    server.start()
+    server.expect_room(BIG_FILES[1])
+    server.clear([BIG_FILES[2]])
+
+
+def more_records_than_fit(server):
+    """An earlier version took this many at the usual limit."""
+    server.start(3 * MEMORY_MIB)
+    server.upload(BIG_FILES, 600_000)
+    assert server.fill(BIG_FILES[:scaled(117)]) == scaled(117)
+    totals = [server.totals(file) for file in BIG_FILES]
+
+    server.start()
+    assert server.fill(BIG_FILES[-1:]) == 0
+    assert [server.totals(file) for file in BIG_FILES] == totals
+    for file in BIG_FILES:
+        assert server.expect(200, "edge", "GET", f"{file}/segments/0/600000") == bytes(600_000)
+
+    server.start(2 * MEMORY_MIB)
+    server.clear(BIG_FILES[scaled(40):])
+    time.sleep(60)
+    server.start()
+    server.propose_and_publish(BIG_FILES[0])
+    server.expect(200, "edge", "POST", f"{BIG_FILES[-1]}/requests", REPORTS[0])
+
+
+CASES = [clears_after_uploads, room_after_reports]
 if MEMORY_MIB >= 512:  # These are slow, and show nothing more when they're scaled down.
-    CASES += [clears_under_keys, clears_around_a_restart]
+    CASES += [clears_under_keys, clears_around_a_restart, more_records_than_fit]
 
 
 def run(index):

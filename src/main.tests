@@ -646,6 +646,25 @@ test "whatever fails, reports that are sent together and retried each count once
   })
 }
 
+test "with memory full, a report is refused just if it would take more, and records nothing" {
+  with_server(() => {
+    upload_popular_film()
+    first = report_with_key(0)
+    runtime.simulate_memory_shortage(true)
+    for refused in [report([(0, 100, 1), (5, 6, 1)]), report_with_key(1)] {
+      expect refused.status() == 507 and refused.text_at("error") == "memory"
+    }
+
+    expect report_with_key(0).body == first.body and recorded_requests() == 11
+    expect report([(5, 1001, 1)]).text_at("error") == "outside_file"
+    expect report([(5, 6, 100_000_000)]).text_at("error") == "record_full"
+    expect report([(0, 100, 1)]).int_at("requests") == 12
+
+    runtime.simulate_memory_shortage(false)
+    expect report_with_key(1).int_at("requests") == 13
+  })
+}
+
 test "a report's idempotency key lasts for a day" {
   (later, count) = each((23h, 1), (25h, 2))
   with_server(() => {

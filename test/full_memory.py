@@ -9,10 +9,12 @@ import itertools
 import json
 import os
 import pathlib
+import random
 import socket
 import subprocess
 import threading
 import time
+import uuid
 
 MEMORY_MIB = int(os.environ.get("MEMORY_MIB", 128))
 LONG_NAME = "p" * 200
@@ -170,6 +172,36 @@ def room_after_reports(server):
     server.clear([BIG_FILES[2]])
 
 
+def room_after_a_flood(server):
+    """Many reports come at once, under keys, with scattered ranges and names of every length."""
+    files = [f"/files/{LONG_NAME}/{i:0{200 - 6 * i}}" for i in range(32)]
+    server.upload([FILM], 32 << 20)
+    server.upload(files, 600_000)
+    assert server.fill(files[:1]) == 1
+
+    def report_until_refused(file):
+        rng, recorded = random.Random(file), 0
+        while True:
+            starts = rng.sample(range(599_000), rng.choice([1, 100, 10_000, 10_000]))
+            report = json.dumps({"ranges": [{"start": at, "end": at + rng.randint(1, 1000)} for at in starts]})
+            status, reply = server.send("edge", "POST", f"{file}/requests", report, key=str(uuid.uuid4()))
+            if status != 200:
+                assert status == 507 and json.loads(reply)["error"] == "memory", (status, reply)
+                assert server.totals(file)["requests"] == recorded
+                return
+            recorded += len(starts)
+
+    with concurrent.futures.ThreadPoolExecutor(len(files)) as edges:
+        list(edges.map(report_until_refused, files[1:]))
+    server.expect_room(files[0])
+    server.start()
+    server.expect(201, "olga", "POST", f"{files[0]}/proposal", json.dumps(
+        {"max_segments": 4096, "fetch_charge": 0, "max_segment_bytes": 200}))
+    with server.stalled_downloads():
+        server.fill(files[1:])
+    server.clear(files, with_keys=True)
+
+
 def more_records_than_fit(server):
     """An earlier version took this many at the usual limit."""
     server.start(3 * MEMORY_MIB)
@@ -191,7 +223,7 @@ def more_records_than_fit(server):
     server.expect(200, "edge", "POST", f"{BIG_FILES[-1]}/requests", REPORTS[0])
 
 
-CASES = [clears_after_uploads, room_after_reports]
+CASES = [clears_after_uploads, room_after_reports, room_after_a_flood]
 if MEMORY_MIB >= 512:  # These are slow, and show nothing more when they're scaled down.
     CASES += [clears_under_keys, clears_around_a_restart, more_records_than_fit]
 

@@ -28,7 +28,9 @@
 10. No layout that I publish or restore has a segment larger than the ceiling at that moment, or than
     the size that I asked for.
 11. A restored layout has exactly the segments that it had before, at the same addresses.
-12. A refused restore changes nothing.
+12. A refused restore, report or clear changes nothing.
+13. However many reports have come in, I can still clear any record, propose and publish for any file,
+    and serve its segments.
 
 ## Other rules
 - A file is never replaced or deleted. A new version takes a new name.
@@ -56,6 +58,9 @@
 - A restore asks for no size, so only the ceiling limits its segments, and not the `max_segment_bytes`
   of any proposal.
 - Publishing keeps the recorded requests. Only reports add to them, and fetches from this server don't.
+- A report gets the first of these that applies: 404, `outside_file`, `record_full`, 507 `memory`.
+- Once reports have filled their share of memory, one that only adds to the counts of recorded ranges
+  is still taken, unless it has an idempotency key that's new.
 - A clear takes effect at once, even if memory is full. The memory is freed in the seconds after it.
 - Once 70% of the memory limit is in use, a clear's idempotency key isn't remembered, since keys could
   then fill memory. A retry of such a clear clears again. One that was remembered earlier still doesn't.

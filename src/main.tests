@@ -496,6 +496,41 @@ test "reports add up, until an operator clears them" {
   })
 }
 
+type RecordStep = report | refused_report | failed_report | clear | restart
+
+test "whatever came before, the total that's shown is that of the reports since the last clear" {
+  set_time_limit(2m)
+  steps = [RecordStep.report, each(RecordStep.all), each(RecordStep.all), RecordStep.report]
+  with_server(() => {
+    _ = upload("0123456789")
+    var total = 0
+    for i, step in steps {
+      match step {
+        :report => {
+          total += 11
+          expect report([(0, 1, 10), (i, i + 1, 1)]).int_at("requests") == total
+        }
+        :refused_report => expect report([(0, 1, 1), (0, 11, 1)]).status() == 400
+        :failed_report => {
+          set_disk_fault(:full)
+          expect report([(0, 1, 1), (9, 10, 1)]).status() == 507
+          set_disk_fault(:ok)
+        }
+        :clear => {
+          expect clear_by(client("olga")).status() == 204
+          total = 0
+        }
+        :restart => {
+          kill()
+          start([])
+        }
+      }
+
+      expect recorded_requests() == total
+    }
+  })
+}
+
 // Uploads a film, and reports each of its bytes as a range.
 fn record_ranges(count: Int) {
   _ = upload(sample_bytes(count))

@@ -5,10 +5,12 @@ import server/config
 import server/http { Request, Response }
 import server/jobs
 import server/saved_state { Tx }
+import server/slots
 import server/verbs { Verbs }
 import ./access { Edge, Operator }
 import ./cost { max_requests, RequestCount }
 import ./layout { Offset }
+import ./memory { Room }
 import ./state { database, max_ranges, max_ranges_at_once, FileKey, RangeKey, Records, State }
 
 // Other writers wait while this many rows of a cleared record are removed.
@@ -37,18 +39,36 @@ data Totals is Json { requests: Int, distinct_ranges: Int }
 fn totals(state: State, key: FileKey) -> Totals {
   latest = (key, state.latest_record(key))
   Totals {
-    requests: state.requests.sum_by(it => it.record, latest),
+    requests: state.request_totals.get(key) else state.requests.all().under(latest).values().sum(),
     distinct_ranges: state.requests.count_under(latest),
   }
 }
 
 fn report(edge: Edge, request: Request, sent: Report) -> Response {
-  claim before record(_, key, ranges) { key == edge.key and ranges == sent.ranges }
+  claim before record(_, key, ranges, room) {
+    key == edge.key and ranges == sent.ranges and room_for returned room
+  }
 
-  database.write(request, edge.by, (state, _) => {
-    record(edit state, edge.key, sent.ranges)
-    http.json_of(200, totals(state, edge.key))
+  size = memory.report_size(edge.key, sent.ranges.size)
+  at_once = memory.size_of_reports_at_once()
+  response = slots.run_when_free_by_size("reports", size, at_once, 30s, () => {
+    room = room_for(request, size)
+
+    // Refusals come inside the write, since a repeat has to get its first reply in place of them.
+    database.write(request, edge.by, (state, _) => {
+      record(edit state, edge.key, sent.ranges, room)
+      http.json_of(200, totals(state, edge.key))
+    })
   })
+
+  response else fail error.new(503, "too many reports are waiting", code: "unavailable")
+}
+
+// An idempotency key stays in memory, as a new range does.
+fn room_for(request: Request, size: Size) -> Room {
+  room = memory.room_for_report(size, database.state().requests.size())
+  has_key = request.header("idempotency-key") is not none
+  if has_key and room is :for_counts_only { :for_nothing } else { room }
 }
 
 // How many requests for one range there are in a report.
@@ -57,7 +77,7 @@ spec fn reported(ranges: [ReportedRange], start: Offset, end: Offset) -> Int {
 }
 
 // If this fails, the change has to be abandoned, since part of the report may have been added.
-fn record(edit state: State, key: FileKey, ranges: [ReportedRange]) {
+fn record(edit state: State, key: FileKey, ranges: [ReportedRange], room: Room) {
   // A report adds exactly its counts, and leaves every other range and file alone.
   claim if succeeds {
     every file: FileKey, start: Offset, end: Offset {
@@ -76,10 +96,17 @@ fn record(edit state: State, key: FileKey, ranges: [ReportedRange]) {
     }
   }
 
-  // A report that's inside its file is refused only as too much for the record.
+  // When memory is short, it only counts the ranges that are already there.
+  claim if succeeds and room is not :for_anything {
+    every place: RangeKey {
+      state.requests.row(place) is none or (old state).requests.row(place) is not none
+    }
+  }
+
+  // A report that's inside its file is refused only as too much for the record, or for memory.
   claim if (old state).files.row(key) is some(file)
       and ranges.all(range => range.end <= file.content.size) {
-    succeeds or full called
+    succeeds or full called or (room is not :for_anything and no_room called)
   }
 
   size = state.file(key).content.size
@@ -87,18 +114,36 @@ fn record(edit state: State, key: FileKey, ranges: [ReportedRange]) {
     fail error.bad_request("a range ends after the file does", code: "outside_file")
   }
 
-  if totals(state, key).requests + ranges.sum(range => range.count) > max_requests { fail full() }
+  before = totals(state, key)
+  total = before.requests + ranges.sum(range => range.count)
+  if total > max_requests { fail full() }
   latest = state.latest_record(key)
+
+  // This comes before any row is added, since even one that's never saved takes memory.
+  if room is not :for_anything {
+    new_ranges =
+      ranges.filter(range => not state.requests.has((key, latest, range.start, range.end)))
+    added = Set.of(new_ranges.map(range => (range.start, range.end))).size
+    if before.distinct_ranges + added > max_ranges { fail full() }
+    if room is :for_nothing or not new_ranges.is_empty() { fail no_room() }
+  }
+
   for range in ranges {
     place = (key, latest, range.start, range.end)
     state.requests.put(place, (state.requests.get(place) else 0) + range.count)
   }
 
+  state.request_totals.put(key, total)
   if totals(state, key).distinct_ranges > max_ranges { fail full() }
 }
 
 fn full() -> error.Error {
   error.conflict("this file's record is full until an operator clears it", code: "record_full")
+}
+
+fn no_room() -> error.Error {
+  refusal = error.new(507, "reports have filled their share of memory", code: "memory")
+  error.with_client_message(refusal, "there's no room to save it")
 }
 
 fn show(operator: Operator, request: Request) -> Totals {
@@ -148,6 +193,7 @@ fn forget(edit state: State, key: FileKey, now: Moment) {
   _ = state.requests.remove_range(:under((key, cleared)), rows_per_sweep)
   sweep_at = if state.requests.count_under(key) > 0 { some(now) } else { none }
   state.records.put(key, Records { latest: cleared + 1, sweep_at })
+  state.request_totals.remove(key)
 }
 
 // Removes some rows of a file's oldest record, and is due again until only the latest has any.

@@ -6,11 +6,17 @@ test "a full record takes no new range, but still counts the ones that it has" {
   var state = State {}
   content = Content { id: "id", size: 1 << 20, sha256: "hash" }
   state.files.insert(key, File(content))
-  record(edit state, key, List.filled_by(max_ranges, i => ReportedRange { start: i, end: i + 1 }))
+  record(
+    edit state,
+    key,
+    List.filled_by(max_ranges, i => ReportedRange { start: i, end: i + 1 }),
+    :for_anything,
+  )
 
-  record(edit state, key, [ReportedRange { start: 0, end: 1 }])
+  room = each(Room.for_anything, Room.for_counts_only)
+  record(edit state, key, [ReportedRange { start: 0, end: 1 }], room)
   expect totals(state, key) == Totals { requests: max_ranges + 1, distinct_ranges: max_ranges }
-  expect record(edit state, key, [ReportedRange { start: 0, end: 2 }]) fails error.Error {
+  expect record(edit state, key, [ReportedRange { start: 0, end: 2 }], room) fails error.Error {
     status: 409,
     ..,
   }

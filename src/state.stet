@@ -64,14 +64,6 @@ pub type RangeKey = (FileKey, Size, Offset, Offset)
 
 fn in_first_record(key: (FileKey, Offset, Offset)) -> RangeKey? { (key.0, 0, key.1, key.2) }
 
-pub data RequestIndexes { record: store.Index<(FileKey, Size)> }
-
-pub RequestIndexes is store.Indexes<RangeKey, RequestCount> {
-  fn add_keys(edit self, key: RangeKey, count: RequestCount) {
-    @record.add_amount((key.0, key.1), count)
-  }
-}
-
 // A file has at most one proposal. Its id tells it from the one that it replaced, and `size_limit`
 // is the one that it was planned under.
 pub data Proposal { id: Text, layout: Layout, charge: FetchCharge, size_limit: SizeLimit? = none }
@@ -82,7 +74,10 @@ pub type State {
   // A file that was stored before hashes were kept has none, until it's uploaded again.
   pub hashes: store.Table<FileKey, Hashes> = store.Table(),
   pub records: store.Table<FileKey, Records, store.InMemory, RecordIndexes> = store.Table(),
-  pub requests: store.Table<RangeKey, RequestCount, store.InMemory, RequestIndexes> = store.Table(),
+  pub requests: store.Table<RangeKey, RequestCount> = store.Table(),
+  // The total of each latest record that has had a report since the start. An index could keep
+  // these, but would double the records' memory.
+  pub request_totals: store.Table<FileKey, Int, store.Unsaved> = store.Table(),
   pub proposals: store.Table<FileKey, Proposal> = store.Table(),
   // Layouts and proposals from before it was set may be over it.
   pub ceiling: Ceiling? = none,
@@ -151,15 +146,21 @@ pub fn State.demands(self, key: FileKey) -> List<Demand> {
   }
 
   record = @latest_record(key)
-  rows = @requests.all().under((key, record)).to_list()
-  prove every row in rows { row.0.0 == key and row.0.1 == record }
-  rows.map((((_, _, start, end), count)) => Demand { span: Span { start, end }, count })
+
+  // A list of the rows themselves would have a copy of the file's name for each range.
+  var found = List<Demand>()
+  for row in @requests.all().under((key, record)) {
+    (_, _, start, end) = row.key()
+    found.push(Demand { span: Span { start, end }, count: row.value() })
+  }
+
+  found
 }
 
 pub State is saved_state.Stored {
   fn rules(before: State, after: State, edit tx: Tx) {
     // A new table won't compile until it's listed here.
-    State { files, hashes, records, requests, proposals, ceiling } = after
+    State { files, hashes, records, requests, request_totals: _, proposals, ceiling } = after
 
     same_contents = files.all_changes(before.files, (_, old_file, new_file) => {
       was = old_file else return true

@@ -17,8 +17,8 @@ import time
 import uuid
 
 MEMORY_MIB = int(os.environ.get("MEMORY_MIB", 128))
-LONG_NAME = "p" * 200
-ROLES = {"PUBLISHER": ["ann", "bob", LONG_NAME], "EDGE": ["edge"], "OPERATOR": ["olga", "otto"]}
+LONG_NAMES = [letter * 200 for letter in "pqrs"]
+ROLES = {"PUBLISHER": ["ann", "bob", *LONG_NAMES], "EDGE": ["edge"], "OPERATOR": ["olga", "otto"]}
 
 
 def scaled(count):
@@ -102,6 +102,7 @@ class Server:
                 client.setsockopt(socket.SOL_SOCKET, socket.SO_RCVBUF, 4096)
                 client.settimeout(60)
                 client.connect(("127.0.0.1", self.port))
+            for client in clients:
                 client.sendall(request.encode())
             begun = collections.Counter(client.recv(12, socket.MSG_WAITALL) for client in clients)
             assert list(begun) == [b"HTTP/1.1 200"], begun
@@ -147,17 +148,24 @@ def clears_around_a_restart(server):
 
 def clears_after_uploads(server):
     """Uploads take what reports have left, and then the clears' keys have no room either."""
+    server.start(3 * MEMORY_MIB)  # This leaves less for the uploads, which are slow.
     server.upload(BIG_FILES, 600_000)
     server.fill(BIG_FILES)
-    small_files = []
-    for i in itertools.count():
-        file = f"/files/{LONG_NAME}/{i:0200}"
-        status, _ = server.send(LONG_NAME, "PUT", file, b"x")
-        if status != 201:
-            break
-        small_files.append(file)
-    assert status == 507
-    server.clear(small_files, with_keys=True)
+    server.start()
+
+    def upload_until_refused(publisher):
+        uploaded = []
+        for i in itertools.count():
+            file = f"/files/{publisher}/{publisher[0]}{i:0199}"
+            status, _ = server.send(publisher, "PUT", file, b"x")
+            if status != 201:
+                assert status == 507, status
+                return uploaded
+            uploaded.append(file)
+
+    with concurrent.futures.ThreadPoolExecutor(4) as pool:
+        batches = list(pool.map(upload_until_refused, LONG_NAMES))
+        list(pool.map(lambda files: server.clear(files, with_keys=True), batches))
     server.start()
     server.clear(BIG_FILES, with_keys=True)
 
@@ -174,7 +182,7 @@ def room_after_reports(server):
 
 def room_after_a_flood(server):
     """Many reports come at once, under keys, with scattered ranges and names of every length."""
-    files = [f"/files/{LONG_NAME}/{i:0{200 - 6 * i}}" for i in range(32)]
+    files = [f"/files/{LONG_NAMES[0]}/{i:0{200 - 6 * i}}" for i in range(32)]
     server.upload([FILM], 32 << 20)
     server.upload(files, 600_000)
     assert server.fill(files[:1]) == 1
@@ -193,10 +201,10 @@ def room_after_a_flood(server):
 
     with concurrent.futures.ThreadPoolExecutor(len(files)) as edges:
         list(edges.map(report_until_refused, files[1:]))
-    server.expect_room(files[0])
+    terms = {"max_segments": 4096, "fetch_charge": 0, "max_segment_bytes": 200}
+    server.expect(201, "olga", "POST", f"{files[0]}/proposal", json.dumps(terms))
     server.start()
-    server.expect(201, "olga", "POST", f"{files[0]}/proposal", json.dumps(
-        {"max_segments": 4096, "fetch_charge": 0, "max_segment_bytes": 200}))
+    server.expect_room(files[0])
     with server.stalled_downloads():
         server.fill(files[1:])
     server.clear(files, with_keys=True)

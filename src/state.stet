@@ -150,7 +150,29 @@ pub fn State.demands(self, key: FileKey) -> List<Demand> {
   // A list of the rows themselves would have a copy of the file's name for each range.
   var found = List<Demand>()
   for row in @requests.all().under((key, record)) {
+    invariant every place: RangeKey {
+      _rest.rows_left().get(place) is none or (place.0 == key and place.1 == record)
+    }
+
+    // Each recorded range has been found, or is still to come, and none is both.
+    invariant every demand in found {
+      @recorded(key, demand.span.start, demand.span.end) == demand.count
+        and _rest.rows_left().get((key, record, demand.span.start, demand.span.end)) is none
+    }
+
+    invariant every from: Offset, to: Offset {
+      if @recorded(key, from, to) > 0 {
+        _rest.rows_left().get((key, record, from, to)) is not none
+          or found.any(demand => demand.span.start == from and demand.span.end == to)
+      }
+    }
+
+    invariant every j in 0..found.size {
+      every i in 0..j { found[i].span != found[j].span }
+    }
+
     (_, _, start, end) = row.key()
+    prove identical(row.key(), (key, record, start, end))
     found.push(Demand { span: Span { start, end }, count: row.value() })
   }
 

@@ -34,6 +34,17 @@ fn with_key(name: Str, key: Int) -> TestClient {
   client(name).with_header("idempotency-key", "key-{key}")
 }
 
+data RawReply { status: Int, text: Text }
+
+// `rest` has the headers that follow the token, the blank line and any body, just as they're sent.
+fn send_raw(name: Str, method_and_target: Str, rest: [u8], version: Str = "1.1") -> RawReply {
+  head = "{method_and_target} HTTP/{version}\r\nhost: localhost\r\n"
+  request = concat([head, "authorization: Bearer {name}-0123456789abcdef\r\n", rest])
+  text = write_bytes(name, request, 1s).bytes().utf8_lossy()
+  close(name)
+  RawReply { status: text.split(' ').get(1)?.to_int() else panic("no reply"), text }
+}
+
 const film = "/files/ann/film"
 
 // No two stretches of these bytes are alike, so a segment from the wrong place is noticed.
@@ -1296,6 +1307,33 @@ test "whatever fails, a change of the ceiling that was acknowledged is kept" {
     start([])
     expect ceiling_now() == (if removes { "null" } else { "4194304" })
       or (reply.end is not :status(200 | 204) and ceiling_now() == "8388608")
+  })
+}
+
+fn takes_nothing(reply: Reply) -> Bool {
+  reply.status() == 400 and reply.text_at("error") == "takes_nothing"
+}
+
+test "a clear or a removal of the ceiling that's narrowed is refused" {
+  with_server(() => {
+    _ = upload(sample_bytes(1000))
+    _ = report([(0, 100, 10), (200, 300, 5)])
+    _ = set_ceiling(4_194_304)
+    proposal = propose(8, 0)
+    for (query, body) in [
+      ("?before=2027-01-01", ""),
+      ("", `{"ranges": [{"start": 0, "end": 100}]}`),
+      ("", "\{}"),
+    ] {
+      path = "{film}/requests{query}"
+      expect takes_nothing(client("olga").call_with_bytes("DELETE", path, body))
+      expect client("edge").call_with_bytes("DELETE", path, body).status() == 403
+    }
+
+    expect takes_nothing(client("olga").delete("/ceiling?file=film"))
+    expect client("olga").get("{film}/requests").body == `{"requests":15,"distinct_ranges":2}`
+    expect shown_proposal().body == proposal.body and ceiling_now() == "4194304"
+    expect send_raw("olga", "DELETE {film}/requests", "content-length: 0\r\n\r\n").status == 204
   })
 }
 

@@ -1337,6 +1337,40 @@ test "a clear or a removal of the ceiling that's narrowed is refused" {
   })
 }
 
+fn chunked(body: Str) -> Text {
+  chunk = if body.is_empty() { "" } else { "{body.size.to_radix(16, 1)}\r\n{body}\r\n" }
+  "transfer-encoding: chunked\r\n\r\n{chunk}0\r\n\r\n"
+}
+
+fn with_length(body: Str) -> Text { "content-length: {body.size}\r\n\r\n{body}" }
+
+test "however it's sent, a DELETE is carried out just if it says nothing more than its path" {
+  set_time_limit(2m)
+  path = each("{film}/requests", Text("/ceiling"))
+  is_chunked = each(false, true)
+  with_server(() => {
+    upload_popular_film()
+    _ = set_ceiling(4_194_304)
+    _ = propose(8, 0)
+    before = (file_state(), ceiling_now())
+    for query in ["", "?", "?a", "?=", "?&", "??", "?before=", "?%20", "?a=1&a=2"] {
+      for body in ["", " ", "\n", "null", "\u{0}", "a=1", "x".repeat(65_537)] {
+        if query.size <= 1 and body.is_empty() { continue }
+        rest = if is_chunked { chunked(body) } else { with_length(body) }
+        reply = send_raw("olga", "DELETE {path}{query}", "idempotency-key: k\r\n{rest}")
+        expect reply.status == 400 and reply.text.contains("takes_nothing")
+        expect send_raw("edge", "DELETE {path}{query}", rest).status == 403
+        expect send_raw("mallory", "DELETE {path}{query}", rest).status == 401
+      }
+    }
+
+    expect (file_state(), ceiling_now()) == before
+    rest = if is_chunked { chunked("") } else { with_length("") }
+    expect send_raw("olga", "DELETE {path}?", "idempotency-key: k\r\n{rest}").status == 204
+    expect (file_state(), ceiling_now()) != before
+  })
+}
+
 fn boundaries_of(proposal: Reply) -> List<Int> {
   json.decode<List<Int>>(proposal.json_at("boundaries"))
 }

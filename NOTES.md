@@ -64,6 +64,8 @@
 - A clear takes effect at once, even if memory is full. The memory is freed in the seconds after it.
 - Once 70% of the memory limit is in use, a clear's idempotency key isn't remembered, since keys could
   then fill memory. A retry of such a clear clears again. One that was remembered earlier still doesn't.
+- A DELETE with a bare `?`, or with chunks that hold nothing, has no query or body. Any other gets
+  `takes_nothing`, even if its file doesn't exist or its body is over the usual limit.
 - A segment's address is its place in the file, so one that layouts share lasts as long as any of
   them. After that it gets 404.
 - Segments are sent as private and immutable, so an edge has to be told to keep them.

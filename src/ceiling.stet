@@ -3,6 +3,7 @@ import json { Json }
 import server/http { Request, Response }
 import server/verbs { Verbs }
 import ./access { ServiceOperator }
+import ./deletes
 import ./layout { Ceiling }
 import ./state { database }
 
@@ -28,7 +29,8 @@ fn set(operator: ServiceOperator, request: Request, sent: NewCeiling) -> Respons
   })
 }
 
-fn remove(operator: ServiceOperator, request: Request) -> Response {
+fn remove(operator: ServiceOperator, request: Request, body: http.Body) -> Response {
+  deletes.refuse_extras(request, body)
   database.write(request, operator.by, (state, _) => {
     state.ceiling = none
     http.empty(204)

@@ -12,6 +12,7 @@ import ./access
 import ./blocks
 import ./ceiling
 import ./contents
+import ./deletes
 import ./files
 import ./proposals
 import ./reports
@@ -85,7 +86,7 @@ fn main() {
         port,
         http_config,
         request => access.sign_in(request, tokens),
-        http.coded_errors,
+        deletes.errors,
         add_routes,
         store: database.upkeep(),
       )

@@ -1943,6 +1943,8 @@ fn set_up_publisher(name: Str) -> Customer {
   (publisher, edge, olga) = (client(name), client("edge"), client("olga"))
   file = "/files/{name}/film"
   _ = publisher.put(file, "0123456789", :text)
+  _ = olga.delete("{file}/requests")
+  _ = olga.delete("/ceiling")
   _ = edge.post(
     "{file}/requests",
     `{"ranges":[{"start":0,"end":2,"count":2},{"start":8,"end":10}]}`,

@@ -9,6 +9,7 @@ import server/slots
 import server/verbs { Verbs }
 import ./access { Edge, Operator }
 import ./cost { max_requests, RequestCount }
+import ./deletes
 import ./layout { Offset }
 import ./memory { Room }
 import ./state { database, max_ranges, max_ranges_at_once, FileKey, RangeKey, Records, State }
@@ -153,8 +154,10 @@ fn show(operator: Operator, request: Request) -> Totals {
   })
 }
 
-fn clear(operator: Operator, request: Request) -> Response {
+fn clear(operator: Operator, request: Request, body: http.Body) -> Response {
   claim before forget(_, key, _) { key == operator.key }
+
+  deletes.refuse_extras(request, body)
 
   // An idempotency key can take more memory than its clear frees. So while memory is full, the
   // write only looks for an earlier reply, and the clear is saved without the key.

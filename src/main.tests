@@ -164,6 +164,48 @@ test "a gzip file that's sent with no encoding is an ordinary file" {
   })
 }
 
+const hello_digest = "sha-256=:LPJNul+wow4m6DsqxbninhsWHlwfp0JecwQzYpOLmCQ=:"
+const hellp_digest = "sha-256=:/ddYXgjE4q/XHcq9tGNsidVXo/QtueIEDIu9FwiqTOc=:"
+
+fn upload_with(header: Str, value: Str, bytes: [u8]) -> Reply {
+  client("ann").with_header(header, value).call_with_bytes("PUT", film, bytes)
+}
+
+fn is_bad_request(reply: Reply, code: Str) -> Bool {
+  reply.status() == 400 and reply.text_at("error") == code
+}
+
+test "an upload that doesn't match its digest takes no name, and mends nothing" {
+  with_server(() => {
+    for header in ["content-digest", "repr-digest"] {
+      expect is_bad_request(upload_with(header, hello_digest, "hellp"), "wrong_digest")
+    }
+
+    both = client("ann")
+      .with_header("content-digest", hellp_digest)
+      .with_header("repr-digest", hello_digest)
+    expect is_bad_request(both.put(film, "hellp", :text), "wrong_digest")
+    for bad in ["nonsense", "sha-256=:aGVsbG8=:", "md5=:XUFAKrxLKna5cZ2REBfFkg==:"] {
+      expect is_bad_request(upload_with("content-digest", bad, "hello"), "bad_digest")
+    }
+
+    expect client("ann").get(film).status() == 404
+    expect count_files_containing("hello") == 0 and count_files_containing("hellp") == 0
+    with_md5 = "md5=:AAAAAAAAAAAAAAAAAAAAAA==:, {hello_digest}"
+    expect upload_with("content-digest", with_md5, "hello").status() == 201
+
+    expect is_bad_request(upload_with("content-digest", hello_digest, "hellp"), "wrong_digest")
+    expect is_conflict(upload_with("content-digest", hellp_digest, "hellp"), "name_taken")
+    write_file(stored_path(), "jello")
+    expect is_bad_request(upload_with("content-digest", hellp_digest, "hello"), "wrong_digest")
+    expect read_part("segments/0/5").status() == 500
+
+    in_chunks = "content-digest: {hello_digest}\r\n{chunked("hello")}"
+    expect send_raw("ann", "PUT {film}", in_chunks).status == 200
+    expect read_part("segments/0/5").body == "hello"
+  })
+}
+
 test "only its publisher uploads a file" {
   with_server(() => {
     expect anonymous().put(film, "abc", :text).status() == 401
@@ -1310,9 +1352,7 @@ test "whatever fails, a change of the ceiling that was acknowledged is kept" {
   })
 }
 
-fn takes_nothing(reply: Reply) -> Bool {
-  reply.status() == 400 and reply.text_at("error") == "takes_nothing"
-}
+fn takes_nothing(reply: Reply) -> Bool { is_bad_request(reply, "takes_nothing") }
 
 test "a clear or a removal of the ceiling that's narrowed is refused" {
   with_server(() => {

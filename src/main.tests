@@ -206,6 +206,78 @@ test "an upload that doesn't match its digest takes no name, and mends nothing" 
   })
 }
 
+// Entries in a digest header of an upload of "hello".
+table DigestEntry    | text: Str                       | is_malformed: Bool {
+  right              | hello_digest                    | false
+  wrong              | hellp_digest                    | false
+  other_algorithm    | "sha-512=:AAAA:"                | false
+  other_ending_alike | "id-{hellp_digest}"             | false
+  blank              | ""                              | false
+  too_short          | "sha-256=:aGVsbG8=:"            | true
+  in_hex             | "sha-256=:2cf24dba5fb0a30e26e83b2ac5b9e29e1b161e5c1fa7425e73043362938b9824:" | true
+  no_value           | "sha-256"                       | true
+  no_colons          | "sha-256=LPJNul+wow4m6DsqxbninhsWHlwfp0JecwQzYpOLmCQ=" | true
+  spaced             | "sha-256 = :/ddYXgjE4q/XHcq9tGNsidVXo/QtueIEDIu9FwiqTOc=:" | true
+  in_capitals        | "SHA-256=:/ddYXgjE4q/XHcq9tGNsidVXo/QtueIEDIu9FwiqTOc=:" | true
+  run_together       | "{hello_digest};{hellp_digest}" | true
+}
+
+// The refusal that an upload should get, if any, for the entries of each header it has.
+fn digest_refusal(headers: [List<DigestEntry>]) -> Str? {
+  for entries in headers {
+    has_sha256 = entries.has(:right) or entries.has(:wrong)
+    if not has_sha256 or entries.any(entry => entry.is_malformed) { return "bad_digest" }
+  }
+
+  if headers.any(entries => entries.has(:wrong)) { "wrong_digest" } else { none }
+}
+
+test "wherever a SHA-256 is among the digest headers, an upload is stored only if it matches" {
+  set_time_limit(2m)
+  (name, other_name) = each(("content-digest", "repr-digest"), ("Repr-Digest", "Content-Digest"))
+  separator = each(",", " ,\t", "\r\n{name}: ")
+  other_header = each(none, some(DigestEntry.right), some(DigestEntry.wrong))
+  with_server(() => {
+    var stored = 0
+    for first in DigestEntry.all {
+      for second in DigestEntry.all {
+        var headers: List<List<DigestEntry>> = [[first, second]]
+        var lines = "{name}: {first.text}{separator}{second.text}\r\n"
+        if other_header is some(entry) {
+          headers.push([entry])
+          lines += "{other_name}: {entry.text}\r\n"
+        }
+
+        reply = send_raw("ann", "PUT {film}{stored}", lines + with_length("hello"))
+        if digest_refusal(headers) is some(code) {
+          expect reply.status == 400 and reply.text.contains(code)
+        } else {
+          expect reply.status == 201
+          stored += 1
+        }
+      }
+    }
+
+    expect stored_rows("files").size == stored and count_files_containing("hello") == stored
+  })
+}
+
+test "an upload whose digest can't be read is refused" {
+  rest: List<u8> = each(
+    concat(["content-digest: ", [0xff], "\r\n", with_length("hellp")]),
+    concat([
+      "trailer: Expires, Content-Digest\r\ntransfer-encoding: chunked\r\n\r\n",
+      "5\r\nhellp\r\n0\r\ncontent-digest: {hello_digest}\r\n\r\n",
+    ]),
+  )
+
+  with_server(() => {
+    reply = send_raw("ann", "PUT {film}", rest)
+    expect reply.status == 400 and reply.text.contains("bad_digest")
+    expect client("ann").get(film).status() == 404
+  })
+}
+
 test "only its publisher uploads a file" {
   with_server(() => {
     expect anonymous().put(film, "abc", :text).status() == 401

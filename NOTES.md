@@ -1,11 +1,9 @@
 # Notes
 
 ## Open questions
-- **Should a restore be let off rules 2 and 10?** The ticket for going back doesn't name them, so they
-  stand. A restore gets 409 `costs_more` if the earlier layout is dearer on the recorded requests at the
-  charge that's given, `over_ceiling` if it has a segment over the ceiling, and `no_requests` if there's
-  nothing to cost it on. So going back can take more than one call: the record still has the requests
-  that favored the newer layout, and they may have to be cleared and reported afresh.
+- **What about a digest that's sent as a trailer?** The server library gives no way to read one. If a
+  `Trailer` header promises a `Content-Digest` or a `Repr-Digest`, the upload gets 400 `bad_digest`, even
+  if it would have matched, since rule 14 couldn't be kept. One that comes unannounced isn't seen.
 
 ## Rules that must always hold
 1. The segments of any layout, joined in order, are exactly the file that I uploaded.
@@ -31,6 +29,7 @@
 12. A refused restore, report or clear changes nothing.
 13. However many reports have come in, I can still clear any record, propose and publish for any file,
     and serve its segments.
+14. An upload is never stored against a SHA-256 that I sent with it.
 
 ## Other rules
 - A file is never replaced or deleted. A new version takes a new name.
@@ -79,8 +78,11 @@
 - A bad name gets `bad_name` only from an upload in the publisher's own space. Anyone else who's signed
   in gets 404.
 - A `Content-Encoding` has to be just the one word `identity`, so an empty one or a list gets 415.
+- A `sha-256` entry has to be exactly `sha-256=:BASE64:`, padded. One in capitals, or with spaces or
+  parameters, gets `bad_digest`, and isn't passed over as another algorithm. Each digest header needs an
+  entry of its own. The older `Digest` and `Content-MD5` headers are ignored.
 - An empty file has a layout with no segments.
 - Another publisher's file gets 404, as if it weren't there.
 - The server won't start if a name or a token is listed for two roles.
-- A repeat under an idempotency key gets its first reply, so a proposal in it has the costs of that
-  time.
+- Only a success is remembered under an idempotency key. Its repeat gets the first reply, so a proposal
+  in it has the costs of that time. A repeat of a refused request is tried afresh, and may then succeed.

@@ -20,8 +20,11 @@ fn path_of(id: Str) -> Path { "{folder()}/{id}" }
 
 pub data Upload { content: Content, hashes: Hashes }
 
-// Saves the request's body. The route's `max_body` has to keep it within `max_file_size`.
-pub fn receive(request: http.Request, edit stream: http.Stream) -> Upload {
+// Saves the request's body, unless one of `sha256s` isn't its hash. The route's `max_body` has to
+// keep it within `max_file_size`.
+pub fn receive(request: http.Request, edit stream: http.Stream, sha256s: [Text]) -> Upload {
+  claim if succeeds { sha256s.all(sent => sent == result.content.sha256) }
+
   // It writes one file, under the id that it returns, and removes none.
   claim never uses files except [io.save_with]
   claim io.save_with.calls.size <= 1
@@ -31,13 +34,22 @@ pub fn receive(request: http.Request, edit stream: http.Stream) -> Upload {
 
   id = codec.hex(Random.bytes(id_size))
   var hash = sha256.Sha256.new(), hasher = blocks.Hasher()
-  io.save_with(path_of(id), add => stream.each_chunk(request, chunk => {
-    hash.add(chunk)
-    hasher.add(chunk)
-    add(chunk)
-  }))
+  var digest = ""
+  io.save_with(path_of(id), add => {
+    stream.each_chunk(request, chunk => {
+      hash.add(chunk)
+      hasher.add(chunk)
+      add(chunk)
+    })
 
-  content = Content { id, size: hash.size(), sha256: codec.hex(hash.digest()) }
+    // Failing before the save ends leaves no file.
+    digest = codec.hex(hash.digest())
+    if sha256s.any(sent => sent != digest) {
+      fail error.bad_request("the bytes don't match the digest that was sent", code: "wrong_digest")
+    }
+  })
+
+  content = Content { id, size: hash.size(), sha256: digest }
   Upload { content, hashes: hasher.finish() }
 }
 

@@ -7,6 +7,7 @@ import server/slots
 import server/verbs { Verbs }
 import ./access { Owner, Reader, ServiceOperator }
 import ./contents { Upload }
+import ./digests
 import ./layout { max_file_size }
 import ./state { database, Content, File, FileKey, State }
 
@@ -90,13 +91,22 @@ fn download(reader: Reader, edit stream: http.Stream, request: Request) {
 fn upload(owner: Owner, edit stream: http.Stream, request: Request) {
   // It removes only the copy that it has just received, and only if no row was saved for that.
   claim before contents.discard(unused) {
-    (any contents.receive(_, _) returned arrived { arrived.content == unused })
+    (any contents.receive(_, _, _) returned arrived { arrived.content == unused })
       and any save_row(_, _) failed e { e.had_no_effect() }
   }
 
   // It answers only once a row has been saved, in this owner's name, for what it received.
   claim before http.Stream.send(_, _) {
     any save_row(by, saved) returned _ { by.key == owner.key and contents.receive returned saved }
+  }
+
+  // It saves a row, or mends a copy, only with bytes that match every SHA-256 that it was sent.
+  claim before save_row(_, saved) {
+    any digests.sent_with(_) returned sent { sent.all(digest => digest == saved.content.sha256) }
+  }
+
+  claim before contents.renew(_, repeat) {
+    any digests.sent_with(_) returned sent { sent.all(digest => digest == repeat.sha256) }
   }
 
   // The body is stored as it's sent, and served with no encoding.
@@ -114,8 +124,12 @@ fn upload(owner: Owner, edit stream: http.Stream, request: Request) {
     fail error.bad_request("send the whole file, with no Content-Range", code: "partial_upload")
   }
 
-  received =
-    slots.try_run(uploads_at_once, owner.by.id, () => contents.receive(request, edit stream))
+  sha256s = digests.sent_with(request)
+  received = slots.try_run(
+    uploads_at_once,
+    owner.by.id,
+    () => contents.receive(request, edit stream, sha256s),
+  )
   arrived = received
     else fail error.new(429, "you have too many uploads under way", code: "too_many_uploads")
 

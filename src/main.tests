@@ -278,6 +278,20 @@ test "an upload whose digest can't be read is refused" {
   })
 }
 
+test "an upload with no length is refused, and an empty file can be sent with one or in chunks" {
+  (version, body) = (each("1.1", "1.0"), each("", "hello"))
+  with_server(() => {
+    refused = send_raw("ann", "PUT {film}", "\r\n{body}", version)
+    expect refused.status == 411 and refused.text.contains("length_required")
+    expect client("ann").get(film).status() == 404 and upload("hello").status() == 201
+
+    for i, empty in [with_length(""), chunked("")] {
+      expect send_raw("ann", "PUT {film}{i}", empty).status == 201
+      expect client("ann").get("{film}{i}").int_at("size") == 0
+    }
+  })
+}
+
 test "only its publisher uploads a file" {
   with_server(() => {
     expect anonymous().put(film, "abc", :text).status() == 401

@@ -292,6 +292,39 @@ test "an upload with no length is refused, and an empty file can be sent with on
   })
 }
 
+test "however an upload is framed, its name gets just the bytes that were sent, or stays free" {
+  version = each("1.1", "1.0")
+
+  // Each has the headers that bear on the length, what follows them, and whether it has to be
+  // taken.
+  framings = [
+    ("content-length: 5", "hello", true),
+    ("Content-Length: 005", "hello", true),
+    ("Transfer-Encoding: Chunked", "5\r\nhello\r\n0\r\n\r\n", version == "1.1"),
+    ("transfer-encoding: identity", "hello", false),
+    ("transfer-encoding:", "hello", false),
+    ("content-length:", "hello", false),
+    ("content-length: -5", "hello", false),
+    ("content_length: 5", "hello", false),
+    ("x-content-length: 5", "hello", false),
+    ("connection: close", "hello", false),
+    ("expect: 100-continue", "hello", false),
+    ("content-type: text/plain", "5\r\nhello\r\n0\r\n\r\n", false),
+  ]
+
+  with_server(() => {
+    for i, (header, body, is_taken) in framings {
+      reply = send_raw("ann", "PUT {film}{i}", "{header}\r\n\r\n{body}", version)
+      stored = client("ann").get("{film}{i}/content")
+      if is_taken {
+        expect reply.status == 201 and stored.body == "hello"
+      } else {
+        expect reply.status >= 400 and stored.status() == 404
+      }
+    }
+  })
+}
+
 test "only its publisher uploads a file" {
   with_server(() => {
     expect anonymous().put(film, "abc", :text).status() == 401

@@ -78,6 +78,8 @@
 - A bad name gets `bad_name` only from an upload in the publisher's own space. Anyone else who's signed
   in gets 404.
 - A `Content-Encoding` has to be just the one word `identity`, so an empty one or a list gets 415.
+- An upload gets the first of these that applies: `unsupported_encoding`, `partial_upload`,
+  `length_required`, `bad_digest`, `too_many_uploads`, `wrong_digest`, `name_taken`, `over_quota`.
 - A `sha-256` entry has to be exactly `sha-256=:BASE64:`, padded. One in capitals, or with spaces or
   parameters, gets `bad_digest`, and isn't passed over as another algorithm. Each digest header needs an
   entry of its own. The older `Digest` and `Content-MD5` headers are ignored.

@@ -124,6 +124,13 @@ fn upload(owner: Owner, edit stream: http.Stream, request: Request) {
     fail error.bad_request("send the whole file, with no Content-Range", code: "partial_upload")
   }
 
+  // HTTP/1 reads this as an empty body, but it's more likely a slip.
+  if request.http_version() is :http_1_0 | :http_1_1
+      and request.header("content-length") is none
+      and not request.has_body() {
+    fail error.new(411, "send a Content-Length, or the file in chunks", code: "length_required")
+  }
+
   sha256s = digests.sent_with(request)
   received = slots.try_run(
     uploads_at_once,

@@ -1,4 +1,6 @@
 # Reviews
+The owner has settled every question below. The bug is mended, as are the first review's questions 6 and 8
+and the second's three. For the rest, the program stays as it was. README.md and NOTES.md say what holds.
 
 ## 2027-01-09, at d85267e
 **No bug found.** Everything below was run on the built server.

@@ -134,8 +134,8 @@ fn record(edit state: State, key: FileKey, ranges: [ReportedRange], room: Room) 
     state.requests.put(place, (state.requests.get(place) else 0) + range.count)
   }
 
+  if state.requests.count_under((key, latest)) > max_ranges { fail full() }
   state.request_totals.put(key, total)
-  if totals(state, key).distinct_ranges > max_ranges { fail full() }
 }
 
 fn full() -> error.Error {

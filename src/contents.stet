@@ -4,7 +4,9 @@ import codec
 import error
 import file_changes
 import io
+import serving
 import sha256
+import system
 import server/http
 import ./blocks { block_size, Hashes }
 import ./layout { Offset }
@@ -154,6 +156,10 @@ pub fn send(
   head = http.bytes(200, "application/octet-stream", [])
     .header("etag", version.etag())
     .header("accept-ranges", "bytes")
+
+  // The server turns waiting requests away as memory fills, so the rest of a burst is let in before
+  // these take their blocks.
+  if upto - first > block_size { serving.behind(system.no_limit) }
 
   logging_damage(key, content, () => {
     file = io.open(path_of(content.id))

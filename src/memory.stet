@@ -5,16 +5,12 @@ import serving
 import system
 import ./state { FileKey }
 
-// Reports stop once stored data of every kind takes this much. As many slow downloads as may run at
-// once take another third, and if they arrive together, some are turned away from about 60% on.
-const usual_percent = 22
+// Reports stop once stored data of every kind takes this much. It can take a little more after a
+// restart, as many slow downloads as may run at once take 37%, and from 75% there's little room for
+// any request.
+const max_stored_percent = 30
 
-// So that a store of many files can still be reported to, they stop here while the records are
-// small.
-const percent_while_small = 33
-const limit_bytes_per_range_while_small = 2048
-
-// What a proposal on a full record needs while it runs. It's the tighter bound only under 95 MiB.
+// What a proposal on a full record needs while it runs. It's the tighter bound only under 90 MiB.
 const proposal_size = 40 << 20
 
 // The most that a report needs while it's saved. Under a tenth of that stays in use afterward.
@@ -31,15 +27,13 @@ pub fn size_of_reports_at_once() -> Size {
 // Adding to the counts of ranges that are already recorded takes next to no memory.
 pub type Room = for_anything | for_counts_only | for_nothing
 
-// `ranges_held` counts those of every record.
-pub fn room_for_report(size: Size, ranges_held: Size) -> Room {
+pub fn room_for_report(size: Size) -> Room {
   limit = runtime.read(:memory_limit) else return :for_anything
   stored = runtime.read(:memory_long_lived) else panic("memory that has a limit is measured")
   in_use = runtime.read(:memory) else stored  // A test's shortage has only the one figure.
   if size > serving.may_hold(in_use, limit) { return :for_nothing }
 
-  are_small = ranges_held < limit / limit_bytes_per_range_while_small
-  percent = if are_small { percent_while_small } else { usual_percent }
-  may_grow = stored < limit / 100 * percent and proposal_size <= serving.may_hold(stored, limit)
+  may_grow =
+    stored < limit / 100 * max_stored_percent and proposal_size <= serving.may_hold(stored, limit)
   if may_grow { :for_anything } else { :for_counts_only }
 }

@@ -67,7 +67,7 @@ fn report(edge: Edge, request: Request, sent: Report) -> Response {
 
 // An idempotency key stays in memory, as a new range does.
 fn room_for(request: Request, size: Size) -> Room {
-  room = memory.room_for_report(size, database.state().requests.size())
+  room = memory.room_for_report(size)
   has_key = request.header("idempotency-key") is not none
   if has_key and room is :for_counts_only { :for_nothing } else { room }
 }
@@ -122,11 +122,9 @@ fn record(edit state: State, key: FileKey, ranges: [ReportedRange], room: Room) 
 
   // This comes before any row is added, since even one that's never saved takes memory.
   if room is not :for_anything {
-    new_ranges =
-      ranges.filter(range => not state.requests.has((key, latest, range.start, range.end)))
-    added = Set.of(new_ranges.map(range => (range.start, range.end))).size
+    added = count_new(state, key, ranges)
     if before.distinct_ranges + added > max_ranges { fail full() }
-    if room is :for_nothing or not new_ranges.is_empty() { fail no_room() }
+    if room is :for_nothing or added > 0 { fail no_room() }
   }
 
   for range in ranges {
@@ -136,6 +134,28 @@ fn record(edit state: State, key: FileKey, ranges: [ReportedRange], room: Room) 
 
   if state.requests.count_under((key, latest)) > max_ranges { fail full() }
   state.request_totals.put(key, total)
+}
+
+// How many distinct ranges a report would add. Memory is short, and a Set would take much more.
+fn count_new(state: State, key: FileKey, ranges: [ReportedRange]) -> Size {
+  claim if result == 0 {
+    ranges.all(
+      range => state.requests.row((key, state.latest_record(key), range.start, range.end))
+        is not none
+    )
+  }
+
+  latest = state.latest_record(key)
+  var new_ranges = List<(Offset, Offset)>()
+  for range in ranges {
+    if not state.requests.has((key, latest, range.start, range.end)) {
+      new_ranges.push((range.start, range.end))
+    }
+  }
+
+  new_ranges.sort()
+  new_ranges.dedup()
+  new_ranges.size
 }
 
 fn full() -> error.Error {

@@ -21,3 +21,16 @@ test "a full record takes no new range, but still counts the ones that it has" {
     ..,
   }
 }
+
+test "a range that's reported twice takes one place, even when there's no room for it" {
+  var state = State {}
+  state.files.insert(key, File(Content { id: "id", size: 1 << 20, sha256: "hash" }))
+  all_but_one = List.filled_by(max_ranges - 1, i => ReportedRange { start: i, end: i + 1 })
+  record(edit state, key, all_but_one, :for_anything)
+
+  (new, known) = (ReportedRange { start: 0, end: 2 }, all_but_one[0])
+  expect record(edit state, key, [new, known, new], :for_counts_only) fails error.Error {
+    status: 507,
+    ..,
+  }
+}

@@ -148,7 +148,7 @@ def clears_around_a_restart(server):
 
 def clears_after_uploads(server):
     """Uploads take what reports have left, and then the clears' keys have no room either."""
-    server.start(3 * MEMORY_MIB)  # This leaves less for the uploads, which are slow.
+    server.start(2 * MEMORY_MIB)  # This leaves less for the uploads, which are slow.
     server.upload(BIG_FILES, 600_000)
     server.fill(BIG_FILES)
     server.start()
@@ -182,9 +182,10 @@ def room_after_reports(server):
 
 def room_after_a_flood(server):
     """Many reports come at once, under keys, with scattered ranges and names of every length."""
-    files = [f"/files/{LONG_NAMES[0]}/{i:0{200 - 6 * i}}" for i in range(32)]
+    count = scaled(128)  # With this many, memory fills before any of their records does.
+    files = [f"/files/{LONG_NAMES[0]}/{i:0{200 - 190 * i // count}}" for i in range(count)]
     server.upload([FILM], 32 << 20)
-    server.upload(files, 600_000)
+    server.upload(files + BIG_FILES, 600_000)
     assert server.fill(files[:1]) == 1
 
     def report_until_refused(file):
@@ -206,7 +207,7 @@ def room_after_a_flood(server):
     server.start()
     server.expect_room(files[0])
     with server.stalled_downloads():
-        server.fill(files[1:])
+        server.fill(BIG_FILES)
     server.clear(files, with_keys=True)
 
 

@@ -1,10 +1,5 @@
 # Notes
 
-## Open questions
-- **What about a digest that's sent as a trailer?** The server library gives no way to read one. If a
-  `Trailer` header promises a `Content-Digest` or a `Repr-Digest`, the upload gets 400 `bad_digest`, even
-  if it would have matched, since rule 14 couldn't be kept. One that comes unannounced isn't seen.
-
 ## Rules that must always hold
 1. The segments of any layout, joined in order, are exactly the file that I uploaded.
 2. A layout that's proposed to me, or that I publish or restore, never costs more than the current one
@@ -22,14 +17,15 @@
 7. Every byte that I'm sent from a checked file is the byte that was uploaded at that place, whatever
    has happened to the stored copy.
 8. Losing the store never frees a name while the files' bytes are still in DATA.
-9. A refused upload stores nothing, and leaves its name as it was.
+9. A refused upload, report, clear or restore changes nothing, so such an upload stores no bytes and
+   leaves its name as it was.
 10. No layout that I publish or restore has a segment larger than the ceiling at that moment, or than
     the size that I asked for.
 11. A restored layout has exactly the segments that it had before, at the same addresses.
-12. A refused restore, report or clear changes nothing.
-13. However many reports have come in, I can still clear any record, propose and publish for any file,
+12. However many reports have come in, I can still clear any record, propose and publish for any file,
     and serve its segments.
-14. An upload is never stored against a SHA-256 that I sent with it.
+13. An upload is stored only if it matches every SHA-256 that I sent in its `Content-Digest` and
+    `Repr-Digest` headers.
 
 ## Other rules
 - A file is never replaced or deleted. A new version takes a new name.

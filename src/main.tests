@@ -12,6 +12,14 @@ import server/scenarios {
   set_disk_fault, start, stored_rows, wait, write, write_bytes, write_file,
 }
 import server/two_worlds
+import ./scenes/steps {
+  back_up_store, boundaries_of, ceiling_now, chunked, clear_by, client, current_layout, fetch_all,
+  file_state, film, has_all_of, is_bad_request, is_conflict, layout_numbered, mib, propose,
+  propose_large_segment, publish, publish_by, read_part, recorded_requests, remove_ceiling, report,
+  report_by, report_with_key, restore, restore_by, restore_embedded, restore_store, sample_bytes,
+  send_raw, set_ceiling, shown_proposal, stored_path, upload, upload_popular_film,
+  upload_with_start_read, with_key, with_length,
+}
 
 with scenarios
 
@@ -25,35 +33,6 @@ fn with_server(scene: fn()) {
 
   scenarios.run(main, settings: tokens, scene)
 }
-
-fn client(name: Str) -> TestClient {
-  as_user(name).with_header("authorization", "Bearer {name}-0123456789abcdef")
-}
-
-fn with_key(name: Str, key: Int) -> TestClient {
-  client(name).with_header("idempotency-key", "key-{key}")
-}
-
-data RawReply { status: Int, text: Text }
-
-// `rest` has the headers that follow the token, the blank line and any body, just as they're sent.
-fn send_raw(name: Str, method_and_target: Str, rest: [u8], version: Str = "1.1") -> RawReply {
-  head = "{method_and_target} HTTP/{version}\r\nhost: localhost\r\n"
-  request = concat([head, "authorization: Bearer {name}-0123456789abcdef\r\n", rest])
-  text = write_bytes(name, request, 1s).bytes().utf8_lossy()
-  close(name)
-  RawReply { status: text.split(' ').get(1)?.to_int() else panic("no reply"), text }
-}
-
-const film = "/files/ann/film"
-
-// No two stretches of these bytes are alike, so a segment from the wrong place is noticed.
-fn sample_bytes(size: Size) -> List<u8> {
-  var rng = random.new(1)
-  List.filled_by(size, _ => u8(rng.below(256)))
-}
-
-fn upload(bytes: [u8]) -> Reply { client("ann").call_with_bytes("PUT", film, bytes) }
 
 test "a name keeps its first bytes, even after a crash" {
   with_server(() => {
@@ -169,10 +148,6 @@ const hellp_digest = "sha-256=:/ddYXgjE4q/XHcq9tGNsidVXo/QtueIEDIu9FwiqTOc=:"
 
 fn upload_with(header: Str, value: Str, bytes: [u8]) -> Reply {
   client("ann").with_header(header, value).call_with_bytes("PUT", film, bytes)
-}
-
-fn is_bad_request(reply: Reply, code: Str) -> Bool {
-  reply.status() == 400 and reply.text_at("error") == code
 }
 
 test "an upload that doesn't match its digest takes no name, and mends nothing" {
@@ -410,22 +385,6 @@ test "a start removes what an interrupted upload left" {
   })
 }
 
-// The store's own files, each with its bytes.
-fn back_up_store() -> List<(Text, List<u8>)> {
-  ["0", "1", "end", "repeats", "room"].filter_map(suffix => {
-    path = "data/state.{suffix}"
-    some((path, try read_file_bytes(path)))
-  })
-}
-
-// Stops the server, and starts it with just these as the store's own files.
-fn restore_store(backup: [(Text, List<u8>)]) {
-  if program_is_running() { kill() }
-  for (path, _) in back_up_store() { remove_file(path) }
-  for (path, bytes) in backup { write_file(path, bytes) }
-  start([])
-}
-
 test "a start with the files' bytes but no store is refused, until one is restored or they're moved" {
   with_server(() => {
     expect upload("hello").status() == 201
@@ -535,11 +494,6 @@ test "uploading the same bytes again mends a stored copy that's missing or damag
   })
 }
 
-// Where the only file's bytes are.
-fn stored_path() -> Text {
-  "data/contents/{json.parse(stored_rows("files")[0].value).at("content").at("id").text()}"
-}
-
 test "whatever fails, uploading the same bytes again doesn't lose them" {
   with_server(() => {
     _ = upload("the whole film")
@@ -561,20 +515,6 @@ test "whatever fails, an upload's copy that's left without a row is logged at th
     expect unused == if since.was_logged("no row refers to") { 1 } else { 0 }
   })
 }
-
-// Fetches each segment that a layout lists, as an edge would, and joins them.
-fn fetch_all(layout: Reply) -> List<u8> {
-  var joined = List<u8>()
-  for i in 0..layout.int_at("segments.size") {
-    segment = client("edge").get(layout.text_at("segments.{i}.url"))
-    expect segment.status() == 200
-    joined.extend(segment.bytes())
-  }
-
-  joined
-}
-
-fn current_layout() -> Reply { client("edge").get("{film}/layout") }
 
 test "a new file's segments join into the file" {
   (size, segment_count) = each((0, 0), (1, 1), ((4 << 20) + 5, 2))
@@ -643,17 +583,6 @@ test "whatever fails, a file is either whole or absent, and is there if it was a
     expect fetch_all(current_layout()) == bytes
   })
 }
-
-// Each range is a start, an end and a count.
-fn report_by(sender: TestClient, ranges: [(Int, Int, Int)]) -> Reply {
-  items =
-    ranges.map(((start, end, count)) => "\{\"start\":{start},\"end\":{end},\"count\":{count}}")
-  sender.post("{film}/requests", "\{\"ranges\":[{items.join(",")}]}")
-}
-
-fn report(ranges: [(Int, Int, Int)]) -> Reply { report_by(client("edge"), ranges) }
-
-fn recorded_requests() -> Int { client("olga").get("{film}/requests").int_at("requests") }
 
 test "reports add up, until an operator clears them" {
   with_server(() => {
@@ -745,8 +674,6 @@ test "whatever fails, a clear drops all of the record or none, and a report besi
     expect stored_rows("requests").size == totals.int_at("distinct_ranges")
   })
 }
-
-fn clear_by(sender: TestClient) -> Reply { sender.delete("{film}/requests") }
 
 test "with memory full, a record is cleared after a restart" {
   with_server(() => {
@@ -840,8 +767,6 @@ test "only edges report, and only operators see or clear the record" {
   })
 }
 
-fn report_with_key(i: Int) -> Reply { report_by(with_key("edge", i), [(0, 4, 1)]) }
-
 test "whatever fails, reports that are sent together and retried each count once" {
   with_server(() => {
     _ = upload("0123456789")
@@ -880,18 +805,6 @@ test "a report's idempotency key lasts for a day" {
     move_clock(later)
     expect report_with_key(0).status() == 200 and recorded_requests() == count
   })
-}
-
-fn propose(max_segments: Int, fetch_charge: Int, max_segment_bytes: Int? = none) -> Reply {
-  var terms = json.object().put("max_segments", max_segments).put("fetch_charge", fetch_charge)
-  if max_segment_bytes is some(bytes) { terms = terms.put("max_segment_bytes", bytes) }
-  client("olga").post("{film}/proposal", terms.finish())
-}
-
-// A film of 1,000 bytes, whose header and index are read far more often than the whole of it.
-fn upload_popular_film() {
-  expect upload(sample_bytes(1000)).status() == 201
-  expect report([(0, 100, 5), (900, 1000, 4), (0, 1000, 1)]).status() == 200
 }
 
 test "a proposal is compared with the current layout, which it leaves alone" {
@@ -1003,18 +916,6 @@ test "however calls overlap, a proposal is cut only where the recorded requests 
   })
 }
 
-fn publish_by(sender: TestClient, proposal: Reply, seconds: Int) -> Reply {
-  approval =
-    json.object().put("proposal", proposal.text_at("id")).put("retire_after_seconds", seconds)
-  sender.post("{film}/layouts", approval.finish())
-}
-
-fn publish(proposal: Reply, seconds: Int = 3600) -> Reply {
-  publish_by(client("olga"), proposal, seconds)
-}
-
-fn layout_numbered(number: Int) -> Reply { client("edge").get("{film}/layouts/{number}") }
-
 test "older layouts keep their bytes until the times that were announced, through a power loss" {
   with_server(() => {
     upload_popular_film()
@@ -1089,14 +990,6 @@ fn with_byte_changed(take bytes: List<u8>, at: Int) -> List<u8> {
   bytes
 }
 
-fn read_part(part: Str, range: Str = "") -> Reply {
-  client("edge").with_header("range", range).get("{film}/{part}")
-}
-
-fn has_all_of(reply: Reply, wanted: [u8]) -> Bool {
-  reply.end is :status(200 | 206) and reply.bytes() == wanted
-}
-
 // `Reply.bytes` refuses a reply that was broken off.
 fn arrived_in(reply: Reply) -> [u8] {
   if reply.binary.is_empty() { reply.body.bytes } else { reply.binary }
@@ -1163,10 +1056,6 @@ test "a stored copy that's missing gets 503, and is logged by name" {
 const store_without_hashes = embed "../test/store_without_hashes/"
 
 fn old_film() -> List<u8> { List.filled_by(5 << 20, i => u8(i % 251)) }
-
-fn restore_embedded(store: [(Str, [u8])]) {
-  restore_store(store.map(((name, bytes)) => ("data/{name}", copy bytes)))
-}
 
 fn start_on_old_data() {
   restore_embedded(store_without_hashes)
@@ -1331,20 +1220,6 @@ test "whatever fails, a publication happens once, and both layouts are whole" {
   })
 }
 
-const mib = 1 << 20
-
-// A film of which only the first bytes are read, ten times.
-fn upload_with_start_read(size: Size, bytes_read: Int) {
-  expect upload(List.filled(size, u8(7))).status() == 201
-  expect report([(0, bytes_read, 10)]).status() == 200
-}
-
-fn shown_proposal() -> Reply { client("olga").get("{film}/proposal") }
-
-fn is_conflict(reply: Reply, code: Str) -> Bool {
-  reply.status() == 409 and reply.text_at("error") == code
-}
-
 test "a size limit splits what nobody has read, if there are enough segments" {
   with_server(() => {
     upload_with_start_read(1000, 100)
@@ -1414,17 +1289,9 @@ test "a size limit is from 1 byte to 16 GiB, or null" {
   })
 }
 
-fn set_ceiling(bytes: Int) -> Reply {
-  client("olga").put("/ceiling", json.object().put("bytes", bytes).finish())
-}
-
-fn remove_ceiling() -> Reply { client("olga").delete("/ceiling") }
-
 fn over_ceiling(query: Str = "") -> Reply { client("olga").get("/ceiling/files?{query}") }
 
 const no_files = `{"files":[],"next":null}`
-
-fn ceiling_now() -> Text { client("olga").get("/ceiling").json_at("bytes") }
 
 test "there's no ceiling until it's set, or once it's removed" {
   with_server(() => {
@@ -1496,13 +1363,6 @@ test "a clear or a removal of the ceiling that's narrowed is refused" {
   })
 }
 
-fn chunked(body: Str) -> Text {
-  chunk = if body.is_empty() { "" } else { "{body.size.to_radix(16, 1)}\r\n{body}\r\n" }
-  "transfer-encoding: chunked\r\n\r\n{chunk}0\r\n\r\n"
-}
-
-fn with_length(body: Str) -> Text { "content-length: {body.size}\r\n\r\n{body}" }
-
 test "however it's sent, a DELETE is carried out just if it says nothing more than its path" {
   set_time_limit(2m)
   path = each("{film}/requests", Text("/ceiling"))
@@ -1528,10 +1388,6 @@ test "however it's sent, a DELETE is carried out just if it says nothing more th
     expect send_raw("olga", "DELETE {path}?", "idempotency-key: k\r\n{rest}").status == 204
     expect (file_state(), ceiling_now()) != before
   })
-}
-
-fn boundaries_of(proposal: Reply) -> List<Int> {
-  json.decode<List<Int>>(proposal.json_at("boundaries"))
 }
 
 test "the ceiling limits a proposal that asks for no size" {
@@ -1583,13 +1439,6 @@ test "a proposal waits while it's over the ceiling, and a published layout is se
     wait(2m)
     expect read_part(large_segment).status() == 404
   })
-}
-
-// A film that's just too large to be one segment under the lowest ceiling, and its proposal, which
-// is to read its first byte apart from the rest.
-fn propose_large_segment() -> Reply {
-  upload_with_start_read(4 * mib + 2, 1)
-  propose(2, 1)
 }
 
 test "over_ceiling comes before costs_more and unchanged, which are back once it's removed" {
@@ -1770,16 +1619,6 @@ test "a proposal that's retried after a clear gets its first reply" {
     _ = client("olga").delete("{film}/requests")
     expect olga.post("{film}/proposal", `{"max_segments":8,"fetch_charge":10}`).body == first.body
   })
-}
-
-fn restore_by(sender: TestClient, number: Int, charge: Int, seconds: Int? = none) -> Reply {
-  var terms = json.object().put("fetch_charge", charge)
-  if seconds is some(notice) { terms = terms.put("retire_after_seconds", notice) }
-  sender.post("{film}/layouts/{number}/restore", terms.finish())
-}
-
-fn restore(number: Int, charge: Int, seconds: Int? = none) -> Reply {
-  restore_by(client("olga"), number, charge, seconds)
 }
 
 // Layout 2 sets a film's first 100 bytes apart, and then people take to reading the whole of it.
@@ -2039,10 +1878,6 @@ fn write_with_key(kind: Write, key: Int, proposal_id: Str) -> Reply {
     :publish => sender.post("{film}/layouts", json.object().put("proposal", proposal_id).finish())
     :restore => restore_by(sender, 1, 1_000_000)
   }
-}
-
-fn file_state() -> List<Text> {
-  ["requests", "proposal", "layout"].map(part => client("olga").get("{film}/{part}").body)
 }
 
 test "whatever came after it, a write's repeat gets the first reply and changes nothing" {

@@ -1,0 +1,200 @@
+// The steps that scenes share.
+import json
+import random
+import server/scenarios {
+  Reply, TestClient, as_user, close, kill, program_is_running, read_file_bytes, remove_file, start,
+  stored_rows, write_bytes, write_file,
+}
+
+// ## Callers
+
+pub fn client(name: Str) -> TestClient {
+  as_user(name).with_header("authorization", "Bearer {name}-0123456789abcdef")
+}
+
+pub fn with_key(name: Str, key: Int) -> TestClient {
+  client(name).with_header("idempotency-key", "key-{key}")
+}
+
+// ## Requests that are written out by hand
+
+pub data RawReply { status: Int, text: Text }
+
+// `rest` has the headers that follow the token, the blank line and any body, just as they're sent.
+pub fn send_raw(name: Str, method_and_target: Str, rest: [u8], version: Str = "1.1") -> RawReply {
+  head = "{method_and_target} HTTP/{version}\r\nhost: localhost\r\n"
+  request = concat([head, "authorization: Bearer {name}-0123456789abcdef\r\n", rest])
+  text = write_bytes(name, request, 1s).bytes().utf8_lossy()
+  close(name)
+  RawReply { status: text.split(' ').get(1)?.to_int() else panic("no reply"), text }
+}
+
+pub fn with_length(body: Str) -> Text { "content-length: {body.size}\r\n\r\n{body}" }
+
+pub fn chunked(body: Str) -> Text {
+  chunk = if body.is_empty() { "" } else { "{body.size.to_radix(16, 1)}\r\n{body}\r\n" }
+  "transfer-encoding: chunked\r\n\r\n{chunk}0\r\n\r\n"
+}
+
+// ## Refusals
+
+pub fn is_bad_request(reply: Reply, code: Str) -> Bool {
+  reply.status() == 400 and reply.text_at("error") == code
+}
+
+pub fn is_conflict(reply: Reply, code: Str) -> Bool {
+  reply.status() == 409 and reply.text_at("error") == code
+}
+
+// ## Uploads
+
+pub const film = "/files/ann/film"
+
+pub const mib = 1 << 20
+
+// No two stretches of these bytes are alike, so a segment from the wrong place is noticed.
+pub fn sample_bytes(size: Size) -> List<u8> {
+  var rng = random.new(1)
+  List.filled_by(size, _ => u8(rng.below(256)))
+}
+
+pub fn upload(bytes: [u8]) -> Reply { client("ann").call_with_bytes("PUT", film, bytes) }
+
+// ## Layouts and downloads
+
+pub fn current_layout() -> Reply { client("edge").get("{film}/layout") }
+
+pub fn layout_numbered(number: Int) -> Reply { client("edge").get("{film}/layouts/{number}") }
+
+// Fetches each segment that a layout lists, as an edge would, and joins them.
+pub fn fetch_all(layout: Reply) -> List<u8> {
+  var joined = List<u8>()
+  for i in 0..layout.int_at("segments.size") {
+    segment = client("edge").get(layout.text_at("segments.{i}.url"))
+    expect segment.status() == 200
+    joined.extend(segment.bytes())
+  }
+
+  joined
+}
+
+pub fn read_part(part: Str, range: Str = "") -> Reply {
+  client("edge").with_header("range", range).get("{film}/{part}")
+}
+
+pub fn has_all_of(reply: Reply, wanted: [u8]) -> Bool {
+  reply.end is :status(200 | 206) and reply.bytes() == wanted
+}
+
+// ## Recorded requests
+
+// Each range is a start, an end and a count.
+pub fn report_by(sender: TestClient, ranges: [(Int, Int, Int)]) -> Reply {
+  items =
+    ranges.map(((start, end, count)) => "\{\"start\":{start},\"end\":{end},\"count\":{count}}")
+  sender.post("{film}/requests", "\{\"ranges\":[{items.join(",")}]}")
+}
+
+pub fn report(ranges: [(Int, Int, Int)]) -> Reply { report_by(client("edge"), ranges) }
+
+pub fn report_with_key(i: Int) -> Reply { report_by(with_key("edge", i), [(0, 4, 1)]) }
+
+pub fn recorded_requests() -> Int { client("olga").get("{film}/requests").int_at("requests") }
+
+pub fn clear_by(sender: TestClient) -> Reply { sender.delete("{film}/requests") }
+
+// ## Proposals, publications and restores
+
+pub fn propose(max_segments: Int, fetch_charge: Int, max_segment_bytes: Int? = none) -> Reply {
+  var terms = json.object().put("max_segments", max_segments).put("fetch_charge", fetch_charge)
+  if max_segment_bytes is some(bytes) { terms = terms.put("max_segment_bytes", bytes) }
+  client("olga").post("{film}/proposal", terms.finish())
+}
+
+pub fn shown_proposal() -> Reply { client("olga").get("{film}/proposal") }
+
+pub fn boundaries_of(proposal: Reply) -> List<Int> {
+  json.decode<List<Int>>(proposal.json_at("boundaries"))
+}
+
+pub fn publish_by(sender: TestClient, proposal: Reply, seconds: Int) -> Reply {
+  approval =
+    json.object().put("proposal", proposal.text_at("id")).put("retire_after_seconds", seconds)
+  sender.post("{film}/layouts", approval.finish())
+}
+
+pub fn publish(proposal: Reply, seconds: Int = 3600) -> Reply {
+  publish_by(client("olga"), proposal, seconds)
+}
+
+pub fn restore_by(sender: TestClient, number: Int, charge: Int, seconds: Int? = none) -> Reply {
+  var terms = json.object().put("fetch_charge", charge)
+  if seconds is some(notice) { terms = terms.put("retire_after_seconds", notice) }
+  sender.post("{film}/layouts/{number}/restore", terms.finish())
+}
+
+pub fn restore(number: Int, charge: Int, seconds: Int? = none) -> Reply {
+  restore_by(client("olga"), number, charge, seconds)
+}
+
+pub fn file_state() -> List<Text> {
+  ["requests", "proposal", "layout"].map(part => client("olga").get("{film}/{part}").body)
+}
+
+// ## The ceiling
+
+pub fn set_ceiling(bytes: Int) -> Reply {
+  client("olga").put("/ceiling", json.object().put("bytes", bytes).finish())
+}
+
+pub fn remove_ceiling() -> Reply { client("olga").delete("/ceiling") }
+
+pub fn ceiling_now() -> Text { client("olga").get("/ceiling").json_at("bytes") }
+
+// ## Films to start from
+
+// A film of 1,000 bytes, whose header and index are read far more often than the whole of it.
+pub fn upload_popular_film() {
+  expect upload(sample_bytes(1000)).status() == 201
+  expect report([(0, 100, 5), (900, 1000, 4), (0, 1000, 1)]).status() == 200
+}
+
+// A film of which only the first bytes are read, ten times.
+pub fn upload_with_start_read(size: Size, bytes_read: Int) {
+  expect upload(List.filled(size, u8(7))).status() == 201
+  expect report([(0, bytes_read, 10)]).status() == 200
+}
+
+// A film that's just too large to be one segment under the lowest ceiling, and its proposal, which
+// is to read its first byte apart from the rest.
+pub fn propose_large_segment() -> Reply {
+  upload_with_start_read(4 * mib + 2, 1)
+  propose(2, 1)
+}
+
+// ## The data folder
+
+// Where the only file's bytes are.
+pub fn stored_path() -> Text {
+  "data/contents/{json.parse(stored_rows("files")[0].value).at("content").at("id").text()}"
+}
+
+// The store's own files, each with its bytes.
+pub fn back_up_store() -> List<(Text, List<u8>)> {
+  ["0", "1", "end", "repeats", "room"].filter_map(suffix => {
+    path = "data/state.{suffix}"
+    some((path, try read_file_bytes(path)))
+  })
+}
+
+// Stops the server, and starts it with just these as the store's own files.
+pub fn restore_store(backup: [(Text, List<u8>)]) {
+  if program_is_running() { kill() }
+  for (path, _) in back_up_store() { remove_file(path) }
+  for (path, bytes) in backup { write_file(path, bytes) }
+  start([])
+}
+
+pub fn restore_embedded(store: [(Str, [u8])]) {
+  restore_store(store.map(((name, bytes)) => ("data/{name}", copy bytes)))
+}

@@ -13,11 +13,11 @@ import server/scenarios {
 }
 import server/two_worlds
 import ./scenes/steps {
-  back_up_store, boundaries_of, ceiling_now, chunked, clear_by, client, current_layout, fetch_all,
-  file_state, film, has_all_of, is_bad_request, is_conflict, layout_numbered, mib, propose,
-  propose_large_segment, publish, publish_by, read_part, recorded_requests, remove_ceiling, report,
-  report_by, report_with_key, restore, restore_by, restore_embedded, restore_store, sample_bytes,
-  send_raw, set_ceiling, shown_proposal, stored_path, upload, upload_popular_film,
+  ann, bo, edge, olga, back_up_store, boundaries_of, ceiling_now, chunked, clear, client,
+  current_layout, fetch_all, file_state, film, has_all_of, is_bad_request, is_conflict,
+  layout_numbered, mib, propose, propose_large_segment, publish, read_part, recorded_requests,
+  remove_ceiling, report, restore, restore_embedded, restore_store, sample_bytes, send_raw,
+  set_ceiling, shown_proposal, stored_path, totals, upload, upload_popular_film, upload_with,
   upload_with_start_read, with_key, with_length,
 }
 
@@ -51,7 +51,7 @@ test "a name keeps its first bytes, even after a crash" {
 // `curl -C 5 -T film` sends this, to resume an upload that broke off.
 test "the rest of a file isn't taken for all of it" {
   with_server(() => {
-    resumed = client("ann").with_header("content-range", "bytes 5-9/10").put(film, "56789", :text)
+    resumed = upload_with("content-range", "bytes 5-9/10", "56789")
     expect resumed.status() == 400
     expect upload("0123456789").status() == 201
   })
@@ -73,25 +73,21 @@ test "however a request shows that it has only part of a file, nothing of it is 
     _ = write("ann", "{head}\r\n{rest_of_request}", 1s)
     if hangs_up { close("ann") }
     wait(2m)
-    expect client("ann").get(film).status() == 404 and count_files_containing("half a") == 0
+    expect ann.get(film).status() == 404 and count_files_containing("half a") == 0
   })
 }
 
 fn gzipped(bytes: [u8]) -> List<u8> { gzip.compress(bytes, :gzip) }
 
-fn upload_encoded(encoding: Str, bytes: [u8]) -> Reply {
-  client("ann").with_header("content-encoding", encoding).call_with_bytes("PUT", film, bytes)
-}
-
 test "an encoded upload is refused" {
   with_server(() => {
     for encoding in ["gzip", "GZip", "br", "identity, gzip"] {
-      refused = upload_encoded(encoding, gzipped("hello"))
+      refused = upload_with("content-encoding", encoding, gzipped("hello"))
       expect refused.status() == 415 and refused.text_at("error") == "unsupported_encoding"
-      expect client("ann").get(film).status() == 404
+      expect ann.get(film).status() == 404
     }
 
-    plain = upload_encoded("Identity", "hello")
+    plain = upload_with("content-encoding", "Identity", "hello")
     expect plain.status() == 201 and plain.int_at("size") == 5
   })
 }
@@ -146,25 +142,19 @@ test "a gzip file that's sent with no encoding is an ordinary file" {
 const hello_digest = "sha-256=:LPJNul+wow4m6DsqxbninhsWHlwfp0JecwQzYpOLmCQ=:"
 const hellp_digest = "sha-256=:/ddYXgjE4q/XHcq9tGNsidVXo/QtueIEDIu9FwiqTOc=:"
 
-fn upload_with(header: Str, value: Str, bytes: [u8]) -> Reply {
-  client("ann").with_header(header, value).call_with_bytes("PUT", film, bytes)
-}
-
 test "an upload that doesn't match its digest takes no name, and mends nothing" {
   with_server(() => {
     for header in ["content-digest", "repr-digest"] {
       expect is_bad_request(upload_with(header, hello_digest, "hellp"), "wrong_digest")
     }
 
-    both = client("ann")
-      .with_header("content-digest", hellp_digest)
-      .with_header("repr-digest", hello_digest)
-    expect is_bad_request(both.put(film, "hellp", :text), "wrong_digest")
+    both = ann.with_header("content-digest", hellp_digest).with_header("repr-digest", hello_digest)
+    expect is_bad_request(upload("hellp", by: both), "wrong_digest")
     for bad in ["nonsense", "sha-256=:aGVsbG8=:", "md5=:XUFAKrxLKna5cZ2REBfFkg==:"] {
       expect is_bad_request(upload_with("content-digest", bad, "hello"), "bad_digest")
     }
 
-    expect client("ann").get(film).status() == 404
+    expect ann.get(film).status() == 404
     expect count_files_containing("hello") == 0 and count_files_containing("hellp") == 0
     with_md5 = "md5=:AAAAAAAAAAAAAAAAAAAAAA==:, {hello_digest}"
     expect upload_with("content-digest", with_md5, "hello").status() == 201
@@ -249,7 +239,7 @@ test "an upload whose digest can't be read is refused" {
   with_server(() => {
     reply = send_raw("ann", "PUT {film}", rest)
     expect reply.status == 400 and reply.text.contains("bad_digest")
-    expect client("ann").get(film).status() == 404
+    expect ann.get(film).status() == 404
   })
 }
 
@@ -258,11 +248,11 @@ test "an upload with no length is refused, and an empty file can be sent with on
   with_server(() => {
     refused = send_raw("ann", "PUT {film}", "\r\n{body}", version)
     expect refused.status == 411 and refused.text.contains("length_required")
-    expect client("ann").get(film).status() == 404 and upload("hello").status() == 201
+    expect ann.get(film).status() == 404 and upload("hello").status() == 201
 
     for i, empty in [with_length(""), chunked("")] {
       expect send_raw("ann", "PUT {film}{i}", empty).status == 201
-      expect client("ann").get("{film}{i}").int_at("size") == 0
+      expect ann.get("{film}{i}").int_at("size") == 0
     }
   })
 }
@@ -290,7 +280,7 @@ test "however an upload is framed, its name gets just the bytes that were sent, 
   with_server(() => {
     for i, (header, body, is_taken) in framings {
       reply = send_raw("ann", "PUT {film}{i}", "{header}\r\n\r\n{body}", version)
-      stored = client("ann").get("{film}{i}/content")
+      stored = ann.get("{film}{i}/content")
       if is_taken {
         expect reply.status == 201 and stored.body == "hello"
       } else {
@@ -302,10 +292,10 @@ test "however an upload is framed, its name gets just the bytes that were sent, 
 
 test "only its publisher uploads a file" {
   with_server(() => {
-    expect anonymous().put(film, "abc", :text).status() == 401
-    expect client("mallory").put(film, "abc", :text).status() == 401
-    expect client(each("bo", "edge", "olga")).put(film, "abc", :text).status() == 403
-    expect client("edge").put("/files/edge/film", "abc", :text).status() == 403
+    expect upload("abc", by: anonymous()).status() == 401
+    expect upload("abc", by: client("mallory")).status() == 401
+    expect upload("abc", by: client(each("bo", "edge", "olga"))).status() == 403
+    expect upload("abc", "/files/edge/film", edge).status() == 403
   })
 }
 
@@ -318,15 +308,14 @@ fn is_bad_name(reply: Reply) -> Bool {
 
 test "a publisher who uploads under a bad name is told the rule" {
   with_server(() => {
-    ann = client("ann")
-    expect ann.put("/files/ann/{"a".repeat(200)}", "abc", :text).status() == 201
+    expect upload("abc", "/files/ann/{"a".repeat(200)}").status() == 201
     before = ann.get("/files").body
     for name in ["my%20film.mp4", ".x", "%C3%A9", "a".repeat(201)] {
       path = "/files/ann/{name}"
-      expect is_bad_name(ann.put(path, "abc", :text)) and ann.get("/files").body == before
-      expect ann.get(path).status() == 404 and client("edge").get("{path}/content").status() == 404
-      expect anonymous().put(path, "abc", :text).status() == 401
-      for other in ["bo", "edge"] { expect client(other).put(path, "abc", :text).status() == 404 }
+      expect is_bad_name(upload("abc", path)) and ann.get("/files").body == before
+      expect ann.get(path).status() == 404 and edge.get("{path}/content").status() == 404
+      expect upload("abc", path, anonymous()).status() == 401
+      for other in ["bo", "edge"] { expect upload("abc", path, client(other)).status() == 404 }
     }
   })
 }
@@ -338,7 +327,7 @@ test "whichever character is in a name, an upload is either taken or told what's
     var taken = 0
     for byte in u8(0)..=u8(255) {
       name = "{prefix}{Char(byte)}{suffix}"
-      reply = client("ann").put("/files/ann/{name.percent_encode()}", "abc", :text)
+      reply = upload("abc", "/files/ann/{name.percent_encode()}")
       if byte < ' ' or byte is '/' | 0x7f or name is "." | ".." | ".;" | ".\\" {
         expect reply.status() == 400 and reply.text_at("error") == "odd_path"
       } else if allowed.bytes.has(byte) and not name.starts_with(".") {
@@ -363,9 +352,9 @@ test "when two uploads want one name, one gets it and the other leaves nothing b
 }
 
 fn kill_during_upload() {
-  slow = client("ann").with_slow_body(10s)
+  slow = ann.with_slow_body(10s)
   _ = tasks.all(
-    () => slow.put("{film}2", "half a film".repeat(100_000), :text),
+    () => upload("half a film".repeat(100_000), "{film}2", slow),
     () => {
       wait(5s)
       kill()
@@ -460,14 +449,14 @@ test "however the store's files are lost, and however often it's started, no nam
 
 test "a start with an older store keeps the bytes of every acknowledged upload" {
   with_server(() => {
-    expect client("bo").put("/files/bo/song", "la", :text).status() == 201
+    expect upload("la", "/files/bo/song", bo).status() == 201
     older = back_up_store()
     expect upload("the whole film").status() == 201
     latest = back_up_store()
 
     since = checkpoint()
     restore_store(older)
-    expect client("ann").get(film).status() == 404
+    expect ann.get(film).status() == 404
     expect count_files_containing("the whole film") == 1
     expect since.was_logged("no row refers to")
 
@@ -523,7 +512,7 @@ test "a new file's segments join into the file" {
     expect upload(bytes).status() == 201
     expect current_layout().int_at("segments.size") == segment_count
     expect fetch_all(current_layout()) == bytes
-    expect client("ann").get("{film}/content").bytes() == bytes
+    expect read_part("content", by: ann).bytes() == bytes
   })
 }
 
@@ -533,7 +522,7 @@ test "only whole segments have addresses" {
     for place in [
       "0/9", "1/10", "0/11", "10/11", "10/0", "0/0", "-1/10", "0/99999999999999999999",
     ] {
-      expect client("edge").get("{film}/segments/{place}").status() == 404
+      expect read_part("segments/{place}").status() == 404
     }
   })
 }
@@ -541,32 +530,33 @@ test "only whole segments have addresses" {
 test "a segment can be revalidated, or fetched in part" {
   with_server(() => {
     _ = upload("0123456789")
-    (edge, url) = (client("edge"), "{film}/segments/0/10")
-    whole = edge.get(url)
+    segment = "segments/0/10"
+    whole = read_part(segment)
     expect whole.header("cache-control").contains("immutable")
-    expect edge.with_header("if-none-match", whole.header("etag")).get(url).status() == 304
+    with_tag = edge.with_header("if-none-match", whole.header("etag"))
+    expect read_part(segment, by: with_tag).status() == 304
 
-    part = edge.with_header("range", "bytes=2-4").get(url)
+    part = read_part(segment, "bytes=2-4")
     expect part.status() == 206 and part.body == "234"
     expect part.header("content-range") == "bytes 2-4/10"
-    expect edge.with_header("range", "bytes=10-").get(url).status() == 416
+    expect read_part(segment, "bytes=10-").status() == 416
   })
 }
 
 test "a publisher sees only their own files" {
   with_server(() => {
     _ = upload("0123456789")
-    expect client("bo").put("/files/bo/song", "la", :text).status() == 201
+    expect upload("la", "/files/bo/song", bo).status() == 201
     for path in [film, "{film}/content", "{film}/layout", "{film}/segments/0/10"] {
       for name in ["ann", "edge", "olga"] { expect client(name).get(path).status() == 200 }
-      expect client("bo").get(path).status() == 404 and anonymous().get(path).status() == 401
+      expect bo.get(path).status() == 404 and anonymous().get(path).status() == 401
     }
 
-    own = client("bo").get("/files")
+    own = bo.get("/files")
     expect own.int_at("files.size") == 1 and own.text_at("files.0.name") == "song"
 
-    first = client("olga").get("/files?limit=1")
-    second = client("olga").get("/files?limit=1&from={first.text_at("next")}")
+    first = olga.get("/files?limit=1")
+    second = olga.get("/files?limit=1&from={first.text_at("next")}")
     expect first.text_at("files.0.name") == "film" and second.text_at("files.0.name") == "song"
   })
 }
@@ -576,7 +566,7 @@ test "whatever fails, a file is either whole or absent, and is there if it was a
   with_server(() => {
     bytes = sample_bytes(100_000)
     reply = simulate(() => upload(bytes))
-    saved = client("ann").get("{film}/content")
+    saved = read_part("content", by: ann)
     if reply.end is :status(201) or saved.status() != 404 { expect saved.bytes() == bytes }
 
     expect upload(bytes).status() == if saved.status() == 404 { 201 } else { 200 }
@@ -589,10 +579,10 @@ test "reports add up, until an operator clears them" {
     expect report([(0, 1, 1)]).status() == 404
     _ = upload("0123456789")
     _ = report([(0, 4, 2), (9, 10, 1), (0, 4, 1)])
-    totals = client("edge").post("{film}/requests", `{"ranges":[{"start":0,"end":4}]}`)
-    expect totals.int_at("requests") == 5 and totals.int_at("distinct_ranges") == 2
+    reply = edge.post("{film}/requests", `{"ranges":[{"start":0,"end":4}]}`)
+    expect reply.int_at("requests") == 5 and reply.int_at("distinct_ranges") == 2
 
-    expect client("olga").delete("{film}/requests").status() == 204
+    expect clear().status() == 204
     expect recorded_requests() == 0
   })
 }
@@ -618,7 +608,7 @@ test "whatever came before, the total that's shown is that of the reports since 
           set_disk_fault(:ok)
         }
         :clear => {
-          expect clear_by(client("olga")).status() == 204
+          expect clear().status() == 204
           total = 0
         }
         :restart => {
@@ -644,7 +634,7 @@ test "a record that's longer than any report is cleared at once" {
   set_time_limit(2m)
   with_server(() => {
     record_ranges(10_001)
-    expect client("olga").delete("{film}/requests").status() == 204
+    expect clear().status() == 204
     expect recorded_requests() == 0
 
     // Its rows are swept away, and those of the next record are left.
@@ -659,19 +649,15 @@ test "a record that's longer than any report is cleared at once" {
 test "whatever fails, a clear drops all of the record or none, and a report beside it is whole" {
   with_server(() => {
     upload_popular_film()
-    (cleared, reported) = simulate(
-      () => tasks.all(
-        () => client("olga").delete("{film}/requests"),
-        () => report([(0, 100, 100), (5, 6, 100)]),
-      )
-    )
+    (cleared, reported) =
+      simulate(() => tasks.all(() => clear(), () => report([(0, 100, 100), (5, 6, 100)])))
 
     wait(2m)
-    totals = client("olga").get("{film}/requests")
-    expect totals.int_at("requests") is 0 | 10 | 200 | 210
-    if cleared.end is :status(204) { expect totals.int_at("requests") is 0 | 200 }
-    if reported.end is :status(200) { expect totals.int_at("requests") != 10 }
-    expect stored_rows("requests").size == totals.int_at("distinct_ranges")
+    left = totals()
+    expect left.int_at("requests") is 0 | 10 | 200 | 210
+    if cleared.end is :status(204) { expect left.int_at("requests") is 0 | 200 }
+    if reported.end is :status(200) { expect left.int_at("requests") != 10 }
+    expect stored_rows("requests").size == left.int_at("distinct_ranges")
   })
 }
 
@@ -681,7 +667,7 @@ test "with memory full, a record is cleared after a restart" {
     runtime.simulate_memory_shortage(true)
     kill()
     start([])
-    expect clear_by(client("olga")).status() == 204 and recorded_requests() == 0
+    expect clear().status() == 204 and recorded_requests() == 0
   })
 }
 
@@ -698,7 +684,7 @@ test "with memory full, any clear works, takes no more of it, and gives its reco
     _ = upload(sample_bytes(2000))
     for _ in 0..clears_before {
       _ = report([(0, 1, 1)])
-      _ = clear_by(client("olga"))
+      _ = clear()
     }
 
     if range_count > 0 { _ = report(List.filled_by(range_count, i => (i, i + 1, 1))) }
@@ -710,8 +696,8 @@ test "with memory full, any clear works, takes no more of it, and gives its reco
 
     for i in 0..3 {
       before = rows_held()
-      sender = if has_key { with_key("olga", i) } else { client("olga") }
-      expect clear_by(sender).status() == 204 and recorded_requests() == 0
+      sender = if has_key { with_key(olga, i) } else { olga }
+      expect clear(by: sender).status() == 204 and recorded_requests() == 0
       expect rows_held() <= before
     }
 
@@ -723,11 +709,11 @@ test "with memory full, any clear works, takes no more of it, and gives its reco
 test "with memory full, a clear that was remembered isn't done again" {
   with_server(() => {
     upload_popular_film()
-    expect clear_by(with_key("olga", 0)).status() == 204
+    expect clear(by: with_key(olga, 0)).status() == 204
     _ = report([(0, 1, 7)])
     runtime.simulate_memory_shortage(true)
-    expect clear_by(with_key("olga", 0)).status() == 204 and recorded_requests() == 7
-    expect with_key("olga", 1).delete("{film}2/requests").status() == 404
+    expect clear(by: with_key(olga, 0)).status() == 204 and recorded_requests() == 7
+    expect clear("{film}2", with_key(olga, 1)).status() == 404
   })
 }
 
@@ -736,10 +722,10 @@ test "whatever fails while memory is full, a clear that was acknowledged is kept
   with_server(() => {
     upload_popular_film()
     runtime.simulate_memory_shortage(true)
-    replies = simulate(() => tasks.map_index(2, i => clear_by(with_key("olga", i))))
+    replies = simulate(() => tasks.map_index(2, i => clear(by: with_key(olga, i))))
     expect recorded_requests() is 0 | 10
     if replies.any(reply => reply.end is :status(204)) { expect recorded_requests() == 0 }
-    expect clear_by(with_key("olga", 0)).status() == 204 and recorded_requests() == 0
+    expect clear(by: with_key(olga, 0)).status() == 204 and recorded_requests() == 0
   })
 }
 
@@ -759,13 +745,15 @@ test "a report with a bad range records nothing" {
 test "only edges report, and only operators see or clear the record" {
   with_server(() => {
     _ = upload("0123456789")
-    for name in ["ann", "olga"] { expect report_by(client(name), [(0, 1, 1)]).status() == 403 }
+    for name in ["ann", "olga"] { expect report([(0, 1, 1)], by: client(name)).status() == 403 }
     for name in ["ann", "edge"] {
-      expect client(name).get("{film}/requests").status() == 403
-      expect client(name).delete("{film}/requests").status() == 403
+      expect totals(by: client(name)).status() == 403
+      expect clear(by: client(name)).status() == 403
     }
   })
 }
+
+fn report_with_key(key: Int) -> Reply { report([(0, 4, 1)], by: with_key(edge, key)) }
 
 test "whatever fails, reports that are sent together and retried each count once" {
   with_server(() => {
@@ -819,7 +807,7 @@ test "a proposal is compared with the current layout, which it leaves alone" {
     expect proposal.int_at("comparison.savings") == 8080
     expect proposal.int_at("comparison.refill_bytes") == 1000
 
-    expect client("olga").get("{film}/proposal").body == proposal.body
+    expect shown_proposal().body == proposal.body
     expect current_layout().int_at("segments.size") == 1
     expect propose(2, 10).json_at("boundaries") == "[0,100,1000]"
   })
@@ -838,13 +826,12 @@ test "a proposal needs requests, terms in range and an operator" {
 
     expect propose(4096, 16 << 20).status() == 201
     for name in ["ann", "edge"] {
-      expect client(name).post("{film}/proposal", `{"max_segments":8,"fetch_charge":1}`).status()
-        == 403
-      expect client(name).get("{film}/proposal").status() == 403
+      expect propose(8, 1, by: client(name)).status() == 403
+      expect shown_proposal(by: client(name)).status() == 403
     }
 
-    _ = client("olga").delete("{film}/requests")
-    expect client("olga").get("{film}/proposal").status() == 404
+    _ = clear()
+    expect shown_proposal().status() == 404
   })
 }
 
@@ -853,7 +840,7 @@ test "nothing is proposed if every layout within the limit costs more than the c
     _ = upload(List.filled((4 << 20) + 5, u8(0)))
     _ = report([(0, 4 << 20, 1)])
     expect propose(1, 0).text_at("error") == "costs_more"
-    expect client("olga").get("{film}/proposal").status() == 404
+    expect shown_proposal().status() == 404
     expect propose(2, 0).int_at("comparison.savings") == 0
   })
 }
@@ -865,9 +852,9 @@ test "a proposal isn't shown once later requests make it cost more" {
 
     // Each read of the whole film takes two more fetches than before.
     _ = report([(0, 1000, 404)])
-    expect client("olga").get("{film}/proposal").int_at("comparison.savings") == 0
+    expect shown_proposal().int_at("comparison.savings") == 0
     _ = report([(0, 1000, 1)])
-    expect client("olga").get("{film}/proposal").text_at("error") == "costs_more"
+    expect shown_proposal().text_at("error") == "costs_more"
   })
 }
 
@@ -877,7 +864,7 @@ test "a clear that overtakes a proposal leaves none" {
     upload_popular_film()
     set_disk_fault(:slow(2s))
     (cleared, _) = tasks.all(
-      () => client("olga").delete("{film}/requests"),
+      () => clear(),
       () => {
         wait(1s)
         propose(8, 10)
@@ -885,7 +872,7 @@ test "a clear that overtakes a proposal leaves none" {
     )
 
     expect cleared.status() == 204 and recorded_requests() == 0
-    expect client("olga").get("{film}/proposal").status() == 404
+    expect shown_proposal().status() == 404
   })
 }
 
@@ -899,7 +886,7 @@ test "however calls overlap, a proposal is cut only where the recorded requests 
     replies = tasks.map_index(3, i => {
       wait(gap * starts[i])
       match i {
-        0 => client("olga").delete("{film}/requests")
+        0 => clear()
         1 => report([(300, 400, 1)])
         else => propose(8, 0)
       }
@@ -907,7 +894,7 @@ test "however calls overlap, a proposal is cut only where the recorded requests 
 
     // The record is now empty, or has just the new report.
     expect replies[0].status() == 204 and replies[1].status() == 200
-    left = client("olga").get("{film}/proposal")
+    left = shown_proposal()
     if left.status() != 404 {
       expect recorded_requests() == 1 and left.json_at("boundaries") == "[0,300,400,1000]"
     }
@@ -939,7 +926,7 @@ test "older layouts keep their bytes until the times that were announced, throug
     // The second layout retires, apart from the segment that it shares with the third.
     wait(2m)
     expect layout_numbered(2).status() == 410 and current_layout().int_at("retiring.size") == 1
-    expect client("edge").get("{film}/segments/100/1000").status() == 404
+    expect read_part("segments/100/1000").status() == 404
     for number in [1, 3] {
       expect fetch_all(layout_numbered(number)) == sample_bytes(1000)
     }
@@ -947,7 +934,7 @@ test "older layouts keep their bytes until the times that were announced, throug
     wait(1h)
     expect [0, 1, 2, 3, 4].map(number => layout_numbered(number).status())
       == [404, 410, 410, 200, 404]
-    expect client("edge").get("{film}/segments/0/1000").status() == 404
+    expect read_part("segments/0/1000").status() == 404
   })
 }
 
@@ -955,7 +942,7 @@ test "a range inside a later segment counts from that segment's start" {
   with_server(() => {
     upload_popular_film()
     _ = publish(propose(3, 10))
-    part = client("edge").with_header("range", "bytes=5-9").get("{film}/segments/100/900")
+    part = read_part("segments/100/900", "bytes=5-9")
     expect part.bytes() == sample_bytes(1000)[105..110]
     expect part.header("content-range") == "bytes 5-9/800"
   })
@@ -965,14 +952,14 @@ test "a range that's open or too long stops at its segment's end" {
   with_server(() => {
     upload_popular_film()
     _ = publish(propose(3, 10))
-    fetch = "{film}/segments/100/900"
+    segment = "segments/100/900"
     for (range, first) in [("795-", 795), ("-5", 795), ("799-5000", 799), ("-5000", 0)] {
-      part = client("edge").with_header("range", "bytes={range}").get(fetch)
+      part = read_part(segment, "bytes={range}")
       expect part.bytes() == sample_bytes(1000)[100 + first..900]
       expect part.header("content-range") == "bytes {first}-799/800"
     }
 
-    expect client("edge").with_header("range", "bytes=800-").get(fetch).status() == 416
+    expect read_part(segment, "bytes=800-").status() == 416
   })
 }
 
@@ -981,7 +968,7 @@ test "no segment is sent from a stored copy of the wrong size" {
     upload_popular_film()
     _ = publish(propose(3, 10))
     write_file(stored_path(), sample_bytes(each(999, 1001)))
-    expect client("edge").get("{film}/segments/0/100").status() == 500
+    expect read_part("segments/0/100").status() == 500
   })
 }
 
@@ -1183,7 +1170,7 @@ test "only the latest proposal is published, by an operator, while it's no deare
     (replaced, latest) = (propose(2, 10), propose(3, 10))
     expect publish(replaced).text_at("error") == "no_such_proposal"
     expect publish(latest, 59).status() == 400
-    for name in ["ann", "edge"] { expect publish_by(client(name), latest, 60).status() == 403 }
+    for name in ["ann", "edge"] { expect publish(latest, 60, by: client(name)).status() == 403 }
 
     _ = report([(0, 1000, 405)])
     expect publish(latest).text_at("error") == "costs_more"
@@ -1209,11 +1196,11 @@ test "when two operators publish while an edge reports, at most one does, and at
 test "whatever fails, a publication happens once, and both layouts are whole" {
   with_server(() => {
     upload_popular_film()
-    (proposal, olga) = (propose(3, 10), client("olga").with_header("idempotency-key", "key"))
-    reply = simulate(() => publish_by(olga, proposal, 86_400))
+    proposal = propose(3, 10)
+    reply = simulate(() => publish(proposal, 86_400, by: with_key(olga, 0)))
     if reply.end is :status(201) { expect current_layout().int_at("number") == 2 }
 
-    expect publish_by(olga, proposal, 86_400).int_at("number") == 2
+    expect publish(proposal, 86_400, by: with_key(olga, 0)).int_at("number") == 2
     for number in 1..=2 {
       expect fetch_all(layout_numbered(number)) == sample_bytes(1000)
     }
@@ -1250,7 +1237,7 @@ test "under a size limit, the current layout is proposed if nothing is better" {
     upload_with_start_read(1000, 100)
     _ = report([(100, 550, 1)])
     expect publish(propose(3, 0)).status() == 201
-    _ = client("olga").delete("{film}/requests")
+    _ = clear()
     expect is_conflict(propose(2, 5, 450), "no_requests")
 
     _ = report([(0, 100, 10)])
@@ -1285,17 +1272,17 @@ test "a size limit is from 1 byte to 16 GiB, or null" {
     expect shown_proposal().body == before
 
     terms = `{"max_segments":8,"fetch_charge":0,"max_segment_bytes":null}`
-    expect client("olga").post("{film}/proposal", terms).json_at("max_segment_bytes") == "null"
+    expect olga.post("{film}/proposal", terms).json_at("max_segment_bytes") == "null"
   })
 }
 
-fn over_ceiling(query: Str = "") -> Reply { client("olga").get("/ceiling/files?{query}") }
+fn over_ceiling(query: Str = "") -> Reply { olga.get("/ceiling/files?{query}") }
 
 const no_files = `{"files":[],"next":null}`
 
 test "there's no ceiling until it's set, or once it's removed" {
   with_server(() => {
-    expect client("olga").get("/ceiling").body == `{"bytes":null}`
+    expect olga.get("/ceiling").body == `{"bytes":null}`
     expect remove_ceiling().status() == 204
     for bytes in [4_194_304, 17_179_869_184] {
       reply = set_ceiling(bytes)
@@ -1311,11 +1298,9 @@ test "a ceiling needs a size in range and an operator" {
   with_server(() => {
     _ = set_ceiling(8 * mib)
     for bytes in [4_194_303, 17_179_869_185] { expect set_ceiling(bytes).status() == 400 }
-    for body in [`{"bytes":null}`, `{}`] {
-      expect client("olga").put("/ceiling", body).status() == 400
-    }
+    for body in [`{"bytes":null}`, `{}`] { expect olga.put("/ceiling", body).status() == 400 }
 
-    for (caller, status) in [(client("ann"), 403), (client("edge"), 403), (anonymous(), 401)] {
+    for (caller, status) in [(ann, 403), (edge, 403), (anonymous(), 401)] {
       expect caller.get("/ceiling").status() == status
       expect caller.get("/ceiling/files").status() == status
       expect caller.put("/ceiling", `{"bytes":4194304}`).status() == status
@@ -1352,12 +1337,12 @@ test "a clear or a removal of the ceiling that's narrowed is refused" {
       ("", "\{}"),
     ] {
       path = "{film}/requests{query}"
-      expect takes_nothing(client("olga").call_with_bytes("DELETE", path, body))
-      expect client("edge").call_with_bytes("DELETE", path, body).status() == 403
+      expect takes_nothing(olga.call_with_bytes("DELETE", path, body))
+      expect edge.call_with_bytes("DELETE", path, body).status() == 403
     }
 
-    expect takes_nothing(client("olga").delete("/ceiling?file=film"))
-    expect client("olga").get("{film}/requests").body == `{"requests":15,"distinct_ranges":2}`
+    expect takes_nothing(olga.delete("/ceiling?file=film"))
+    expect totals().body == `{"requests":15,"distinct_ranges":2}`
     expect shown_proposal().body == proposal.body and ceiling_now() == "4194304"
     expect send_raw("olga", "DELETE {film}/requests", "content-length: 0\r\n\r\n").status == 204
   })
@@ -1518,40 +1503,34 @@ test "however a publication and a new ceiling overlap, no layout is published af
 test "a repeat gets its first reply, whatever the ceiling would now say" {
   with_server(() => {
     upload_with_start_read(8 * mib + 1, 1)
-    (proposer, publisher) = (
-      client("olga").with_header("idempotency-key", "a"),
-      client("olga").with_header("idempotency-key", "b"),
-    )
-    terms = `{"max_segments":2,"fetch_charge":0}`
-    proposal = proposer.post("{film}/proposal", terms)
-    published = publish_by(publisher, proposal, 60)
+    (proposer, publisher) = (with_key(olga, 0), with_key(olga, 1))
+    proposal = propose(2, 0, by: proposer)
+    published = publish(proposal, 60, by: publisher)
 
     _ = set_ceiling(each(4 * mib, 5 * mib))
-    expect proposer.post("{film}/proposal", terms).body == proposal.body
-    expect published.status() == 201 and publish_by(publisher, proposal, 60).body == published.body
+    expect propose(2, 0, by: proposer).body == proposal.body
+    expect published.status() == 201 and publish(proposal, 60, by: publisher).body == published.body
   })
 }
 
 // Publishes a layout whose first segment is 1 MiB, and whose second is the rest of the file.
 fn cut_after_first_mib(file: Str) {
-  _ = client("edge").post("{file}/requests", `{"ranges":[{"start":0,"end":1048576}]}`)
-  proposal = client("olga").post("{file}/proposal", `{"max_segments":2,"fetch_charge":0}`)
-  approval = json.object().put("proposal", proposal.text_at("id")).finish()
-  expect client("olga").post("{file}/layouts", approval).status() == 201
+  _ = report([(0, mib, 1)], file)
+  expect publish(propose(2, 0, file: file), file: file).status() == 201
 }
 
 test "the files over the ceiling are listed, until it's removed" {
   set_time_limit(2m)
   with_server(() => {
     for name in ["a", "b", "c"] {
-      _ = client("ann").call_with_bytes("PUT", "/files/ann/{name}", List.filled(20 * mib, u8(7)))
+      _ = upload(List.filled(20 * mib, u8(7)), "/files/ann/{name}")
     }
 
     for name in ["a", "c"] { cut_after_first_mib("/files/ann/{name}") }
     expect over_ceiling().body == no_files
     _ = set_ceiling(4 * mib)
     first = over_ceiling("limit=1")
-    plain_entry = client("olga").get("/files").json_at("files.0")
+    plain_entry = olga.get("/files").json_at("files.0")
     expect first.text_at("files.0.name") == "a"
     expect first.json_at("files")
       == "[{plain_entry.trim_suffix("}")},\"largest_segment\":19922944}]"
@@ -1571,7 +1550,7 @@ test "every page of files over the ceiling but the last is full, whatever lies b
   with_server(() => {
     for path in ["bo/d", "bo/c", "bo/b", "bo/a", "ann/e", "ann/d", "ann/c", "ann/b", "ann/a"] {
       size = if large.has(path) { 5 * mib + 1 } else { 0 }
-      _ = client(path.cut('/').0).call_with_bytes("PUT", "/files/{path}", List.filled(size, u8(7)))
+      _ = upload(List.filled(size, u8(7)), "/files/{path}", client(path.cut('/').0))
       if size > 0 { cut_after_first_mib("/files/{path}") }
     }
 
@@ -1614,10 +1593,9 @@ test "data from before size limits has no ceiling, and its proposal can be publi
 test "a proposal that's retried after a clear gets its first reply" {
   with_server(() => {
     upload_popular_film()
-    olga = client("olga").with_header("idempotency-key", "key")
-    first = olga.post("{film}/proposal", `{"max_segments":8,"fetch_charge":10}`)
-    _ = client("olga").delete("{film}/requests")
-    expect olga.post("{film}/proposal", `{"max_segments":8,"fetch_charge":10}`).body == first.body
+    first = propose(8, 10, by: with_key(olga, 0))
+    _ = clear()
+    expect propose(8, 10, by: with_key(olga, 0)).body == first.body
   })
 }
 
@@ -1660,7 +1638,7 @@ test "an earlier layout comes back under the next number, and stays through a cr
     }
 
     expect has_all_of(read_part("segments/0/100"), sample_bytes(1000)[..100])
-    expect client("olga").get("{film}/requests").body == `{"requests":2010,"distinct_ranges":2}`
+    expect totals().body == `{"requests":2010,"distinct_ranges":2}`
 
     for number in [3, 1] { expect is_conflict(restore(number, 5), "unchanged") }
     for number in [0, 4, -1] { expect restore(number, 5).status() == 404 }
@@ -1702,17 +1680,17 @@ test "a restore needs a file, an operator and terms in range, and a repeat gets 
   with_server(() => {
     expect restore(1, 5).status() == 404
     _ = publish_and_regret()
-    for (caller, status) in [(client("ann"), 403), (client("edge"), 403), (anonymous(), 401)] {
-      expect restore_by(caller, 1, 5).status() == status
+    for (caller, status) in [(ann, 403), (edge, 403), (anonymous(), 401)] {
+      expect restore(1, 5, by: caller).status() == status
     }
 
-    expect client("olga").post("{film}/layouts/1/restore", `{}`).status() == 400
+    expect olga.post("{film}/layouts/1/restore", `{}`).status() == 400
     for charge in [-1, 16_777_217] { expect restore(1, charge).status() == 400 }
     for seconds in [59, 31_536_001] { expect restore(1, 5, seconds).status() == 400 }
     expect current_layout().int_at("number") == 2
 
-    olga = client("olga").with_header("idempotency-key", "key")
-    (first, repeat) = (restore_by(olga, 1, 5), restore_by(olga, 1, 5))
+    sender = with_key(olga, 0)
+    (first, repeat) = (restore(1, 5, by: sender), restore(1, 5, by: sender))
     expect first.status() == 201 and repeat.status() == 201 and repeat.body == first.body
     expect current_layout().int_at("number") == 3
   })
@@ -1763,7 +1741,7 @@ test "a layout isn't restored while it's dearer at the charge that's given, but 
 test "a layout isn't restored on an empty record, where any would tie" {
   with_server(() => {
     _ = publish_and_regret()
-    _ = client("olga").delete("{film}/requests")
+    _ = clear()
     expect is_restore_refused(1, 5, "no_requests") and is_restore_refused(2, 5, "unchanged")
 
     _ = report([(0, 1000, 1)])
@@ -1809,14 +1787,14 @@ test "a restore counts toward the limit on retiring layouts" {
 test "whatever fails, a restore happens once, and is kept if it was acknowledged" {
   with_server(() => {
     _ = publish_and_regret(86_400)
-    (before, olga) = (file_state(), client("olga").with_header("idempotency-key", "key"))
-    reply = simulate(() => restore_by(olga, 1, 5))
+    (before, sender) = (file_state(), with_key(olga, 0))
+    reply = simulate(() => restore(1, 5, by: sender))
     power_loss()
     start([])
     expect current_layout().int_at("number") == 3
       or (reply.end is not :status(201) and file_state() == before)
 
-    retried = restore_by(olga, 1, 5)
+    retried = restore(1, 5, by: sender)
     if reply.end is :status(201) { expect retried.body == reply.body }
     expect retried.int_at("number") == 3 and current_layout().int_at("number") == 3
     for number in 1..=3 {
@@ -1869,14 +1847,14 @@ test "a restore that the ceiling overtakes is refused" {
 
 type Write = report | clear | propose | publish | restore
 
-fn write_with_key(kind: Write, key: Int, proposal_id: Str) -> Reply {
-  sender = with_key(if kind is :report { "edge" } else { "olga" }, key)
+fn write_with_key(kind: Write, key: Int, proposal: Reply?) -> Reply {
+  sender = with_key(if kind is :report { edge } else { olga }, key)
   match kind {
-    :report => report_by(sender, [(key, key + 10, 1000)])
-    :clear => sender.delete("{film}/requests")
-    :propose => sender.post("{film}/proposal", `{"max_segments":3,"fetch_charge":1}`)
-    :publish => sender.post("{film}/layouts", json.object().put("proposal", proposal_id).finish())
-    :restore => restore_by(sender, 1, 1_000_000)
+    :report => report([(key, key + 10, 1000)], by: sender)
+    :clear => clear(by: sender)
+    :propose => propose(3, 1, by: sender)
+    :publish => publish(proposal else panic("a proposal comes first"), by: sender)
+    :restore => restore(1, 1_000_000, by: sender)
   }
 }
 
@@ -1885,17 +1863,17 @@ test "whatever came after it, a write's repeat gets the first reply and changes 
   writes = [Write.propose, each(Write.all), each(Write.all), each(Write.all)]
   with_server(() => {
     upload_popular_film()
-    var proposal_id = "", done = List<(Int, Text, Reply)>()
+    var proposal: Reply? = none, done = List<(Int, Reply?, Reply)>()
     for key, kind in writes {
-      reply = write_with_key(kind, key, proposal_id)
+      reply = write_with_key(kind, key, proposal)
       if reply.status() >= 300 { continue }
-      if kind is :propose { proposal_id = reply.text_at("id") }
-      done.push((key, proposal_id, reply))
+      if kind is :propose { proposal = reply }
+      done.push((key, proposal, reply))
     }
 
     before = file_state()
-    for (key, id, first) in done {
-      repeat = write_with_key(writes[key], key, id)
+    for (key, named, first) in done {
+      repeat = write_with_key(writes[key], key, named)
       expect repeat.status() == first.status() and repeat.body == first.body
     }
 
@@ -1905,8 +1883,8 @@ test "whatever came after it, a write's repeat gets the first reply and changes 
 
 test "a publisher has at most eight uploads under way" {
   with_server(() => {
-    slow = client("ann").with_slow_body(5s)
-    statuses = tasks.map_index(9, i => slow.put("{film}-{i}", "a".repeat(1000), :text).status())
+    slow = ann.with_slow_body(5s)
+    statuses = tasks.map_index(9, i => upload("a".repeat(1000), "{film}-{i}", slow).status())
     expect statuses.count(status => status == 201) == 8 and statuses.has(429)
     expect upload("abc").status() == 201
   })
@@ -1933,8 +1911,9 @@ test "the server won't start if a token or a name has two roles" {
 }
 
 // Takes a file through every state, for the search to replay in other orders and with other values.
+// The requests are written out, since the search varies just the fields that they have.
 fn set_up_publisher(name: Str) -> Customer {
-  (publisher, edge, olga) = (client(name), client("edge"), client("olga"))
+  publisher = client(name)
   file = "/files/{name}/film"
   _ = publisher.put(file, "0123456789", :text)
   _ = olga.delete("{file}/requests")
@@ -1979,17 +1958,14 @@ test "each route keeps publishers apart" {
 test "each file has its own record, even if one's name begins another's" {
   with_server(() => {
     upload_popular_film()
-    for other in ["/files/ann/film2", "/files/bo/film"] {
-      _ = client(if other.contains("/bo/") { "bo" } else { "ann" }).put(other, "0123456789", :text)
-      expect client("edge")
-          .post("{other}/requests", `{"ranges":[{"start":3,"end":7}]}`)
-          .int_at("requests")
-        == 1
+    for (other, owner) in [("/files/ann/film2", ann), ("/files/bo/film", bo)] {
+      _ = upload("0123456789", other, owner)
+      expect report([(3, 7, 1)], other).int_at("requests") == 1
     }
 
     expect propose(8, 0).json_at("boundaries") == "[0,100,900,1000]"
-    _ = client("olga").delete("{film}/requests")
-    expect client("olga").get("/files/ann/film2/requests").int_at("requests") == 1
+    _ = clear()
+    expect recorded_requests("/files/ann/film2") == 1
   })
 }
 
@@ -1997,15 +1973,15 @@ test "each file has its own record, even if one's name begins another's" {
 test "another publisher can't tell that a file exists" {
   set_time_limit(5m)
   two_worlds.run(with_server, worlds => {
-    for name in ["song", "tune"] { _ = client("bo").put("/files/bo/{name}", "la", :text) }
-    _ = worlds.secretly(owner: client("ann"), outsiders: [client("bo"), anonymous()], () => {
+    for name in ["song", "tune"] { _ = upload("la", "/files/bo/{name}", bo) }
+    _ = worlds.secretly(owner: ann, outsiders: [bo, anonymous()], () => {
       uploaded = upload("la")
       _ = report([(0, 1, 5)])
       _ = publish(propose(2, 0))
       uploaded
     })
 
-    for outsider in [client("bo"), anonymous()] { _ = outsider.delete("{film}/requests") }
+    for outsider in [bo, anonymous()] { _ = clear(by: outsider) }
     worlds.also_get([
       "/files?limit=1",
       film,
@@ -2019,7 +1995,7 @@ test "another publisher can't tell that a file exists" {
 test "a cursor from another publisher's list shows none of their files" {
   with_server(() => {
     for name in ["ann", "bo"] {
-      for i in 0..3 { _ = client(name).put("/files/{name}/{i}", "la", :text) }
+      for i in 0..3 { _ = upload("la", "/files/{name}/{i}", client(name)) }
     }
 
     for (owner, other) in [("ann", "bo"), ("bo", "ann")] {

@@ -1,4 +1,5 @@
-// The steps that scenes share.
+// The steps that scenes share. Each kind of request has one, which acts on Ann's film as the caller
+// whose job that is, unless it's given another `file` or is sent `by` someone else.
 import json
 import random
 import server/scenarios {
@@ -12,8 +13,14 @@ pub fn client(name: Str) -> TestClient {
   as_user(name).with_header("authorization", "Bearer {name}-0123456789abcdef")
 }
 
-pub fn with_key(name: Str, key: Int) -> TestClient {
-  client(name).with_header("idempotency-key", "key-{key}")
+// Ann and Bo are publishers, and Olga is an operator.
+pub const ann = client("ann")
+pub const bo = client("bo")
+pub const edge = client("edge")
+pub const olga = client("olga")
+
+pub fn with_key(sender: TestClient, key: Int) -> TestClient {
+  sender.with_header("idempotency-key", "key-{key}")
 }
 
 // ## Requests that are written out by hand
@@ -58,19 +65,25 @@ pub fn sample_bytes(size: Size) -> List<u8> {
   List.filled_by(size, _ => u8(rng.below(256)))
 }
 
-pub fn upload(bytes: [u8]) -> Reply { client("ann").call_with_bytes("PUT", film, bytes) }
+pub fn upload(bytes: [u8], file: Str = film, by: TestClient = ann) -> Reply {
+  by.call_with_bytes("PUT", file, bytes)
+}
+
+pub fn upload_with(header: Str, value: Str, bytes: [u8]) -> Reply {
+  upload(bytes, by: ann.with_header(header, value))
+}
 
 // ## Layouts and downloads
 
-pub fn current_layout() -> Reply { client("edge").get("{film}/layout") }
+pub fn current_layout() -> Reply { edge.get("{film}/layout") }
 
-pub fn layout_numbered(number: Int) -> Reply { client("edge").get("{film}/layouts/{number}") }
+pub fn layout_numbered(number: Int) -> Reply { edge.get("{film}/layouts/{number}") }
 
 // Fetches each segment that a layout lists, as an edge would, and joins them.
 pub fn fetch_all(layout: Reply) -> List<u8> {
   var joined = List<u8>()
   for i in 0..layout.int_at("segments.size") {
-    segment = client("edge").get(layout.text_at("segments.{i}.url"))
+    segment = edge.get(layout.text_at("segments.{i}.url"))
     expect segment.status() == 200
     joined.extend(segment.bytes())
   }
@@ -78,8 +91,8 @@ pub fn fetch_all(layout: Reply) -> List<u8> {
   joined
 }
 
-pub fn read_part(part: Str, range: Str = "") -> Reply {
-  client("edge").with_header("range", range).get("{film}/{part}")
+pub fn read_part(part: Str, range: Str = "", by: TestClient = edge) -> Reply {
+  by.with_header("range", range).get("{film}/{part}")
 }
 
 pub fn has_all_of(reply: Reply, wanted: [u8]) -> Bool {
@@ -89,67 +102,70 @@ pub fn has_all_of(reply: Reply, wanted: [u8]) -> Bool {
 // ## Recorded requests
 
 // Each range is a start, an end and a count.
-pub fn report_by(sender: TestClient, ranges: [(Int, Int, Int)]) -> Reply {
+pub fn report(ranges: [(Int, Int, Int)], file: Str = film, by: TestClient = edge) -> Reply {
   items =
     ranges.map(((start, end, count)) => "\{\"start\":{start},\"end\":{end},\"count\":{count}}")
-  sender.post("{film}/requests", "\{\"ranges\":[{items.join(",")}]}")
+  by.post("{file}/requests", "\{\"ranges\":[{items.join(",")}]}")
 }
 
-pub fn report(ranges: [(Int, Int, Int)]) -> Reply { report_by(client("edge"), ranges) }
+pub fn totals(file: Str = film, by: TestClient = olga) -> Reply { by.get("{file}/requests") }
 
-pub fn report_with_key(i: Int) -> Reply { report_by(with_key("edge", i), [(0, 4, 1)]) }
+pub fn recorded_requests(file: Str = film) -> Int { totals(file).int_at("requests") }
 
-pub fn recorded_requests() -> Int { client("olga").get("{film}/requests").int_at("requests") }
-
-pub fn clear_by(sender: TestClient) -> Reply { sender.delete("{film}/requests") }
+pub fn clear(file: Str = film, by: TestClient = olga) -> Reply { by.delete("{file}/requests") }
 
 // ## Proposals, publications and restores
 
-pub fn propose(max_segments: Int, fetch_charge: Int, max_segment_bytes: Int? = none) -> Reply {
+pub fn propose(
+  max_segments: Int,
+  fetch_charge: Int,
+  max_segment_bytes: Int? = none,
+  file: Str = film,
+  by: TestClient = olga,
+) -> Reply {
   var terms = json.object().put("max_segments", max_segments).put("fetch_charge", fetch_charge)
   if max_segment_bytes is some(bytes) { terms = terms.put("max_segment_bytes", bytes) }
-  client("olga").post("{film}/proposal", terms.finish())
+  by.post("{file}/proposal", terms.finish())
 }
 
-pub fn shown_proposal() -> Reply { client("olga").get("{film}/proposal") }
+pub fn shown_proposal(by: TestClient = olga) -> Reply { by.get("{film}/proposal") }
 
 pub fn boundaries_of(proposal: Reply) -> List<Int> {
   json.decode<List<Int>>(proposal.json_at("boundaries"))
 }
 
-pub fn publish_by(sender: TestClient, proposal: Reply, seconds: Int) -> Reply {
-  approval =
-    json.object().put("proposal", proposal.text_at("id")).put("retire_after_seconds", seconds)
-  sender.post("{film}/layouts", approval.finish())
+// `seconds` is the notice of the retirement, here and in `restore`.
+pub fn publish(
+  proposal: Reply,
+  seconds: Int? = none,
+  file: Str = film,
+  by: TestClient = olga,
+) -> Reply {
+  var approval = json.object().put("proposal", proposal.text_at("id"))
+  if seconds is some(notice) { approval = approval.put("retire_after_seconds", notice) }
+  by.post("{file}/layouts", approval.finish())
 }
 
-pub fn publish(proposal: Reply, seconds: Int = 3600) -> Reply {
-  publish_by(client("olga"), proposal, seconds)
-}
-
-pub fn restore_by(sender: TestClient, number: Int, charge: Int, seconds: Int? = none) -> Reply {
+pub fn restore(number: Int, charge: Int, seconds: Int? = none, by: TestClient = olga) -> Reply {
   var terms = json.object().put("fetch_charge", charge)
   if seconds is some(notice) { terms = terms.put("retire_after_seconds", notice) }
-  sender.post("{film}/layouts/{number}/restore", terms.finish())
+  by.post("{film}/layouts/{number}/restore", terms.finish())
 }
 
-pub fn restore(number: Int, charge: Int, seconds: Int? = none) -> Reply {
-  restore_by(client("olga"), number, charge, seconds)
-}
-
+// All that an operator can see of the film, to tell whether a request changed any of it.
 pub fn file_state() -> List<Text> {
-  ["requests", "proposal", "layout"].map(part => client("olga").get("{film}/{part}").body)
+  ["requests", "proposal", "layout"].map(part => olga.get("{film}/{part}").body)
 }
 
 // ## The ceiling
 
 pub fn set_ceiling(bytes: Int) -> Reply {
-  client("olga").put("/ceiling", json.object().put("bytes", bytes).finish())
+  olga.put("/ceiling", json.object().put("bytes", bytes).finish())
 }
 
-pub fn remove_ceiling() -> Reply { client("olga").delete("/ceiling") }
+pub fn remove_ceiling() -> Reply { olga.delete("/ceiling") }
 
-pub fn ceiling_now() -> Text { client("olga").get("/ceiling").json_at("bytes") }
+pub fn ceiling_now() -> Text { olga.get("/ceiling").json_at("bytes") }
 
 // ## Films to start from
 

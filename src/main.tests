@@ -14,10 +14,10 @@ import server/scenarios {
 import server/two_worlds
 import ./scenes/steps {
   ann, bo, edge, olga, back_up_store, boundaries_of, ceiling_now, chunked, clear, client,
-  current_layout, fetch_all, file_state, film, has_all_of, is_bad_request, is_conflict,
-  layout_numbered, mib, propose, propose_large_segment, publish, read_part, recorded_requests,
-  remove_ceiling, report, restore, restore_embedded, restore_store, sample_bytes, send_raw,
-  set_ceiling, shown_proposal, stored_path, totals, upload, upload_popular_film, upload_with,
+  current_layout, fetch_all, file_state, film, has_all_of, is_refused, begin_raw, layout_numbered,
+  mib, propose, propose_large_segment, publish, read_part, recorded_requests, remove_ceiling,
+  report, restore, restore_embedded, restore_store, sample_bytes, send_raw, set_ceiling,
+  shown_proposal, stored_path, totals, upload, upload_popular_film, upload_with,
   upload_with_start_read, with_key, with_length,
 }
 
@@ -44,7 +44,7 @@ test "a name keeps its first bytes, even after a crash" {
     kill()
     start([])
     expect upload("abc").status() == 200
-    expect upload("abd").text_at("error") == "name_taken"
+    expect is_refused(upload("abd"), 409, "name_taken")
   })
 }
 
@@ -52,7 +52,7 @@ test "a name keeps its first bytes, even after a crash" {
 test "the rest of a file isn't taken for all of it" {
   with_server(() => {
     resumed = upload_with("content-range", "bytes 5-9/10", "56789")
-    expect resumed.status() == 400
+    expect is_refused(resumed, 400, "partial_upload")
     expect upload("0123456789").status() == 201
   })
 }
@@ -69,8 +69,7 @@ test "however a request shows that it has only part of a file, nothing of it is 
 
   hangs_up = each(false, true)
   with_server(() => {
-    head = "PUT {film} HTTP/1.1\r\nhost: localhost\r\nauthorization: Bearer [REDACTED]"
-    _ = write("ann", "{head}\r\n{rest_of_request}", 1s)
+    _ = begin_raw("ann", "PUT {film}", rest_of_request)
     if hangs_up { close("ann") }
     wait(2m)
     expect ann.get(film).status() == 404 and count_files_containing("half a") == 0
@@ -83,7 +82,7 @@ test "an encoded upload is refused" {
   with_server(() => {
     for encoding in ["gzip", "GZip", "br", "identity, gzip"] {
       refused = upload_with("content-encoding", encoding, gzipped("hello"))
-      expect refused.status() == 415 and refused.text_at("error") == "unsupported_encoding"
+      expect is_refused(refused, 415, "unsupported_encoding")
       expect ann.get(film).status() == 404
     }
 
@@ -119,12 +118,9 @@ test "however a request says that its body is encoded, nothing is stored or repl
   with_server(() => {
     _ = upload("some film")
     write_file(stored_path(), "some flim")
-    head = "PUT {path} HTTP/1.1\r\nhost: localhost\r\nauthorization: Bearer [REDACTED]"
     for coding in codings {
-      request = concat(["{head}\r\ncontent-encoding: ", coding, "\r\n{rest_of_request}"])
-      reply = write_bytes("ann", request, 1s).bytes()
-      expect reply.starts_with("HTTP/1.1 415") and reply.contains("unsupported_encoding")
-      close("ann")
+      rest = concat(["content-encoding: ", coding, "\r\n{rest_of_request}"])
+      expect is_refused(send_raw("ann", "PUT {path}", rest), 415, "unsupported_encoding")
     }
 
     expect stored_rows("files").size == 1 and read_file(stored_path()) == "some flim"
@@ -145,13 +141,13 @@ const hellp_digest = "sha-256=:/ddYXgjE4q/XHcq9tGNsidVXo/QtueIEDIu9FwiqTOc=:"
 test "an upload that doesn't match its digest takes no name, and mends nothing" {
   with_server(() => {
     for header in ["content-digest", "repr-digest"] {
-      expect is_bad_request(upload_with(header, hello_digest, "hellp"), "wrong_digest")
+      expect is_refused(upload_with(header, hello_digest, "hellp"), 400, "wrong_digest")
     }
 
     both = ann.with_header("content-digest", hellp_digest).with_header("repr-digest", hello_digest)
-    expect is_bad_request(upload("hellp", by: both), "wrong_digest")
+    expect is_refused(upload("hellp", by: both), 400, "wrong_digest")
     for bad in ["nonsense", "sha-256=:aGVsbG8=:", "md5=:XUFAKrxLKna5cZ2REBfFkg==:"] {
-      expect is_bad_request(upload_with("content-digest", bad, "hello"), "bad_digest")
+      expect is_refused(upload_with("content-digest", bad, "hello"), 400, "bad_digest")
     }
 
     expect ann.get(film).status() == 404
@@ -159,14 +155,14 @@ test "an upload that doesn't match its digest takes no name, and mends nothing" 
     with_md5 = "md5=:AAAAAAAAAAAAAAAAAAAAAA==:, {hello_digest}"
     expect upload_with("content-digest", with_md5, "hello").status() == 201
 
-    expect is_bad_request(upload_with("content-digest", hello_digest, "hellp"), "wrong_digest")
-    expect is_conflict(upload_with("content-digest", hellp_digest, "hellp"), "name_taken")
+    expect is_refused(upload_with("content-digest", hello_digest, "hellp"), 400, "wrong_digest")
+    expect is_refused(upload_with("content-digest", hellp_digest, "hellp"), 409, "name_taken")
     write_file(stored_path(), "jello")
-    expect is_bad_request(upload_with("content-digest", hellp_digest, "hello"), "wrong_digest")
+    expect is_refused(upload_with("content-digest", hellp_digest, "hello"), 400, "wrong_digest")
     expect read_part("segments/0/5").status() == 500
 
     in_chunks = "content-digest: {hello_digest}\r\n{chunked("hello")}"
-    expect send_raw("ann", "PUT {film}", in_chunks).status == 200
+    expect send_raw("ann", "PUT {film}", in_chunks).status() == 200
     expect read_part("segments/0/5").body == "hello"
   })
 }
@@ -215,9 +211,9 @@ test "wherever a SHA-256 is among the digest headers, an upload is stored only i
 
         reply = send_raw("ann", "PUT {film}{stored}", lines + with_length("hello"))
         if digest_refusal(headers) is some(code) {
-          expect reply.status == 400 and reply.text.contains(code)
+          expect is_refused(reply, 400, code)
         } else {
-          expect reply.status == 201
+          expect reply.status() == 201
           stored += 1
         }
       }
@@ -238,7 +234,7 @@ test "an upload whose digest can't be read is refused" {
 
   with_server(() => {
     reply = send_raw("ann", "PUT {film}", rest)
-    expect reply.status == 400 and reply.text.contains("bad_digest")
+    expect is_refused(reply, 400, "bad_digest")
     expect ann.get(film).status() == 404
   })
 }
@@ -247,11 +243,11 @@ test "an upload with no length is refused, and an empty file can be sent with on
   (version, body) = (each("1.1", "1.0"), each("", "hello"))
   with_server(() => {
     refused = send_raw("ann", "PUT {film}", "\r\n{body}", version)
-    expect refused.status == 411 and refused.text.contains("length_required")
+    expect is_refused(refused, 411, "length_required")
     expect ann.get(film).status() == 404 and upload("hello").status() == 201
 
     for i, empty in [with_length(""), chunked("")] {
-      expect send_raw("ann", "PUT {film}{i}", empty).status == 201
+      expect send_raw("ann", "PUT {film}{i}", empty).status() == 201
       expect ann.get("{film}{i}").int_at("size") == 0
     }
   })
@@ -282,9 +278,9 @@ test "however an upload is framed, its name gets just the bytes that were sent, 
       reply = send_raw("ann", "PUT {film}{i}", "{header}\r\n\r\n{body}", version)
       stored = ann.get("{film}{i}/content")
       if is_taken {
-        expect reply.status == 201 and stored.body == "hello"
+        expect reply.status() == 201 and stored.body == "hello"
       } else {
-        expect reply.status >= 400 and stored.status() == 404
+        expect reply.status() >= 400 and stored.status() == 404
       }
     }
   })
@@ -300,8 +296,7 @@ test "only its publisher uploads a file" {
 }
 
 fn is_bad_name(reply: Reply) -> Bool {
-  reply.status() == 400
-    and reply.text_at("error") == "bad_name"
+  is_refused(reply, 400, "bad_name")
     and reply.text_at("message")
       .contains("1 to 200 letters, digits, dots, dashes or underscores, and not begin with a dot")
 }
@@ -329,7 +324,7 @@ test "whichever character is in a name, an upload is either taken or told what's
       name = "{prefix}{Char(byte)}{suffix}"
       reply = upload("abc", "/files/ann/{name.percent_encode()}")
       if byte < ' ' or byte is '/' | 0x7f or name is "." | ".." | ".;" | ".\\" {
-        expect reply.status() == 400 and reply.text_at("error") == "odd_path"
+        expect is_refused(reply, 400, "odd_path")
       } else if allowed.bytes.has(byte) and not name.starts_with(".") {
         expect reply.status() == 201
         taken += 1
@@ -387,7 +382,7 @@ test "a start with the files' bytes but no store is refused, until one is restor
 
     restore_store(backup)
     expect read_part("segments/0/5").body == "hello"
-    expect upload("world").text_at("error") == "name_taken"
+    expect is_refused(upload("world"), 409, "name_taken")
 
     start(["DATA_THERE=0"])
     remove_file(path)
@@ -436,7 +431,7 @@ test "however the store's files are lost, and however often it's started, no nam
       since = checkpoint()
       start([args])
       if program_is_running() {
-        expect upload("world").status() == 409
+        expect is_refused(upload("world"), 409, "name_taken")
       } else {
         expect since.exit_codes() is [code] and code != 0
       }
@@ -475,7 +470,7 @@ test "uploading the same bytes again mends a stored copy that's missing or damag
       none => remove_file(path)
     }
 
-    expect upload("another film").status() == 409
+    expect is_refused(upload("another film"), 409, "name_taken")
     expect upload("the whole film").status() == 200
     expect fetch_all(current_layout()) == "the whole film".bytes
     expect count_files_containing("the whole film") == 1
@@ -736,7 +731,7 @@ test "a report with a bad range records nothing" {
       expect report([(0, 1, 1), bad]).status() == 400
     }
 
-    expect report([(0, 1, 1), (0, 1, 100_000_000)]).text_at("error") == "record_full"
+    expect is_refused(report([(0, 1, 1), (0, 1, 100_000_000)]), 409, "record_full")
     expect recorded_requests() == 0
     expect report([(0, 1, 100_000_000)]).status() == 200
   })
@@ -772,12 +767,12 @@ test "with memory full, a report is refused just if it would take more, and reco
     first = report_with_key(0)
     runtime.simulate_memory_shortage(true)
     for refused in [report([(0, 100, 1), (5, 6, 1)]), report_with_key(1)] {
-      expect refused.status() == 507 and refused.text_at("error") == "memory"
+      expect is_refused(refused, 507, "memory")
     }
 
     expect report_with_key(0).body == first.body and recorded_requests() == 11
-    expect report([(5, 1001, 1)]).text_at("error") == "outside_file"
-    expect report([(5, 6, 100_000_000)]).text_at("error") == "record_full"
+    expect is_refused(report([(5, 1001, 1)]), 400, "outside_file")
+    expect is_refused(report([(5, 6, 100_000_000)]), 409, "record_full")
     expect report([(0, 100, 1)]).int_at("requests") == 12
 
     runtime.simulate_memory_shortage(false)
@@ -817,7 +812,7 @@ test "a proposal needs requests, terms in range and an operator" {
   with_server(() => {
     expect propose(8, 10).status() == 404
     _ = upload(sample_bytes(1000))
-    expect propose(8, 10).text_at("error") == "no_requests"
+    expect is_refused(propose(8, 10), 409, "no_requests")
 
     _ = report([(0, 100, 5)])
     for (limit, charge) in [(0, 10), (4097, 10), (8, -1), (8, (16 << 20) + 1)] {
@@ -839,7 +834,7 @@ test "nothing is proposed if every layout within the limit costs more than the c
   with_server(() => {
     _ = upload(List.filled((4 << 20) + 5, u8(0)))
     _ = report([(0, 4 << 20, 1)])
-    expect propose(1, 0).text_at("error") == "costs_more"
+    expect is_refused(propose(1, 0), 409, "costs_more")
     expect shown_proposal().status() == 404
     expect propose(2, 0).int_at("comparison.savings") == 0
   })
@@ -854,7 +849,7 @@ test "a proposal isn't shown once later requests make it cost more" {
     _ = report([(0, 1000, 404)])
     expect shown_proposal().int_at("comparison.savings") == 0
     _ = report([(0, 1000, 1)])
-    expect shown_proposal().text_at("error") == "costs_more"
+    expect is_refused(shown_proposal(), 409, "costs_more")
   })
 }
 
@@ -925,7 +920,8 @@ test "older layouts keep their bytes until the times that were announced, throug
 
     // The second layout retires, apart from the segment that it shares with the third.
     wait(2m)
-    expect layout_numbered(2).status() == 410 and current_layout().int_at("retiring.size") == 1
+    expect is_refused(layout_numbered(2), 410, "retired")
+      and current_layout().int_at("retiring.size") == 1
     expect read_part("segments/100/1000").status() == 404
     for number in [1, 3] {
       expect fetch_all(layout_numbered(number)) == sample_bytes(1000)
@@ -1058,7 +1054,7 @@ test "a file from before hashes were kept is served, and is checked once it's up
       == old_film()[4194309..4194314]
 
     // An upload that's refused mustn't leave its hashes.
-    expect upload(with_byte_changed(old_film(), 0)).status() == 409
+    expect is_refused(upload(with_byte_changed(old_film(), 0)), 409, "name_taken")
     expect fetch_all(current_layout()) == old_film()
 
     expect upload(old_film()).status() == 200 and fetch_all(current_layout()) == old_film()
@@ -1168,13 +1164,13 @@ test "only the latest proposal is published, by an operator, while it's no deare
   with_server(() => {
     upload_popular_film()
     (replaced, latest) = (propose(2, 10), propose(3, 10))
-    expect publish(replaced).text_at("error") == "no_such_proposal"
+    expect is_refused(publish(replaced), 409, "no_such_proposal")
     expect publish(latest, 59).status() == 400
     for name in ["ann", "edge"] { expect publish(latest, 60, by: client(name)).status() == 403 }
 
     _ = report([(0, 1000, 405)])
-    expect publish(latest).text_at("error") == "costs_more"
-    expect publish(propose(1, 10)).text_at("error") == "unchanged"
+    expect is_refused(publish(latest), 409, "costs_more")
+    expect is_refused(publish(propose(1, 10)), 409, "unchanged")
     expect current_layout().int_at("number") == 1
   })
 }
@@ -1223,7 +1219,8 @@ test "a size limit splits what nobody has read, if there are enough segments" {
     expect tight.int_at("comparison.proposed.total") == 2050
 
     refused = propose(3, 5, 300)
-    expect is_conflict(refused, "too_few_segments") and refused.text_at("message").contains(" 4 ")
+    expect is_refused(refused, 409, "too_few_segments")
+      and refused.text_at("message").contains(" 4 ")
     expect shown_proposal().body == tight.body
 
     unlimited = propose(3, 5)
@@ -1238,13 +1235,13 @@ test "under a size limit, the current layout is proposed if nothing is better" {
     _ = report([(100, 550, 1)])
     expect publish(propose(3, 0)).status() == 201
     _ = clear()
-    expect is_conflict(propose(2, 5, 450), "no_requests")
+    expect is_refused(propose(2, 5, 450), 409, "no_requests")
 
     _ = report([(0, 100, 10)])
     same = propose(3, 5, 450)
     expect same.json_at("boundaries") == "[0,100,550,1000]"
     expect same.int_at("comparison.savings") == 0 and same.int_at("comparison.refill_bytes") == 0
-    expect is_conflict(publish(same), "unchanged")
+    expect is_refused(publish(same), 409, "unchanged")
   })
 }
 
@@ -1252,11 +1249,11 @@ test "a size limit doesn't excuse a dearer layout" {
   with_server(() => {
     _ = upload(sample_bytes(1000))
     _ = report([(0, 1000, 1)])
-    expect is_conflict(propose(8, 5, 500), "costs_more")
+    expect is_refused(propose(8, 5, 500), 409, "costs_more")
 
     free = propose(8, 0, 500)
     expect free.json_at("boundaries") == "[0,500,1000]" and free.int_at("comparison.savings") == 0
-    expect is_conflict(propose(8, 5, 500), "costs_more") and shown_proposal().body == free.body
+    expect is_refused(propose(8, 5, 500), 409, "costs_more") and shown_proposal().body == free.body
     expect publish(free).int_at("comparison.proposed.largest_segment") == 500
     expect fetch_all(current_layout()) == sample_bytes(1000)
   })
@@ -1323,8 +1320,6 @@ test "whatever fails, a change of the ceiling that was acknowledged is kept" {
   })
 }
 
-fn takes_nothing(reply: Reply) -> Bool { is_bad_request(reply, "takes_nothing") }
-
 test "a clear or a removal of the ceiling that's narrowed is refused" {
   with_server(() => {
     _ = upload(sample_bytes(1000))
@@ -1337,14 +1332,14 @@ test "a clear or a removal of the ceiling that's narrowed is refused" {
       ("", "\{}"),
     ] {
       path = "{film}/requests{query}"
-      expect takes_nothing(olga.call_with_bytes("DELETE", path, body))
+      expect is_refused(olga.call_with_bytes("DELETE", path, body), 400, "takes_nothing")
       expect edge.call_with_bytes("DELETE", path, body).status() == 403
     }
 
-    expect takes_nothing(olga.delete("/ceiling?file=film"))
+    expect is_refused(olga.delete("/ceiling?file=film"), 400, "takes_nothing")
     expect totals().body == `{"requests":15,"distinct_ranges":2}`
     expect shown_proposal().body == proposal.body and ceiling_now() == "4194304"
-    expect send_raw("olga", "DELETE {film}/requests", "content-length: 0\r\n\r\n").status == 204
+    expect send_raw("olga", "DELETE {film}/requests", with_length("")).status() == 204
   })
 }
 
@@ -1362,15 +1357,15 @@ test "however it's sent, a DELETE is carried out just if it says nothing more th
         if query.size <= 1 and body.is_empty() { continue }
         rest = if is_chunked { chunked(body) } else { with_length(body) }
         reply = send_raw("olga", "DELETE {path}{query}", "idempotency-key: k\r\n{rest}")
-        expect reply.status == 400 and reply.text.contains("takes_nothing")
-        expect send_raw("edge", "DELETE {path}{query}", rest).status == 403
-        expect send_raw("mallory", "DELETE {path}{query}", rest).status == 401
+        expect is_refused(reply, 400, "takes_nothing")
+        expect send_raw("edge", "DELETE {path}{query}", rest).status() == 403
+        expect send_raw("mallory", "DELETE {path}{query}", rest).status() == 401
       }
     }
 
     expect (file_state(), ceiling_now()) == before
     rest = if is_chunked { chunked("") } else { with_length("") }
-    expect send_raw("olga", "DELETE {path}?", "idempotency-key: k\r\n{rest}").status == 204
+    expect send_raw("olga", "DELETE {path}?", "idempotency-key: k\r\n{rest}").status() == 204
     expect (file_state(), ceiling_now()) != before
   })
 }
@@ -1387,7 +1382,7 @@ test "the ceiling limits a proposal that asks for no size" {
     expect roomy.int_at("comparison.refill_bytes") == 4_194_304
 
     expect boundaries_of(propose(16, 0)) == [0] + multiples
-    expect is_conflict(propose(15, 0), "too_few_segments")
+    expect is_refused(propose(15, 0), 409, "too_few_segments")
     expect propose(64, 0, 2 * mib).int_at("max_segment_bytes") == 2 * mib
   })
 }
@@ -1398,8 +1393,9 @@ test "a proposal waits while it's over the ceiling, and a published layout is se
     proposal = propose(16, 0)
     expect boundaries_of(proposal) == [0, mib, 20 * mib]
     _ = set_ceiling(19_922_943)
-    expect is_conflict(shown_proposal(), "over_ceiling")
-    expect is_conflict(publish(proposal), "over_ceiling") and current_layout().int_at("number") == 1
+    expect is_refused(shown_proposal(), 409, "over_ceiling")
+    expect is_refused(publish(proposal), 409, "over_ceiling")
+      and current_layout().int_at("number") == 1
     _ = set_ceiling(19_922_944)
     expect publish(proposal).status() == 201 and over_ceiling().body == no_files
 
@@ -1438,10 +1434,10 @@ test "over_ceiling comes before costs_more and unchanged, which are back once it
     }
 
     _ = set_ceiling(4 * mib)
-    expect is_conflict(shown_proposal(), "over_ceiling")
-    expect is_conflict(publish(proposal), "over_ceiling")
+    expect is_refused(shown_proposal(), 409, "over_ceiling")
+    expect is_refused(publish(proposal), 409, "over_ceiling")
     _ = remove_ceiling()
-    expect is_conflict(publish(proposal), other_refusal)
+    expect is_refused(publish(proposal), 409, other_refusal)
   })
 }
 
@@ -1450,7 +1446,7 @@ test "a layout that's over the ceiling isn't replaced by a dearer one" {
     _ = publish(propose_large_segment())
     _ = report([(1, 4 * mib + 2, 1)])
     _ = set_ceiling(4 * mib)
-    expect is_conflict(propose(8, 1), "costs_more")
+    expect is_refused(propose(8, 1), 409, "costs_more")
     expect publish(propose(8, 0)).status() == 201
   })
 }
@@ -1468,7 +1464,7 @@ test "a proposal that the ceiling overtakes is refused, and leaves the earlier o
       },
     )
 
-    expect is_conflict(overtaken, "over_ceiling")
+    expect is_refused(overtaken, 409, "over_ceiling")
     _ = remove_ceiling()
     expect shown_proposal().body == earlier.body
   })
@@ -1495,7 +1491,7 @@ test "however a publication and a new ceiling overlap, no layout is published af
     expect if number_at_ceiling == 2 {
       published.status() == 201
     } else {
-      is_conflict(published, "over_ceiling")
+      is_refused(published, 409, "over_ceiling")
     }
   })
 }
@@ -1640,7 +1636,7 @@ test "an earlier layout comes back under the next number, and stays through a cr
     expect has_all_of(read_part("segments/0/100"), sample_bytes(1000)[..100])
     expect totals().body == `{"requests":2010,"distinct_ranges":2}`
 
-    for number in [3, 1] { expect is_conflict(restore(number, 5), "unchanged") }
+    for number in [3, 1] { expect is_refused(restore(number, 5), 409, "unchanged") }
     for number in [0, 4, -1] { expect restore(number, 5).status() == 404 }
     again = restore(2, 0)
     expect again.status() == 201 and again.int_at("number") == 4
@@ -1653,9 +1649,7 @@ test "a restored layout's segments outlast its old number" {
     _ = publish_and_regret(60)
     expect restore(1, 5).status() == 201
     wait(61s)
-    for reply in [layout_numbered(1), restore(1, 5)] {
-      expect reply.status() == 410 and reply.text_at("error") == "retired"
-    }
+    for reply in [layout_numbered(1), restore(1, 5)] { expect is_refused(reply, 410, "retired") }
 
     expect has_all_of(read_part("segments/0/1000"), sample_bytes(1000))
   })
@@ -1722,7 +1716,7 @@ test "a restored layout has the addresses that it had before" {
 // Whether a restore gets this 409, and leaves the file's layouts, record and proposal alone.
 fn is_restore_refused(number: Int, charge: Int, code: Str) -> Bool {
   before = file_state()
-  is_conflict(restore(number, charge), code) and file_state() == before
+  is_refused(restore(number, charge), 409, code) and file_state() == before
 }
 
 test "a layout isn't restored while it's dearer at the charge that's given, but may tie" {
@@ -1839,7 +1833,7 @@ test "a restore that the ceiling overtakes is refused" {
       },
     )
 
-    expect is_conflict(overtaken, "over_ceiling")
+    expect is_refused(overtaken, 409, "over_ceiling")
     _ = remove_ceiling()
     expect restore(2, 0).int_at("number") == 4
   })

@@ -25,15 +25,20 @@ pub fn with_key(sender: TestClient, key: Int) -> TestClient {
 
 // ## Requests that are written out by hand
 
-pub data RawReply { status: Int, text: Text }
-
 // `rest` has the headers that follow the token, the blank line and any body, just as they're sent.
-pub fn send_raw(name: Str, method_and_target: Str, rest: [u8], version: Str = "1.1") -> RawReply {
+// This leaves the connection open, and returns whatever has come back after a second.
+pub fn begin_raw(name: Str, method_and_target: Str, rest: [u8], version: Str = "1.1") -> Text {
   head = "{method_and_target} HTTP/{version}\r\nhost: localhost\r\n"
   request = concat([head, "authorization: Bearer {name}-0123456789abcdef\r\n", rest])
-  text = write_bytes(name, request, 1s).bytes().utf8_lossy()
+  write_bytes(name, request, 1s).bytes().utf8_lossy()
+}
+
+pub fn send_raw(name: Str, method_and_target: Str, rest: [u8], version: Str = "1.1") -> Reply {
+  text = begin_raw(name, method_and_target, rest, version)
   close(name)
-  RawReply { status: text.split(' ').get(1)?.to_int() else panic("no reply"), text }
+  (head, body) = text.cut_text("\r\n\r\n")
+  status = head.split(' ').get(1)?.to_int() else panic("no reply")
+  Reply { end: :status(status), header_text: head, body: body else "" }
 }
 
 pub fn with_length(body: Str) -> Text { "content-length: {body.size}\r\n\r\n{body}" }
@@ -45,12 +50,8 @@ pub fn chunked(body: Str) -> Text {
 
 // ## Refusals
 
-pub fn is_bad_request(reply: Reply, code: Str) -> Bool {
-  reply.status() == 400 and reply.text_at("error") == code
-}
-
-pub fn is_conflict(reply: Reply, code: Str) -> Bool {
-  reply.status() == 409 and reply.text_at("error") == code
+pub fn is_refused(reply: Reply, status: Int, code: Str) -> Bool {
+  reply.status() == status and reply.text_at("error") == code
 }
 
 // ## Uploads

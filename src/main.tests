@@ -1,5 +1,4 @@
 // These tests run the real server on a simulated network, disk and clock.
-import gzip
 import json
 import random
 import runtime
@@ -7,23 +6,21 @@ import tasks
 import server/access_test { Customer }
 import server/request_search
 import server/scenarios {
-  Reply, TestClient, anonymous, as_user, checkpoint, close, count_files_containing, kill,
-  move_clock, power_loss, program_is_running, read_file, read_file_bytes, remove_file,
-  set_disk_fault, start, stored_rows, wait, write, write_bytes, write_file,
+  Reply, anonymous, checkpoint, count_files_containing, kill, move_clock, power_loss,
+  program_is_running, remove_file, set_disk_fault, start, stored_rows, wait, write_file,
 }
 import server/two_worlds
 import ./scenes/steps {
-  ann, bo, edge, olga, back_up_store, boundaries_of, ceiling_now, chunked, clear, client,
-  current_layout, fetch_all, file_state, film, has_all_of, is_refused, begin_raw, layout_numbered,
-  mib, propose, propose_large_segment, publish, read_part, recorded_requests, remove_ceiling,
-  report, restore, restore_embedded, restore_store, sample_bytes, send_raw, set_ceiling,
-  shown_proposal, stored_path, totals, upload, upload_popular_film, upload_with,
-  upload_with_start_read, with_key, with_length,
+  ann, back_up_store, bo, boundaries_of, ceiling_now, chunked, clear, client, current_layout, edge,
+  fetch_all, file_state, film, has_all_of, is_refused, layout_numbered, mib, olga, propose,
+  propose_large_segment, publish, read_part, recorded_requests, remove_ceiling, report, restore,
+  restore_embedded, restore_store, sample_bytes, send_raw, set_ceiling, shown_proposal, stored_path,
+  totals, upload, upload_popular_film, upload_with_start_read, with_key, with_length,
 }
 
 with scenarios
 
-fn with_server(scene: fn()) {
+pub fn with_server(scene: fn()) {
   publishers = ["ann", "bo", access_test.names[0], access_test.names[1]]
   tokens = [
     "PUBLISHER_TOKENS={publishers.map(name => "{name}:{name}-0123456789abcdef").join(",")}",
@@ -34,315 +31,12 @@ fn with_server(scene: fn()) {
   scenarios.run(main, settings: tokens, scene)
 }
 
-test "a name keeps its first bytes, even after a crash" {
-  with_server(() => {
-    first = upload("abc")
-    expect first.status() == 201 and first.int_at("size") == 3
-    expect first.text_at("sha256")
-      == "ba7816bf8f01cfea414140de5dae2223b00361a396177a9cb410ff61f20015ad"
-
-    kill()
-    start([])
-    expect upload("abc").status() == 200
-    expect is_refused(upload("abd"), 409, "name_taken")
-  })
-}
-
-// `curl -C 5 -T film` sends this, to resume an upload that broke off.
-test "the rest of a file isn't taken for all of it" {
-  with_server(() => {
-    resumed = upload_with("content-range", "bytes 5-9/10", "56789")
-    expect is_refused(resumed, 400, "partial_upload")
-    expect upload("0123456789").status() == 201
-  })
-}
-
-test "however a request shows that it has only part of a file, nothing of it is kept" {
-  rest_of_request = each(
-    "content-length: 12\r\n\r\nhalf a",
-    "transfer-encoding: chunked\r\n\r\n6\r\nhalf a\r\n",
-    "transfer-encoding: chunked\r\n\r\nc\r\nhalf a",
-    "content-length: 6\r\ncontent-range: bytes 0-5/12\r\n\r\nhalf a",
-    "content-length: 6\r\ncontent-range: bytes 0-5/*\r\n\r\nhalf a",
-    "transfer-encoding: chunked\r\ncontent-range: bytes 6-11/12\r\n\r\n6\r\nhalf a\r\n0\r\n\r\n",
-  )
-
-  hangs_up = each(false, true)
-  with_server(() => {
-    _ = begin_raw("ann", "PUT {film}", rest_of_request)
-    if hangs_up { close("ann") }
-    wait(2m)
-    expect ann.get(film).status() == 404 and count_files_containing("half a") == 0
-  })
-}
-
-fn gzipped(bytes: [u8]) -> List<u8> { gzip.compress(bytes, :gzip) }
-
-test "an encoded upload is refused" {
-  with_server(() => {
-    for encoding in ["gzip", "GZip", "br", "identity, gzip"] {
-      refused = upload_with("content-encoding", encoding, gzipped("hello"))
-      expect is_refused(refused, 415, "unsupported_encoding")
-      expect ann.get(film).status() == 404
-    }
-
-    plain = upload_with("content-encoding", "Identity", "hello")
-    expect plain.status() == 201 and plain.int_at("size") == 5
-  })
-}
-
-// The body has the stored file's bytes, so that if it were taken it would replace the damaged copy.
-test "however a request says that its body is encoded, nothing is stored or replaced" {
-  codings: List<List<u8>> = [
-    "x-gzip",
-    "deflate",
-    "ZSTD",
-    "aws-chunked",
-    "gzip, identity",
-    "identity,br",
-    "identityx",
-    "identity;q=1",
-    "gzip\r\nContent-Encoding: identity",
-    "identity\r\nCONTENT-ENCODING: gzip",
-    "gzip\r\ncontent-range: bytes 0-8/9",
-    [0xff],
-  ]
-
-  rest_of_request = each(
-    "content-length: 9\r\n\r\nsome film",
-    "transfer-encoding: chunked\r\n\r\n9\r\nsome film\r\n0\r\n\r\n",
-    "content-length: 0\r\n\r\n",
-  )
-
-  path = each(film, "{film}2")
-  with_server(() => {
-    _ = upload("some film")
-    write_file(stored_path(), "some flim")
-    for coding in codings {
-      rest = concat(["content-encoding: ", coding, "\r\n{rest_of_request}"])
-      expect is_refused(send_raw("ann", "PUT {path}", rest), 415, "unsupported_encoding")
-    }
-
-    expect stored_rows("files").size == 1 and read_file(stored_path()) == "some flim"
-    expect count_files_containing("some film") == 0
-  })
-}
-
-test "a gzip file that's sent with no encoding is an ordinary file" {
-  with_server(() => {
-    expect upload(gzipped("hello")).status() == 201
-    expect has_all_of(read_part("content"), gzipped("hello"))
-  })
-}
-
-const hello_digest = "sha-256=:LPJNul+wow4m6DsqxbninhsWHlwfp0JecwQzYpOLmCQ=:"
-const hellp_digest = "sha-256=:/ddYXgjE4q/XHcq9tGNsidVXo/QtueIEDIu9FwiqTOc=:"
-
-test "an upload that doesn't match its digest takes no name, and mends nothing" {
-  with_server(() => {
-    for header in ["content-digest", "repr-digest"] {
-      expect is_refused(upload_with(header, hello_digest, "hellp"), 400, "wrong_digest")
-    }
-
-    both = ann.with_header("content-digest", hellp_digest).with_header("repr-digest", hello_digest)
-    expect is_refused(upload("hellp", by: both), 400, "wrong_digest")
-    for bad in ["nonsense", "sha-256=:aGVsbG8=:", "md5=:XUFAKrxLKna5cZ2REBfFkg==:"] {
-      expect is_refused(upload_with("content-digest", bad, "hello"), 400, "bad_digest")
-    }
-
-    expect ann.get(film).status() == 404
-    expect count_files_containing("hello") == 0 and count_files_containing("hellp") == 0
-    with_md5 = "md5=:AAAAAAAAAAAAAAAAAAAAAA==:, {hello_digest}"
-    expect upload_with("content-digest", with_md5, "hello").status() == 201
-
-    expect is_refused(upload_with("content-digest", hello_digest, "hellp"), 400, "wrong_digest")
-    expect is_refused(upload_with("content-digest", hellp_digest, "hellp"), 409, "name_taken")
-    write_file(stored_path(), "jello")
-    expect is_refused(upload_with("content-digest", hellp_digest, "hello"), 400, "wrong_digest")
-    expect read_part("segments/0/5").status() == 500
-
-    in_chunks = "content-digest: {hello_digest}\r\n{chunked("hello")}"
-    expect send_raw("ann", "PUT {film}", in_chunks).status() == 200
-    expect read_part("segments/0/5").body == "hello"
-  })
-}
-
-// Entries in a digest header of an upload of "hello".
-table DigestEntry    | text: Str                       | is_malformed: Bool {
-  right              | hello_digest                    | false
-  wrong              | hellp_digest                    | false
-  other_algorithm    | "sha-512=:AAAA:"                | false
-  other_ending_alike | "id-{hellp_digest}"             | false
-  blank              | ""                              | false
-  too_short          | "sha-256=:aGVsbG8=:"            | true
-  in_hex             | "sha-256=:2cf24dba5fb0a30e26e83b2ac5b9e29e1b161e5c1fa7425e73043362938b9824:" | true
-  no_value           | "sha-256"                       | true
-  no_colons          | "sha-256=LPJNul+wow4m6DsqxbninhsWHlwfp0JecwQzYpOLmCQ=" | true
-  spaced             | "sha-256 = :/ddYXgjE4q/XHcq9tGNsidVXo/QtueIEDIu9FwiqTOc=:" | true
-  in_capitals        | "SHA-256=:/ddYXgjE4q/XHcq9tGNsidVXo/QtueIEDIu9FwiqTOc=:" | true
-  run_together       | "{hello_digest};{hellp_digest}" | true
-}
-
-// The refusal that an upload should get, if any, for the entries of each header it has.
-fn digest_refusal(headers: [List<DigestEntry>]) -> Str? {
-  for entries in headers {
-    has_sha256 = entries.has(:right) or entries.has(:wrong)
-    if not has_sha256 or entries.any(entry => entry.is_malformed) { return "bad_digest" }
-  }
-
-  if headers.any(entries => entries.has(:wrong)) { "wrong_digest" } else { none }
-}
-
-test "wherever a SHA-256 is among the digest headers, an upload is stored only if it matches" {
-  set_time_limit(2m)
-  (name, other_name) = each(("content-digest", "repr-digest"), ("Repr-Digest", "Content-Digest"))
-  separator = each(",", " ,\t", "\r\n{name}: ")
-  other_header = each(none, some(DigestEntry.right), some(DigestEntry.wrong))
-  with_server(() => {
-    var stored = 0
-    for first in DigestEntry.all {
-      for second in DigestEntry.all {
-        var headers: List<List<DigestEntry>> = [[first, second]]
-        var lines = "{name}: {first.text}{separator}{second.text}\r\n"
-        if other_header is some(entry) {
-          headers.push([entry])
-          lines += "{other_name}: {entry.text}\r\n"
-        }
-
-        reply = send_raw("ann", "PUT {film}{stored}", lines + with_length("hello"))
-        if digest_refusal(headers) is some(code) {
-          expect is_refused(reply, 400, code)
-        } else {
-          expect reply.status() == 201
-          stored += 1
-        }
-      }
-    }
-
-    expect stored_rows("files").size == stored and count_files_containing("hello") == stored
-  })
-}
-
-test "an upload whose digest can't be read is refused" {
-  rest: List<u8> = each(
-    concat(["content-digest: ", [0xff], "\r\n", with_length("hellp")]),
-    concat([
-      "trailer: Expires, Content-Digest\r\ntransfer-encoding: chunked\r\n\r\n",
-      "5\r\nhellp\r\n0\r\ncontent-digest: {hello_digest}\r\n\r\n",
-    ]),
-  )
-
-  with_server(() => {
-    reply = send_raw("ann", "PUT {film}", rest)
-    expect is_refused(reply, 400, "bad_digest")
-    expect ann.get(film).status() == 404
-  })
-}
-
-test "an upload with no length is refused, and an empty file can be sent with one or in chunks" {
-  (version, body) = (each("1.1", "1.0"), each("", "hello"))
-  with_server(() => {
-    refused = send_raw("ann", "PUT {film}", "\r\n{body}", version)
-    expect is_refused(refused, 411, "length_required")
-    expect ann.get(film).status() == 404 and upload("hello").status() == 201
-
-    for i, empty in [with_length(""), chunked("")] {
-      expect send_raw("ann", "PUT {film}{i}", empty).status() == 201
-      expect ann.get("{film}{i}").int_at("size") == 0
-    }
-  })
-}
-
-test "however an upload is framed, its name gets just the bytes that were sent, or stays free" {
-  version = each("1.1", "1.0")
-
-  // Each has the headers that bear on the length, what follows them, and whether it has to be
-  // taken.
-  framings = [
-    ("content-length: 5", "hello", true),
-    ("Content-Length: 005", "hello", true),
-    ("Transfer-Encoding: Chunked", "5\r\nhello\r\n0\r\n\r\n", version == "1.1"),
-    ("transfer-encoding: identity", "hello", false),
-    ("transfer-encoding:", "hello", false),
-    ("content-length:", "hello", false),
-    ("content-length: -5", "hello", false),
-    ("content_length: 5", "hello", false),
-    ("x-content-length: 5", "hello", false),
-    ("connection: close", "hello", false),
-    ("expect: 100-continue", "hello", false),
-    ("content-type: text/plain", "5\r\nhello\r\n0\r\n\r\n", false),
-  ]
-
-  with_server(() => {
-    for i, (header, body, is_taken) in framings {
-      reply = send_raw("ann", "PUT {film}{i}", "{header}\r\n\r\n{body}", version)
-      stored = ann.get("{film}{i}/content")
-      if is_taken {
-        expect reply.status() == 201 and stored.body == "hello"
-      } else {
-        expect reply.status() >= 400 and stored.status() == 404
-      }
-    }
-  })
-}
-
 test "only its publisher uploads a file" {
   with_server(() => {
     expect upload("abc", by: anonymous()).status() == 401
     expect upload("abc", by: client("mallory")).status() == 401
     expect upload("abc", by: client(each("bo", "edge", "olga"))).status() == 403
     expect upload("abc", "/files/edge/film", edge).status() == 403
-  })
-}
-
-fn is_bad_name(reply: Reply) -> Bool {
-  is_refused(reply, 400, "bad_name")
-    and reply.text_at("message")
-      .contains("1 to 200 letters, digits, dots, dashes or underscores, and not begin with a dot")
-}
-
-test "a publisher who uploads under a bad name is told the rule" {
-  with_server(() => {
-    expect upload("abc", "/files/ann/{"a".repeat(200)}").status() == 201
-    before = ann.get("/files").body
-    for name in ["my%20film.mp4", ".x", "%C3%A9", "a".repeat(201)] {
-      path = "/files/ann/{name}"
-      expect is_bad_name(upload("abc", path)) and ann.get("/files").body == before
-      expect ann.get(path).status() == 404 and edge.get("{path}/content").status() == 404
-      expect upload("abc", path, anonymous()).status() == 401
-      for other in ["bo", "edge"] { expect upload("abc", path, client(other)).status() == 404 }
-    }
-  })
-}
-
-test "whichever character is in a name, an upload is either taken or told what's wrong" {
-  allowed = "abcdefghijklmnopqrstuvwxyzABCDEFGHIJKLMNOPQRSTUVWXYZ0123456789.-_"
-  (prefix, suffix) = each(("", ""), ("", "x"), ("x", ""), (".", ""))
-  with_server(() => {
-    var taken = 0
-    for byte in u8(0)..=u8(255) {
-      name = "{prefix}{Char(byte)}{suffix}"
-      reply = upload("abc", "/files/ann/{name.percent_encode()}")
-      if byte < ' ' or byte is '/' | 0x7f or name is "." | ".." | ".;" | ".\\" {
-        expect is_refused(reply, 400, "odd_path")
-      } else if allowed.bytes.has(byte) and not name.starts_with(".") {
-        expect reply.status() == 201
-        taken += 1
-      } else {
-        expect is_bad_name(reply)
-      }
-    }
-
-    expect stored_rows("files").size == taken
-  })
-}
-
-test "when two uploads want one name, one gets it and the other leaves nothing behind" {
-  with_server(() => {
-    statuses = simulate(only: [], () => tasks.map_index(2, i => upload("version {i}").status()))
-    expect statuses.sorted() == [201, 409]
-    expect statuses.map(status => if status == 201 { 1 } else { 0 })
-      == [count_files_containing("version 0"), count_files_containing("version 1")]
   })
 }
 
@@ -478,14 +172,6 @@ test "uploading the same bytes again mends a stored copy that's missing or damag
   })
 }
 
-test "whatever fails, uploading the same bytes again doesn't lose them" {
-  with_server(() => {
-    _ = upload("the whole film")
-    _ = simulate(() => upload("the whole film"))
-    expect fetch_all(current_layout()) == "the whole film".bytes
-  })
-}
-
 test "whatever fails, an upload's copy that's left without a row is logged at the next start" {
   with_server(() => {
     _ = simulate(() => upload("the whole film"))
@@ -553,19 +239,6 @@ test "a publisher sees only their own files" {
     first = olga.get("/files?limit=1")
     second = olga.get("/files?limit=1&from={first.text_at("next")}")
     expect first.text_at("files.0.name") == "film" and second.text_at("files.0.name") == "song"
-  })
-}
-
-// This runs many times, with a crash, a power loss or a disk fault at each write and sync in turn.
-test "whatever fails, a file is either whole or absent, and is there if it was acknowledged" {
-  with_server(() => {
-    bytes = sample_bytes(100_000)
-    reply = simulate(() => upload(bytes))
-    saved = read_part("content", by: ann)
-    if reply.end is :status(201) or saved.status() != 404 { expect saved.bytes() == bytes }
-
-    expect upload(bytes).status() == if saved.status() == 404 { 201 } else { 200 }
-    expect fetch_all(current_layout()) == bytes
   })
 }
 
@@ -1872,24 +1545,6 @@ test "whatever came after it, a write's repeat gets the first reply and changes 
     }
 
     expect file_state() == before
-  })
-}
-
-test "a publisher has at most eight uploads under way" {
-  with_server(() => {
-    slow = ann.with_slow_body(5s)
-    statuses = tasks.map_index(9, i => upload("a".repeat(1000), "{film}-{i}", slow).status())
-    expect statuses.count(status => status == 201) == 8 and statuses.has(429)
-    expect upload("abc").status() == 201
-  })
-}
-
-test "an upload to a full disk is refused, and works once there's room" {
-  with_server(() => {
-    set_disk_fault(:full)
-    expect upload("abc").status() == 507
-    set_disk_fault(:ok)
-    expect upload("abc").status() == 201
   })
 }
 

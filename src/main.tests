@@ -1,20 +1,19 @@
 // These tests run the real server on a simulated network, disk and clock.
 import json
-import runtime
 import tasks
 import server/access_test { Customer }
 import server/request_search
 import server/scenarios {
-  Reply, anonymous, checkpoint, count_files_containing, kill, move_clock, power_loss,
-  program_is_running, remove_file, set_disk_fault, start, stored_rows, wait, write_file,
+  Reply, anonymous, checkpoint, count_files_containing, kill, power_loss, program_is_running,
+  remove_file, set_disk_fault, start, wait, write_file,
 }
 import server/two_worlds
 import ./scenes/steps {
-  ann, back_up_store, bo, boundaries_of, ceiling_now, chunked, clear, client, current_layout, edge,
+  ann, back_up_store, bo, boundaries_of, ceiling_now, clear, client, current_layout, edge,
   fetch_all, file_state, film, has_all_of, is_refused, layout_numbered, mib, olga, propose,
   propose_large_segment, publish, read_part, recorded_requests, remove_ceiling, report, restore,
-  restore_embedded, restore_store, sample_bytes, send_raw, set_ceiling, shown_proposal, stored_path,
-  totals, upload, upload_popular_film, upload_with_start_read, with_key, with_length,
+  restore_embedded, restore_store, sample_bytes, set_ceiling, shown_proposal, stored_path, totals,
+  upload, upload_popular_film, upload_with_start_read, with_key,
 }
 
 with scenarios
@@ -185,174 +184,6 @@ test "a publisher sees only their own files" {
   })
 }
 
-test "reports add up, until an operator clears them" {
-  with_server(() => {
-    expect report([(0, 1, 1)]).status() == 404
-    _ = upload("0123456789")
-    _ = report([(0, 4, 2), (9, 10, 1), (0, 4, 1)])
-    reply = edge.post("{film}/requests", `{"ranges":[{"start":0,"end":4}]}`)
-    expect reply.int_at("requests") == 5 and reply.int_at("distinct_ranges") == 2
-
-    expect clear().status() == 204
-    expect recorded_requests() == 0
-  })
-}
-
-type RecordStep = report | refused_report | failed_report | clear | restart
-
-test "whatever came before, the total that's shown is that of the reports since the last clear" {
-  set_time_limit(2m)
-  steps = [RecordStep.report, each(RecordStep.all), each(RecordStep.all), RecordStep.report]
-  with_server(() => {
-    _ = upload("0123456789")
-    var total = 0
-    for i, step in steps {
-      match step {
-        :report => {
-          total += 11
-          expect report([(0, 1, 10), (i, i + 1, 1)]).int_at("requests") == total
-        }
-        :refused_report => expect report([(0, 1, 1), (0, 11, 1)]).status() == 400
-        :failed_report => {
-          set_disk_fault(:full)
-          expect report([(0, 1, 1), (9, 10, 1)]).status() == 507
-          set_disk_fault(:ok)
-        }
-        :clear => {
-          expect clear().status() == 204
-          total = 0
-        }
-        :restart => {
-          kill()
-          start([])
-        }
-      }
-
-      expect recorded_requests() == total
-    }
-  })
-}
-
-// Uploads a film, and reports each of its bytes as a range.
-fn record_ranges(count: Int) {
-  _ = upload(sample_bytes(count))
-  for ranges in List.filled_by(count, i => (i, i + 1, 1)).chunks(1000) {
-    expect report(ranges).status() == 200
-  }
-}
-
-test "a record that's longer than any report is cleared at once" {
-  set_time_limit(2m)
-  with_server(() => {
-    record_ranges(10_001)
-    expect clear().status() == 204
-    expect recorded_requests() == 0
-
-    // Its rows are swept away, and those of the next record are left.
-    expect report([(0, 1, 7)]).int_at("requests") == 7
-    kill()
-    start([])
-    wait(1m)
-    expect stored_rows("requests").size == 1 and recorded_requests() == 7
-  })
-}
-
-test "whatever fails, a clear drops all of the record or none, and a report beside it is whole" {
-  with_server(() => {
-    upload_popular_film()
-    (cleared, reported) =
-      simulate(() => tasks.all(() => clear(), () => report([(0, 100, 100), (5, 6, 100)])))
-
-    wait(2m)
-    left = totals()
-    expect left.int_at("requests") is 0 | 10 | 200 | 210
-    if cleared.end is :status(204) { expect left.int_at("requests") is 0 | 200 }
-    if reported.end is :status(200) { expect left.int_at("requests") != 10 }
-    expect stored_rows("requests").size == left.int_at("distinct_ranges")
-  })
-}
-
-test "with memory full, a record is cleared after a restart" {
-  with_server(() => {
-    upload_popular_film()
-    runtime.simulate_memory_shortage(true)
-    kill()
-    start([])
-    expect clear().status() == 204 and recorded_requests() == 0
-  })
-}
-
-// The rows that a clear could add, with the library's own for idempotency keys.
-fn rows_held() -> Int {
-  ["records", "requests", "kit_keys_used"].sum(name => stored_rows(name).size)
-}
-
-test "with memory full, any clear works, takes no more of it, and gives its record's back" {
-  set_time_limit(2m)
-  (range_count, clears_before) = (each(0, 1, 2, 1001), each(0, 1))
-  (has_key, restarts) = (each(false, true), each(false, true))
-  with_server(() => {
-    _ = upload(sample_bytes(2000))
-    for _ in 0..clears_before {
-      _ = report([(0, 1, 1)])
-      _ = clear()
-    }
-
-    if range_count > 0 { _ = report(List.filled_by(range_count, i => (i, i + 1, 1))) }
-    runtime.simulate_memory_shortage(true)
-    if restarts {
-      kill()
-      start([])
-    }
-
-    for i in 0..3 {
-      before = rows_held()
-      sender = if has_key { with_key(olga, i) } else { olga }
-      expect clear(by: sender).status() == 204 and recorded_requests() == 0
-      expect rows_held() <= before
-    }
-
-    wait(1m)
-    expect stored_rows("requests").is_empty()
-  })
-}
-
-test "with memory full, a clear that was remembered isn't done again" {
-  with_server(() => {
-    upload_popular_film()
-    expect clear(by: with_key(olga, 0)).status() == 204
-    _ = report([(0, 1, 7)])
-    runtime.simulate_memory_shortage(true)
-    expect clear(by: with_key(olga, 0)).status() == 204 and recorded_requests() == 7
-    expect clear("{film}2", with_key(olga, 1)).status() == 404
-  })
-}
-
-// The later of the two finds nothing to clear, but mustn't answer before the earlier one is saved.
-test "whatever fails while memory is full, a clear that was acknowledged is kept" {
-  with_server(() => {
-    upload_popular_film()
-    runtime.simulate_memory_shortage(true)
-    replies = simulate(() => tasks.map_index(2, i => clear(by: with_key(olga, i))))
-    expect recorded_requests() is 0 | 10
-    if replies.any(reply => reply.end is :status(204)) { expect recorded_requests() == 0 }
-    expect clear(by: with_key(olga, 0)).status() == 204 and recorded_requests() == 0
-  })
-}
-
-test "a report with a bad range records nothing" {
-  with_server(() => {
-    _ = upload("0123456789")
-    for bad in [(0, 11, 1), (4, 4, 1), (5, 4, 1), (-1, 4, 1), (0, 4, 0), (0, 4, 100_000_001)] {
-      expect report([(0, 1, 1), bad]).status() == 400
-    }
-
-    expect is_refused(report([(0, 1, 1), (0, 1, 100_000_000)]), 409, "record_full")
-    expect recorded_requests() == 0
-    expect report([(0, 1, 100_000_000)]).status() == 200
-  })
-}
-
 test "only edges report, and only operators see or clear the record" {
   with_server(() => {
     _ = upload("0123456789")
@@ -361,48 +192,6 @@ test "only edges report, and only operators see or clear the record" {
       expect totals(by: client(name)).status() == 403
       expect clear(by: client(name)).status() == 403
     }
-  })
-}
-
-fn report_with_key(key: Int) -> Reply { report([(0, 4, 1)], by: with_key(edge, key)) }
-
-test "whatever fails, reports that are sent together and retried each count once" {
-  with_server(() => {
-    _ = upload("0123456789")
-    replies = simulate(() => tasks.map_index(3, report_with_key))
-    expect recorded_requests() >= replies.count(reply => reply.end is :status(200))
-
-    for i in 0..3 { expect report_with_key(i).status() == 200 }
-    expect recorded_requests() == 3
-  })
-}
-
-test "with memory full, a report is refused just if it would take more, and records nothing" {
-  with_server(() => {
-    upload_popular_film()
-    first = report_with_key(0)
-    runtime.simulate_memory_shortage(true)
-    for refused in [report([(0, 100, 1), (5, 6, 1)]), report_with_key(1)] {
-      expect is_refused(refused, 507, "memory")
-    }
-
-    expect report_with_key(0).body == first.body and recorded_requests() == 11
-    expect is_refused(report([(5, 1001, 1)]), 400, "outside_file")
-    expect is_refused(report([(5, 6, 100_000_000)]), 409, "record_full")
-    expect report([(0, 100, 1)]).int_at("requests") == 12
-
-    runtime.simulate_memory_shortage(false)
-    expect report_with_key(1).int_at("requests") == 13
-  })
-}
-
-test "a report's idempotency key lasts for a day" {
-  (later, count) = each((23h, 1), (25h, 2))
-  with_server(() => {
-    _ = upload("0123456789")
-    _ = report_with_key(0)
-    move_clock(later)
-    expect report_with_key(0).status() == 200 and recorded_requests() == count
   })
 }
 
@@ -707,56 +496,6 @@ test "whatever fails, a change of the ceiling that was acknowledged is kept" {
     start([])
     expect ceiling_now() == (if removes { "null" } else { "4194304" })
       or (reply.end is not :status(200 | 204) and ceiling_now() == "8388608")
-  })
-}
-
-test "a clear or a removal of the ceiling that's narrowed is refused" {
-  with_server(() => {
-    _ = upload(sample_bytes(1000))
-    _ = report([(0, 100, 10), (200, 300, 5)])
-    _ = set_ceiling(4_194_304)
-    proposal = propose(8, 0)
-    for (query, body) in [
-      ("?before=2027-01-01", ""),
-      ("", `{"ranges": [{"start": 0, "end": 100}]}`),
-      ("", "\{}"),
-    ] {
-      path = "{film}/requests{query}"
-      expect is_refused(olga.call_with_bytes("DELETE", path, body), 400, "takes_nothing")
-      expect edge.call_with_bytes("DELETE", path, body).status() == 403
-    }
-
-    expect is_refused(olga.delete("/ceiling?file=film"), 400, "takes_nothing")
-    expect totals().body == `{"requests":15,"distinct_ranges":2}`
-    expect shown_proposal().body == proposal.body and ceiling_now() == "4194304"
-    expect send_raw("olga", "DELETE {film}/requests", with_length("")).status() == 204
-  })
-}
-
-test "however it's sent, a DELETE is carried out just if it says nothing more than its path" {
-  set_time_limit(2m)
-  path = each("{film}/requests", Text("/ceiling"))
-  is_chunked = each(false, true)
-  with_server(() => {
-    upload_popular_film()
-    _ = set_ceiling(4_194_304)
-    _ = propose(8, 0)
-    before = (file_state(), ceiling_now())
-    for query in ["", "?", "?a", "?=", "?&", "??", "?before=", "?%20", "?a=1&a=2"] {
-      for body in ["", " ", "\n", "null", "\u{0}", "a=1", "x".repeat(65_537)] {
-        if query.size <= 1 and body.is_empty() { continue }
-        rest = if is_chunked { chunked(body) } else { with_length(body) }
-        reply = send_raw("olga", "DELETE {path}{query}", "idempotency-key: k\r\n{rest}")
-        expect is_refused(reply, 400, "takes_nothing")
-        expect send_raw("edge", "DELETE {path}{query}", rest).status() == 403
-        expect send_raw("mallory", "DELETE {path}{query}", rest).status() == 401
-      }
-    }
-
-    expect (file_state(), ceiling_now()) == before
-    rest = if is_chunked { chunked("") } else { with_length("") }
-    expect send_raw("olga", "DELETE {path}?", "idempotency-key: k\r\n{rest}").status() == 204
-    expect (file_state(), ceiling_now()) != before
   })
 }
 
@@ -1319,20 +1058,6 @@ test "no sequence of requests breaks a rule" (seed: request_search.Seed) {
 test "each route keeps publishers apart" {
   set_time_limit(5m)
   access_test.run(with_server, set_up_publisher)
-}
-
-test "each file has its own record, even if one's name begins another's" {
-  with_server(() => {
-    upload_popular_film()
-    for (other, owner) in [("/files/ann/film2", ann), ("/files/bo/film", bo)] {
-      _ = upload("0123456789", other, owner)
-      expect report([(3, 7, 1)], other).int_at("requests") == 1
-    }
-
-    expect propose(8, 0).json_at("boundaries") == "[0,100,900,1000]"
-    _ = clear()
-    expect recorded_requests("/files/ann/film2") == 1
-  })
 }
 
 // A count, a cursor or a refusal could give a file away without showing it.

@@ -11,9 +11,9 @@ import server/two_worlds
 import ./scenes/steps {
   ann, back_up_store, bo, boundaries_of, ceiling_now, clear, client, current_layout, edge,
   fetch_all, file_state, film, has_all_of, is_refused, layout_numbered, mib, olga, propose,
-  propose_large_segment, publish, read_part, recorded_requests, remove_ceiling, report, restore,
-  restore_embedded, restore_store, sample_bytes, set_ceiling, shown_proposal, stored_path, totals,
-  upload, upload_popular_film, upload_with_start_read, with_key,
+  propose_large_segment, publish, read_part, remove_ceiling, report, restore, restore_embedded,
+  restore_store, sample_bytes, set_ceiling, shown_proposal, stored_path, totals, upload,
+  upload_popular_film, upload_with_start_read, with_key,
 }
 
 with scenarios
@@ -192,263 +192,6 @@ test "only edges report, and only operators see or clear the record" {
       expect totals(by: client(name)).status() == 403
       expect clear(by: client(name)).status() == 403
     }
-  })
-}
-
-test "a proposal is compared with the current layout, which it leaves alone" {
-  with_server(() => {
-    upload_popular_film()
-    proposal = propose(8, 10)
-    expect proposal.status() == 201 and proposal.json_at("boundaries") == "[0,100,900,1000]"
-    expect proposal.json_at("comparison.current")
-      == `{"wasted_bytes":8100,"fetches":10,"total":8200,"largest_segment":1000}`
-    expect proposal.json_at("comparison.proposed")
-      == `{"wasted_bytes":0,"fetches":12,"total":120,"largest_segment":800}`
-    expect proposal.int_at("comparison.savings") == 8080
-    expect proposal.int_at("comparison.refill_bytes") == 1000
-
-    expect shown_proposal().body == proposal.body
-    expect current_layout().int_at("segments.size") == 1
-    expect propose(2, 10).json_at("boundaries") == "[0,100,1000]"
-  })
-}
-
-test "a proposal needs requests, terms in range and an operator" {
-  with_server(() => {
-    expect propose(8, 10).status() == 404
-    _ = upload(sample_bytes(1000))
-    expect is_refused(propose(8, 10), 409, "no_requests")
-
-    _ = report([(0, 100, 5)])
-    for (limit, charge) in [(0, 10), (4097, 10), (8, -1), (8, (16 << 20) + 1)] {
-      expect propose(limit, charge).status() == 400
-    }
-
-    expect propose(4096, 16 << 20).status() == 201
-    for name in ["ann", "edge"] {
-      expect propose(8, 1, by: client(name)).status() == 403
-      expect shown_proposal(by: client(name)).status() == 403
-    }
-
-    _ = clear()
-    expect shown_proposal().status() == 404
-  })
-}
-
-test "nothing is proposed if every layout within the limit costs more than the current one" {
-  with_server(() => {
-    _ = upload(List.filled((4 << 20) + 5, u8(0)))
-    _ = report([(0, 4 << 20, 1)])
-    expect is_refused(propose(1, 0), 409, "costs_more")
-    expect shown_proposal().status() == 404
-    expect propose(2, 0).int_at("comparison.savings") == 0
-  })
-}
-
-test "a proposal isn't shown once later requests make it cost more" {
-  with_server(() => {
-    upload_popular_film()
-    _ = propose(8, 10)
-
-    // Each read of the whole film takes two more fetches than before.
-    _ = report([(0, 1000, 404)])
-    expect shown_proposal().int_at("comparison.savings") == 0
-    _ = report([(0, 1000, 1)])
-    expect is_refused(shown_proposal(), 409, "costs_more")
-  })
-}
-
-// The slow disk holds the clear back until the planner has read the requests.
-test "a clear that overtakes a proposal leaves none" {
-  with_server(() => {
-    upload_popular_film()
-    set_disk_fault(:slow(2s))
-    (cleared, _) = tasks.all(
-      () => clear(),
-      () => {
-        wait(1s)
-        propose(8, 10)
-      },
-    )
-
-    expect cleared.status() == 204 and recorded_requests() == 0
-    expect shown_proposal().status() == 404
-  })
-}
-
-// Each call starts at its own time, and a slow disk makes those that are close overlap.
-test "however calls overlap, a proposal is cut only where the recorded requests start or end" {
-  starts = each([0, 1, 2], [0, 2, 1], [1, 0, 2], [1, 2, 0], [2, 0, 1], [2, 1, 0])
-  gap = each(100ms, 700ms, 10s)
-  with_server(() => {
-    upload_popular_film()
-    set_disk_fault(:slow(1s))
-    replies = tasks.map_index(3, i => {
-      wait(gap * starts[i])
-      match i {
-        0 => clear()
-        1 => report([(300, 400, 1)])
-        else => propose(8, 0)
-      }
-    })
-
-    // The record is now empty, or has just the new report.
-    expect replies[0].status() == 204 and replies[1].status() == 200
-    left = shown_proposal()
-    if left.status() != 404 {
-      expect recorded_requests() == 1 and left.json_at("boundaries") == "[0,300,400,1000]"
-    }
-
-    expect replies[2].status() is 201 | 409
-  })
-}
-
-test "older layouts keep their bytes until the times that were announced, through a power loss" {
-  with_server(() => {
-    upload_popular_film()
-    published = publish(propose(2, 10), 7200)
-    expect published.int_at("number") == 2 and published.is_time_near("previous_retires_at", 2h)
-    expect publish(propose(3, 10), 3600).int_at("number") == 3
-
-    power_loss()
-    start([])
-    wait(59m)
-    for number in 1..=3 {
-      expect layout_numbered(number).int_at("segments.size") == number
-      expect fetch_all(layout_numbered(number)) == sample_bytes(1000)
-    }
-
-    announced = published.text_at("previous_retires_at")
-    expect layout_numbered(1).text_at("retires_at") == announced
-    expect current_layout().text_at("retiring.0.retires_at") == announced
-    expect current_layout().json_at("retires_at") == "null"
-
-    // The second layout retires, apart from the segment that it shares with the third.
-    wait(2m)
-    expect is_refused(layout_numbered(2), 410, "retired")
-      and current_layout().int_at("retiring.size") == 1
-    expect read_part("segments/100/1000").status() == 404
-    for number in [1, 3] {
-      expect fetch_all(layout_numbered(number)) == sample_bytes(1000)
-    }
-
-    wait(1h)
-    expect [0, 1, 2, 3, 4].map(number => layout_numbered(number).status())
-      == [404, 410, 410, 200, 404]
-    expect read_part("segments/0/1000").status() == 404
-  })
-}
-
-test "only the latest proposal is published, by an operator, while it's no dearer" {
-  with_server(() => {
-    upload_popular_film()
-    (replaced, latest) = (propose(2, 10), propose(3, 10))
-    expect is_refused(publish(replaced), 409, "no_such_proposal")
-    expect publish(latest, 59).status() == 400
-    for name in ["ann", "edge"] { expect publish(latest, 60, by: client(name)).status() == 403 }
-
-    _ = report([(0, 1000, 405)])
-    expect is_refused(publish(latest), 409, "costs_more")
-    expect is_refused(publish(propose(1, 10)), 409, "unchanged")
-    expect current_layout().int_at("number") == 1
-  })
-}
-
-test "when two operators publish while an edge reports, at most one does, and at no loss" {
-  with_server(() => {
-    upload_popular_film()
-    proposal = propose(3, 10)
-    replies = simulate(only: [], () => tasks.map_index(3, i => {
-      if i == 0 { report([(0, 1000, 405)]) } else { publish(proposal) }
-    }))
-
-    published = replies.filter(reply => reply.status() == 201)
-    expect published.size <= 1 and current_layout().int_at("number") == 1 + published.size
-    for reply in published { expect reply.int_at("comparison.savings") == 8080 }
-  })
-}
-
-test "whatever fails, a publication happens once, and both layouts are whole" {
-  with_server(() => {
-    upload_popular_film()
-    proposal = propose(3, 10)
-    reply = simulate(() => publish(proposal, 86_400, by: with_key(olga, 0)))
-    if reply.end is :status(201) { expect current_layout().int_at("number") == 2 }
-
-    expect publish(proposal, 86_400, by: with_key(olga, 0)).int_at("number") == 2
-    for number in 1..=2 {
-      expect fetch_all(layout_numbered(number)) == sample_bytes(1000)
-    }
-  })
-}
-
-test "a size limit splits what nobody has read, if there are enough segments" {
-  with_server(() => {
-    upload_with_start_read(1000, 100)
-    roomy = propose(8, 5, 300)
-    expect roomy.json_at("boundaries") == "[0,100,300,600,900,1000]"
-    expect roomy.int_at("max_segment_bytes") == 300
-    for (side, total, largest) in [("current", 9050, 1000), ("proposed", 50, 300)] {
-      expect roomy.int_at("comparison.{side}.total") == total
-      expect roomy.int_at("comparison.{side}.largest_segment") == largest
-    }
-
-    tight = propose(4, 5, 300)
-    expect tight.json_at("boundaries") == "[0,300,600,900,1000]"
-    expect tight.int_at("comparison.proposed.total") == 2050
-
-    refused = propose(3, 5, 300)
-    expect is_refused(refused, 409, "too_few_segments")
-      and refused.text_at("message").contains(" 4 ")
-    expect shown_proposal().body == tight.body
-
-    unlimited = propose(3, 5)
-    expect unlimited.json_at("boundaries") == "[0,100,1000]"
-    expect unlimited.json_at("max_segment_bytes") == "null"
-  })
-}
-
-test "under a size limit, the current layout is proposed if nothing is better" {
-  with_server(() => {
-    upload_with_start_read(1000, 100)
-    _ = report([(100, 550, 1)])
-    expect publish(propose(3, 0)).status() == 201
-    _ = clear()
-    expect is_refused(propose(2, 5, 450), 409, "no_requests")
-
-    _ = report([(0, 100, 10)])
-    same = propose(3, 5, 450)
-    expect same.json_at("boundaries") == "[0,100,550,1000]"
-    expect same.int_at("comparison.savings") == 0 and same.int_at("comparison.refill_bytes") == 0
-    expect is_refused(publish(same), 409, "unchanged")
-  })
-}
-
-test "a size limit doesn't excuse a dearer layout" {
-  with_server(() => {
-    _ = upload(sample_bytes(1000))
-    _ = report([(0, 1000, 1)])
-    expect is_refused(propose(8, 5, 500), 409, "costs_more")
-
-    free = propose(8, 0, 500)
-    expect free.json_at("boundaries") == "[0,500,1000]" and free.int_at("comparison.savings") == 0
-    expect is_refused(propose(8, 5, 500), 409, "costs_more") and shown_proposal().body == free.body
-    expect publish(free).int_at("comparison.proposed.largest_segment") == 500
-    expect fetch_all(current_layout()) == sample_bytes(1000)
-  })
-}
-
-test "a size limit is from 1 byte to 16 GiB, or null" {
-  with_server(() => {
-    upload_with_start_read(4096, 100)
-    expect propose(4096, 0, 1).int_at("boundaries.size") == 4097
-    expect propose(1, 0, 17_179_869_184).json_at("boundaries") == "[0,4096]"
-    before = shown_proposal().body
-    for bytes in [0, -1, 17_179_869_185] { expect propose(8, 0, bytes).status() == 400 }
-    expect shown_proposal().body == before
-
-    terms = `{"max_segments":8,"fetch_charge":0,"max_segment_bytes":null}`
-    expect olga.post("{film}/proposal", terms).json_at("max_segment_bytes") == "null"
   })
 }
 

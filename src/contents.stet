@@ -65,8 +65,8 @@ pub fn discard(content: Content) {
   }
 }
 
-// Puts a repeated upload in place of the stored copy, which a restore may have left out or cut
-// short.
+// Puts a repeated upload in place of the stored copy, which may be damaged, or missing from a
+// backup that was recovered.
 pub fn renew(stored: Content, repeat: Content) {
   require repeat.sha256 == stored.sha256
   claim never uses files except [io.rename]

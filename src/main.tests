@@ -1,4 +1,5 @@
-// These tests run the real server on a simulated network, disk and clock.
+// These tests run the real server on a simulated network, disk and clock. Those here are about
+// how it starts. scenes/ has a file for each other subject, and the steps that they all share.
 import tasks
 import server/access_test
 import server/scenarios {
@@ -7,7 +8,7 @@ import server/scenarios {
 }
 import ./scenes/steps {
   ann, back_up_store, bo, current_layout, edge, fetch_all, film, has_all_of, is_refused, olga,
-  read_part, restore_store, stored_path, upload,
+  read_part, recover_store, stored_path, upload,
 }
 
 with scenarios
@@ -22,6 +23,21 @@ pub fn with_server(scene: fn()) {
 
   scenarios.run(main, settings: tokens, scene)
 }
+
+// ## Settings
+
+test "the server won't start if a token or a name has two roles" {
+  with_server(() => {
+    kill()
+    since = checkpoint()
+    start([
+      each("EDGE_TOKENS=other:[REDACTED]", "OPERATOR_TOKENS=ann:other-0123456789abcdef"),
+    ])
+    expect since.exit_codes() == [2]
+  })
+}
+
+// ## What an upload left behind
 
 fn kill_during_upload() {
   slow = ann.with_slow_body(10s)
@@ -46,24 +62,40 @@ test "a start removes what an interrupted upload left" {
   })
 }
 
-test "a start with the files' bytes but no store is refused, until one is restored or they're moved" {
+test "whatever fails, an upload's copy that's left without a row is logged at the next start" {
+  with_server(() => {
+    _ = simulate(() => upload("the whole film"))
+    kill()
+    since = checkpoint()
+    start([])
+
+    // The retry syncs the folder, or the count would include unfinished saves that were removed.
+    expect upload("the whole film").status() is 200 | 201
+    unused = count_files_containing("the whole film") - 1
+    expect unused == if since.was_logged("no row refers to") { 1 } else { 0 }
+  })
+}
+
+// ## A store that's lost, or recovered from a backup
+
+test "a start with the files' bytes but no store is refused, until it's recovered or they're moved" {
   with_server(() => {
     expect upload("hello").status() == 201
     (backup, path) = (back_up_store(), stored_path())
     since = checkpoint()
-    restore_store([])
+    recover_store([])
     start([each("DATA_THERE=0", "DATA_THERE=1")])
     expect since.exit_codes() == [1, 1] and not since.output().contains("ready")
     expect since.was_logged("Restore the store") and since.was_logged("aside to start afresh")
     expect back_up_store().is_empty()
 
-    restore_store(backup)
+    recover_store(backup)
     expect read_part("segments/0/5").body == "hello"
     expect is_refused(upload("world"), 409, "name_taken")
 
     start(["DATA_THERE=0"])
     remove_file(path)
-    restore_store([])
+    recover_store([])
     expect upload("world").status() == 201
   })
 }
@@ -72,7 +104,7 @@ test "with no store and no finished upload, the server starts empty" {
   with_server(() => {
     kill_during_upload()
     write_file("data/contents/lost+found/note", "not an upload")
-    restore_store([])
+    recover_store([])
     expect upload("hello").status() == 201 and count_files_containing("half a film") == 0
   })
 }
@@ -114,7 +146,7 @@ test "however the store's files are lost, and however often it's started, no nam
       }
     }
 
-    restore_store(backup)
+    recover_store(backup)
     expect has_all_of(read_part("content"), bytes)
   })
 }
@@ -127,37 +159,12 @@ test "a start with an older store keeps the bytes of every acknowledged upload" 
     latest = back_up_store()
 
     since = checkpoint()
-    restore_store(older)
+    recover_store(older)
     expect ann.get(film).status() == 404
     expect count_files_containing("the whole film") == 1
     expect since.was_logged("no row refers to")
 
-    restore_store(latest)
+    recover_store(latest)
     expect fetch_all(current_layout()) == "the whole film".bytes
-  })
-}
-
-test "whatever fails, an upload's copy that's left without a row is logged at the next start" {
-  with_server(() => {
-    _ = simulate(() => upload("the whole film"))
-    kill()
-    since = checkpoint()
-    start([])
-
-    // The retry syncs the folder, or the count would include unfinished saves that were removed.
-    expect upload("the whole film").status() is 200 | 201
-    unused = count_files_containing("the whole film") - 1
-    expect unused == if since.was_logged("no row refers to") { 1 } else { 0 }
-  })
-}
-
-test "the server won't start if a token or a name has two roles" {
-  with_server(() => {
-    kill()
-    since = checkpoint()
-    start([
-      each("EDGE_TOKENS=other:[REDACTED]", "OPERATOR_TOKENS=ann:other-0123456789abcdef"),
-    ])
-    expect since.exit_codes() == [2]
   })
 }

@@ -8,7 +8,7 @@ import ../main { with_server }
 import ./steps {
   ann, boundaries_of, ceiling_now, client, current_layout, edge, fetch_all, has_all_of, is_refused,
   mib, olga, propose, propose_large_segment, publish, read_part, remove_ceiling, report,
-  restore_embedded, set_ceiling, shown_proposal, stored_path, upload, upload_with_start_read,
+  recover_embedded, set_ceiling, shown_proposal, stored_path, upload, upload_with_start_read,
 }
 
 with scenarios
@@ -68,7 +68,7 @@ const store_without_ceiling = embed "../../test/store_without_ceiling/"
 
 test "data from before size limits has no ceiling, and its proposal can be published" {
   with_server(() => {
-    restore_embedded(store_without_ceiling)
+    recover_embedded(store_without_ceiling)
     write_file(stored_path(), "0123456789")
     expect ceiling_now() == "null"
 

@@ -7,7 +7,7 @@ import server/scenarios {
 import ../main { with_server }
 import ./steps {
   current_layout, fetch_all, has_all_of, is_refused, propose, publish, read_part, report,
-  restore_embedded, sample_bytes, stored_path, upload, upload_popular_film,
+  recover_embedded, sample_bytes, stored_path, upload, upload_popular_film,
 }
 
 with scenarios
@@ -166,7 +166,7 @@ test "whatever the damage, a read has only right bytes, and all of them if it's 
 
 // ## Mending
 
-// A restore that's half done can have the store, but not all of the bytes.
+// A backup that's half recovered can have the store, but not all of the bytes.
 test "uploading the same bytes again mends a stored copy that's missing or damaged" {
   with_server(() => {
     _ = upload("the whole film")
@@ -206,7 +206,7 @@ const store_without_hashes = embed "../../test/store_without_hashes/"
 fn old_film() -> List<u8> { List.filled_by(5 << 20, i => u8(i % 251)) }
 
 fn start_on_old_data() {
-  restore_embedded(store_without_hashes)
+  recover_embedded(store_without_hashes)
   write_file(stored_path(), old_film())
 }
 

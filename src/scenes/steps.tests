@@ -205,13 +205,13 @@ pub fn back_up_store() -> List<(Text, List<u8>)> {
 }
 
 // Stops the server, and starts it with just these as the store's own files.
-pub fn restore_store(backup: [(Text, List<u8>)]) {
+pub fn recover_store(backup: [(Text, List<u8>)]) {
   if program_is_running() { kill() }
   for (path, _) in back_up_store() { remove_file(path) }
   for (path, bytes) in backup { write_file(path, bytes) }
   start([])
 }
 
-pub fn restore_embedded(store: [(Str, [u8])]) {
-  restore_store(store.map(((name, bytes)) => ("data/{name}", copy bytes)))
+pub fn recover_embedded(store: [(Str, [u8])]) {
+  recover_store(store.map(((name, bytes)) => ("data/{name}", copy bytes)))
 }

@@ -7,8 +7,8 @@ import server/scenarios {
   write_file,
 }
 import ./scenes/steps {
-  ann, back_up_store, bo, current_layout, edge, fetch_all, film, has_all_of, is_refused, olga,
-  read_part, recover_store, stored_path, upload,
+  ann, back_up_store, bo, current_layout, fetch_all, film, has_all_of, is_refused, read_part,
+  recover_store, stored_path, upload,
 }
 
 with scenarios

@@ -7,8 +7,8 @@ import server/scenarios {
 import ../main { with_server }
 import ./steps {
   ann, boundaries_of, ceiling_now, client, current_layout, edge, fetch_all, has_all_of, is_refused,
-  mib, olga, propose, propose_large_segment, publish, read_part, remove_ceiling, report,
-  recover_embedded, set_ceiling, shown_proposal, stored_path, upload, upload_with_start_read,
+  mib, olga, propose, propose_large_segment, publish, read_part, recover_embedded, remove_ceiling,
+  report, set_ceiling, shown_proposal, stored_path, upload, upload_with_start_read,
 }
 
 with scenarios

@@ -6,8 +6,8 @@ import server/scenarios {
 }
 import ../main { with_server }
 import ./steps {
-  current_layout, fetch_all, has_all_of, is_refused, propose, publish, read_part, report,
-  recover_embedded, sample_bytes, stored_path, upload, upload_popular_film,
+  current_layout, fetch_all, has_all_of, is_refused, propose, publish, read_part, recover_embedded,
+  report, sample_bytes, stored_path, upload, upload_popular_film,
 }
 
 with scenarios

@@ -111,3 +111,24 @@ test "an upload whose digest can't be read is refused" {
     expect ann.get(film).status() == 404
   })
 }
+
+// "hello" in chunks, with this line as its trailer.
+fn hello_with_trailer(trailer: Str) -> Text {
+  "{chunked("hello").trim_suffix("\r\n")}{trailer}\r\n\r\n"
+}
+
+test "a digest that's announced as a trailer is refused even if it's right" {
+  with_server(() => {
+    rest = "Trailer: Repr-Digest\r\n{hello_with_trailer("Repr-Digest: {hello_digest}")}"
+    expect is_refused(send_raw("ann", "PUT {film}", rest), 400, "bad_digest")
+    expect ann.get(film).status() == 404
+  })
+}
+
+test "a digest in an unannounced trailer or an older header isn't seen, even if it's wrong" {
+  older_headers = "Digest: sha-256=/ddYXgjE4q/XHcq9tGNsidVXo/QtueIEDIu9FwiqTOc=\r\n"
+    + "Content-MD5: AAAAAAAAAAAAAAAAAAAAAA==\r\n"
+  rest =
+    each(hello_with_trailer("Repr-Digest: {hellp_digest}"), older_headers + with_length("hello"))
+  with_server(() => { expect send_raw("ann", "PUT {film}", rest).status() == 201 })
+}

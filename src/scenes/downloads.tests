@@ -2,8 +2,8 @@
 import server/scenarios
 import ../main { with_server }
 import ./steps {
-  ann, current_layout, edge, fetch_all, propose, publish, read_part, sample_bytes, upload,
-  upload_popular_film,
+  ann, clear, current_layout, edge, fetch_all, film, is_refused, propose, publish, read_part,
+  report, restore, sample_bytes, upload, upload_popular_film,
 }
 
 with scenarios
@@ -16,6 +16,18 @@ test "a new file's segments join into the file" {
     expect current_layout().int_at("segments.size") == segment_count
     expect fetch_all(current_layout()) == bytes
     expect read_part("content", by: ann).bytes() == bytes
+  })
+}
+
+test "an empty file has no segment to fetch, report on or cut" {
+  with_server(() => {
+    _ = upload("")
+    expect current_layout().body == `{"number":1,"retires_at":null,"retiring":[],"segments":[]}`
+    expect read_part("segments/0/0").status() == 404
+    expect is_refused(report([(0, 1, 1)]), 400, "outside_file")
+    expect is_refused(propose(2, 0), 409, "no_requests")
+    expect is_refused(restore(1, 0), 409, "unchanged")
+    expect clear().status() == 204
   })
 }
 
@@ -43,6 +55,28 @@ test "a segment can be revalidated, or fetched in part" {
     expect part.status() == 206 and part.body == "234"
     expect part.header("content-range") == "bytes 2-4/10"
     expect read_part(segment, "bytes=10-").status() == 416
+  })
+}
+
+test "a segment's tag is its file's hash and its place, and conditions are judged by that" {
+  tag = `"2cf24dba5fb0a30e26e83b2ac5b9e29e1b161e5c1fa7425e73043362938b9824-0-5"`
+  segment = "segments/0/5"
+  with_server(() => {
+    _ = upload("hello")
+    head = edge.call("HEAD", "{film}/{segment}", "")
+    for reply in [read_part(segment), head] {
+      expect reply.status() == 200 and reply.header("etag") == tag
+      expect reply.header("cache-control") == "private, max-age=31536000, immutable"
+    }
+
+    expect head.header("content-length") == "5" and head.body.is_empty()
+
+    for (condition, status, body) in [(tag, 206, "el"), (`"other"`, 200, "hello")] {
+      reply = read_part(segment, "bytes=1-2", edge.with_header("if-range", condition))
+      expect reply.status() == status and reply.body == body
+    }
+
+    expect read_part(segment, by: edge.with_header("if-match", `"other"`)).status() == 412
   })
 }
 

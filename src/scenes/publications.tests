@@ -3,8 +3,8 @@ import tasks
 import server/scenarios { power_loss, start, wait }
 import ../main { with_server }
 import ./steps {
-  client, current_layout, fetch_all, is_refused, layout_numbered, olga, propose, publish, read_part,
-  report, sample_bytes, upload_popular_film, with_key,
+  clear, client, current_layout, fetch_all, is_refused, layout_numbered, olga, propose, publish,
+  read_part, report, sample_bytes, upload, upload_popular_film, with_key,
 }
 
 with scenarios
@@ -21,6 +21,23 @@ test "only the latest proposal is published, by an operator, while it's no deare
     expect is_refused(publish(latest), 409, "costs_more")
     expect is_refused(publish(propose(1, 10)), 409, "unchanged")
     expect current_layout().int_at("number") == 1
+  })
+}
+
+test "a proposal can't be published after a clear, or twice, and the usual notice is a day" {
+  with_server(() => {
+    _ = upload(sample_bytes(1000))
+    _ = report([(0, 100, 10)])
+    before_clear = propose(2, 0)
+    _ = clear()
+    _ = report([(0, 100, 10)])
+    expect is_refused(publish(before_clear), 409, "no_such_proposal")
+
+    proposal = propose(2, 0)
+    published = publish(proposal)
+    expect published.status() == 201 and published.int_at("number") == 2
+    expect published.is_time_near("previous_retires_at", 24h)
+    expect is_refused(publish(proposal), 409, "no_such_proposal")
   })
 }
 

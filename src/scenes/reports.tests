@@ -4,8 +4,8 @@ import tasks
 import server/scenarios { Reply, kill, move_clock, set_disk_fault, start }
 import ../main { with_server }
 import ./steps {
-  ann, bo, clear, edge, film, is_refused, propose, recorded_requests, report, upload,
-  upload_popular_film, with_key,
+  ann, bo, clear, edge, film, is_refused, propose, recorded_requests, report, sample_bytes, totals,
+  upload, upload_popular_film, with_key,
 }
 
 with scenarios
@@ -33,6 +33,33 @@ test "a report with a bad range records nothing" {
     expect is_refused(report([(0, 1, 1), (0, 1, 100_000_000)]), 409, "record_full")
     expect recorded_requests() == 0
     expect report([(0, 1, 100_000_000)]).status() == 200
+  })
+}
+
+test "a report lists 1 to 10,000 ranges, with no unknown field" {
+  with_server(() => {
+    _ = upload(sample_bytes(1000))
+    for size in [0, 10_001] { expect report(List.filled(size, (0, 1, 1))).status() == 400 }
+    misspelled = edge.post("{film}/requests", `{"ranges":[{"start":0,"end":1,"cuont":2}]}`)
+    expect is_refused(misspelled, 400, "unknown_name")
+    expect report(List.filled(10_000, (0, 1, 1))).body == `{"requests":10000,"distinct_ranges":1}`
+  })
+}
+
+test "a record's requests count toward its limit after a restart, until it's cleared" {
+  with_server(() => {
+    _ = upload(sample_bytes(1000))
+    _ = report([(0, 100, 60_000_000), (200, 300, 39_999_999)])
+    kill()
+    start([])
+    expect is_refused(report([(0, 100, 2)]), 409, "record_full")
+    expect totals().body == `{"requests":99999999,"distinct_ranges":2}`
+    expect report([(500, 600, 1)]).body == `{"requests":100000000,"distinct_ranges":3}`
+
+    _ = clear()
+    kill()
+    start([])
+    expect report([(0, 100, 2)]).body == `{"requests":2,"distinct_ranges":1}`
   })
 }
 

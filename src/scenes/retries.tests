@@ -2,11 +2,32 @@
 import server/scenarios { Reply }
 import ../main { with_server }
 import ./steps {
-  clear, edge, file_state, mib, olga, propose, publish, report, restore, set_ceiling,
-  upload_popular_film, upload_with_start_read, with_key,
+  boundaries_of, clear, edge, file_state, is_refused, mib, olga, propose, publish, report, restore,
+  sample_bytes, set_ceiling, shown_proposal, upload, upload_popular_film, upload_with_start_read,
+  with_key,
 }
 
 with scenarios
+
+test "a key is remembered once its request succeeds, and is then for that request alone" {
+  with_server(() => {
+    _ = upload(sample_bytes(1000))
+    sender = with_key(olga, 1)
+    expect is_refused(propose(2, 0, by: sender), 409, "no_requests")
+
+    _ = report([(0, 100, 10)])
+    first = propose(2, 0, by: sender)
+    expect first.status() == 201 and boundaries_of(first) == [0, 100, 1000]
+    expect first.int_at("comparison.savings") == 9000
+
+    _ = report([(0, 100, 10)])
+    expect propose(2, 0, by: sender).body == first.body
+    expect shown_proposal().int_at("comparison.savings") == 18_000
+
+    expect is_refused(propose(3, 0, by: sender), 409, "key_reused")
+    expect shown_proposal().text_at("id") == first.text_at("id")
+  })
+}
 
 test "a proposal that's retried after a clear gets its first reply" {
   with_server(() => {

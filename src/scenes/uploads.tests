@@ -220,6 +220,26 @@ test "however an upload is framed, its name gets just the bytes that were sent, 
   })
 }
 
+// ## The order of refusals
+
+test "an upload's encoding is judged first, and then its range, its length and its digest" {
+  encoding = "content-encoding: gzip\r\n"
+  range = "content-range: bytes 0-4/10\r\n"
+  digest = "content-digest: nonsense\r\n"
+  with_server(() => {
+    for (rest, status, code) in [
+      ("{encoding}{range}{digest}\r\n", 415, "unsupported_encoding"),
+      ("{range}{digest}\r\n", 400, "partial_upload"),
+      ("{digest}\r\n", 411, "length_required"),
+      ("{digest}{with_length("hello")}", 400, "bad_digest"),
+    ] {
+      expect is_refused(send_raw("ann", "PUT {film}", rest), status, code)
+    }
+
+    expect ann.get(film).status() == 404
+  })
+}
+
 // ## Limits and faults
 
 test "a publisher has at most eight uploads under way" {

@@ -108,6 +108,20 @@ test "with memory full, a clear that was remembered isn't done again" {
   })
 }
 
+test "with memory full, a clear's key isn't remembered, but can't be one that's in use" {
+  with_server(() => {
+    upload_popular_film()
+    expect propose(8, 0, by: with_key(olga, 0)).status() == 201
+    runtime.simulate_memory_shortage(true)
+    expect is_refused(clear(by: with_key(olga, 0)), 409, "key_reused") and recorded_requests() == 10
+    expect clear(by: with_key(olga, 1)).status() == 204
+
+    runtime.simulate_memory_shortage(false)
+    _ = report([(0, 1, 7)])
+    expect clear(by: with_key(olga, 1)).status() == 204 and recorded_requests() == 0
+  })
+}
+
 // The later of the two finds nothing to clear, but mustn't answer before the earlier one is saved.
 test "whatever fails while memory is full, a clear that was acknowledged is kept" {
   with_server(() => {

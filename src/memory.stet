@@ -1,8 +1,9 @@
-// How much of the memory limit reports may take. The sizes here were measured on the built server,
-// and test/full_memory.py tries them.
+// How much of the memory limit reports and clears may take. The sizes here were measured on the
+// built server, and test/full_memory.py tries them.
 import runtime
 import serving
 import system
+import server/config
 import ./state { FileKey }
 
 // Reports stop once stored data of every kind takes this much. It can take a little more after a
@@ -37,3 +38,7 @@ pub fn room_for_report(size: Size) -> Room {
     stored < limit / 100 * max_stored_percent and proposal_size <= serving.may_hold(stored, limit)
   if may_grow { :for_anything } else { :for_counts_only }
 }
+
+// A clear's idempotency key can take more memory than the clear frees, so it's saved only until 70%
+// of the limit is in use.
+pub fn has_room_for_clear_key() -> Bool { config.has_memory_for_growth() }

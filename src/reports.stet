@@ -1,9 +1,9 @@
 // The routes by which edges report the ranges that people asked for, and operators look at them.
 import error
 import json { Json }
-import server/config
 import server/http { Request, Response }
 import server/jobs
+import server/rules
 import server/saved_state { Tx }
 import server/slots
 import server/verbs { Verbs }
@@ -179,23 +179,30 @@ fn clear(operator: Operator, request: Request, body: http.Body) -> Response {
 
   deletes.refuse_extras(request, body)
 
-  // An idempotency key can take more memory than its clear frees. So while memory is full, the
-  // write only looks for an earlier reply, and the clear is saved without the key.
-  keeps_key = config.has_memory_for_growth()
-  response = database.write(request, operator.by, (state, tx) => {
-    tx.allow_when_full()
-    if keeps_key { forget(edit state, operator.key, tx.now) } else { tx.rollback() }
-    http.empty(204)
-  })
-
-  if not keeps_key and not response.is_repeat {
-    database.change(operator.by, (state, tx) => {
-      tx.allow_when_full()
-      forget(edit state, operator.key, tx.now)
-    })
+  // A key that there's no room for isn't saved, but one that was saved earlier still counts.
+  var by = rules.caller(operator.by)
+  if not memory.has_room_for_clear_key() {
+    if earlier_reply(operator, request) is some(reply) { return reply }
+    by = by.ignore_idempotency_key()
   }
 
-  response
+  database.write(request, by, (state, tx) => {
+    tx.allow_when_full()
+    forget(edit state, operator.key, tx.now)
+    http.empty(204)
+  })
+}
+
+// Returns the reply that's saved under the request's idempotency key, if any. Only a write can look
+// that up, and the request may make another only if this one is rolled back and refused.
+fn earlier_reply(operator: Operator, request: Request) -> Response? {
+  response = database.write(request, operator.by, (_, tx) => {
+    tx.allow_when_full()
+    tx.rollback()
+    http.empty(404)
+  })
+
+  if response.is_repeat { response } else { none }
 }
 
 // It removes as many rows as it adds, or more, since a store that's full refuses to grow.

@@ -129,7 +129,7 @@ fn propose(operator: Operator, request: Request, terms: Terms) -> Response {
   }
 
   key = operator.key
-  (current, record, demands, size_limit) = database.read(
+  (current, record_number, demands, size_limit) = database.read(
     request,
     state => (
       state.file(key).history.current.layout,
@@ -151,7 +151,7 @@ fn propose(operator: Operator, request: Request, terms: Terms) -> Response {
   database.write(request, operator.by, (state, tx) => {
     if demands.is_empty() { fail no_requests() }
     layout = planned else fail too_few_segments(needed)
-    if state.latest_record(key) != record {
+    if state.latest_record(key) != record_number {
       fail error.conflict("the requests were cleared meanwhile", code: "record_cleared")
     }
 

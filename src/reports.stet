@@ -46,7 +46,7 @@ fn totals(state: State, key: FileKey) -> Totals {
 }
 
 fn report(edge: Edge, request: Request, sent: Report) -> Response {
-  claim before record(_, key, ranges, room) {
+  claim before add_report(_, key, ranges, room) {
     key == edge.key and ranges == sent.ranges and room_for returned room
   }
 
@@ -57,7 +57,7 @@ fn report(edge: Edge, request: Request, sent: Report) -> Response {
 
     // Refusals come inside the write, since a repeat has to get its first reply in place of them.
     database.write(request, edge.by, (state, _) => {
-      record(edit state, edge.key, sent.ranges, room)
+      add_report(edit state, edge.key, sent.ranges, room)
       http.json_of(200, totals(state, edge.key))
     })
   })
@@ -78,7 +78,7 @@ spec fn reported(ranges: [ReportedRange], start: Offset, end: Offset) -> Int {
 }
 
 // If this fails, the change has to be abandoned, since part of the report may have been added.
-fn record(edit state: State, key: FileKey, ranges: [ReportedRange], room: Room) {
+fn add_report(edit state: State, key: FileKey, ranges: [ReportedRange], room: Room) {
   // A report adds exactly its counts, and leaves every other range and file alone.
   claim if succeeds {
     every file: FileKey, start: Offset, end: Offset {
@@ -175,7 +175,7 @@ fn show(operator: Operator, request: Request) -> Totals {
 }
 
 fn clear(operator: Operator, request: Request, body: http.Body) -> Response {
-  claim before forget(_, key, _) { key == operator.key }
+  claim before clear_record(_, key, _) { key == operator.key }
 
   deletes.refuse_extras(request, body)
 
@@ -188,7 +188,7 @@ fn clear(operator: Operator, request: Request, body: http.Body) -> Response {
 
   database.write(request, by, (state, tx) => {
     tx.allow_when_full()
-    forget(edit state, operator.key, tx.now)
+    clear_record(edit state, operator.key, tx.now)
     http.empty(204)
   })
 }
@@ -205,8 +205,7 @@ fn earlier_reply(operator: Operator, request: Request) -> Response? {
   if response.is_repeat { response } else { none }
 }
 
-// It removes as many rows as it adds, or more, since a store that's full refuses to grow.
-fn forget(edit state: State, key: FileKey, now: Moment) {
+fn clear_record(edit state: State, key: FileKey, now: Moment) {
   // It clears all of this file's record, and none of another's.
   claim if succeeds and (old state).is_valid() {
     every file: FileKey, start: Offset, end: Offset {
@@ -219,24 +218,44 @@ fn forget(edit state: State, key: FileKey, now: Moment) {
   state.proposals.remove(key)  // With no requests, any layout would look as good.
   if not state.has_requests(key) { return }
 
-  cleared = state.latest_record(key)
-  _ = state.requests.remove_range(:under((key, cleared)), rows_per_sweep)
-  sweep_at = if state.requests.count_under(key) > 0 { some(now) } else { none }
-  state.records.put(key, Records { latest: cleared + 1, sweep_at })
+  // A store that's full refuses to grow, so the sweep begins in this change, to make up for the row
+  // that it may add to `records`.
+  sweep_some(edit state, key, latest: state.latest_record(key) + 1, again_at: now)
   state.request_totals.remove(key)
 }
 
-// Removes some rows of a file's oldest record, and is due again until only the latest has any.
+// The job that removes the rest of a file's cleared rows.
 fn sweep(edit state: State, edit tx: Tx, key: FileKey) {
   tx.allow_when_full()
-  var records = state.records.get(key) else panic("a row that's due is there")
-  first_rows = state.requests.all().under(key).limit(1).keys()
-  if first_rows.first() is some((_, oldest, _, _)) and oldest < records.latest {
-    _ = state.requests.remove_range(:under((key, oldest)), rows_per_sweep)
-    records.sweep_at = records.sweep_at.map(due => due + 1ms)
-  } else {
-    records.sweep_at = none
+  records = state.records.get(key) else panic("a row that's due is there")
+  due = records.sweep_at else panic("a row that's due has a time")
+
+  // `jobs.when_due` discards a step that leaves its row's time as it was. The least change to it
+  // has the next step follow at once.
+  sweep_some(edit state, key, records.latest, again_at: due + 1ms)
+}
+
+// Saves `latest` as the number of the file's latest record, and removes some rows of the earlier
+// ones. If any are left, the sweep is due `again_at`.
+fn sweep_some(edit state: State, key: FileKey, latest: Size, again_at: Moment) {
+  claim state.latest_record(key) == latest
+  claim state.records.differs_only_at((old state).records, key)
+  claim every place: RangeKey {
+    state.requests.row(place) == (old state).requests.row(place)
+      or (state.requests.row(place) is none and place.0 == key and place.1 < latest)
   }
 
-  state.records.put(key, records)
+  if oldest_record_before(state, key, latest) is some(oldest) {
+    _ = state.requests.remove_range(:under((key, oldest)), rows_per_sweep)
+  }
+
+  sweep_at = oldest_record_before(state, key, latest).map(_ => again_at)
+  state.records.put(key, Records { latest, sweep_at })
+}
+
+// The number of the file's oldest record that still has rows, unless that's `latest`.
+fn oldest_record_before(state: State, key: FileKey, latest: Size) -> Size? {
+  first_rows = state.requests.all().under(key).limit(1).keys()
+  (_, oldest, _, _) = try first_rows.first()
+  if oldest < latest { oldest } else { none }
 }

@@ -6,7 +6,7 @@ test "a full record takes no new range, but still counts the ones that it has" {
   var state = State {}
   content = Content { id: "id", size: 1 << 20, sha256: "hash" }
   state.files.insert(key, File(content))
-  record(
+  add_report(
     edit state,
     key,
     List.filled_by(max_ranges, i => ReportedRange { start: i, end: i + 1 }),
@@ -14,9 +14,9 @@ test "a full record takes no new range, but still counts the ones that it has" {
   )
 
   room = each(Room.for_anything, Room.for_counts_only)
-  record(edit state, key, [ReportedRange { start: 0, end: 1 }], room)
+  add_report(edit state, key, [ReportedRange { start: 0, end: 1 }], room)
   expect totals(state, key) == Totals { requests: max_ranges + 1, distinct_ranges: max_ranges }
-  expect record(edit state, key, [ReportedRange { start: 0, end: 2 }], room) fails error.Error {
+  expect add_report(edit state, key, [ReportedRange { start: 0, end: 2 }], room) fails error.Error {
     status: 409,
     ..,
   }
@@ -26,10 +26,10 @@ test "a range that's reported twice takes one place, even when there's no room f
   var state = State {}
   state.files.insert(key, File(Content { id: "id", size: 1 << 20, sha256: "hash" }))
   all_but_one = List.filled_by(max_ranges - 1, i => ReportedRange { start: i, end: i + 1 })
-  record(edit state, key, all_but_one, :for_anything)
+  add_report(edit state, key, all_but_one, :for_anything)
 
   (new, known) = (ReportedRange { start: 0, end: 2 }, all_but_one[0])
-  expect record(edit state, key, [new, known, new], :for_counts_only) fails error.Error {
+  expect add_report(edit state, key, [new, known, new], :for_counts_only) fails error.Error {
     status: 507,
     ..,
   }

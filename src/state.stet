@@ -49,8 +49,8 @@ pub const max_ranges = 100_000
 // one that needs too much time or memory is refused however often it's tried.
 pub const max_ranges_at_once = 10_000
 
-// A file's records are numbered from 0, and only the latest counts. So clearing one just starts the
-// next, and the old rows are swept away afterward, from `sweep_at` on.
+// A file's records are numbered from 0, and only the latest counts. A clear starts the next one,
+// and removes the first of the old rows. If that leaves any, a job removes them from `sweep_at` on.
 pub data Records { latest: Size, sweep_at: Moment? }
 
 pub data RecordIndexes { sweeps: store.Due }
@@ -107,6 +107,7 @@ pub fn State.hashes_of(self, key: FileKey) -> Hashes? {
   @hashes.get(key)
 }
 
+// The number of the record that counts.
 pub fn State.latest_record(self, key: FileKey) -> Size { @records.get(key)?.latest else 0 }
 
 pub fn State.has_requests(self, key: FileKey) -> Bool {
@@ -145,24 +146,24 @@ pub fn State.demands(self, key: FileKey) -> List<Demand> {
     every i in 0..j { result[i].span != result[j].span }
   }
 
-  record = @latest_record(key)
+  record_number = @latest_record(key)
 
   // A list of the rows themselves would have a copy of the file's name for each range.
   var found = List<Demand>()
-  for row in @requests.all().under((key, record)) {
+  for row in @requests.all().under((key, record_number)) {
     invariant every place: RangeKey {
-      _rest.rows_left().get(place) is none or (place.0 == key and place.1 == record)
+      _rest.rows_left().get(place) is none or (place.0 == key and place.1 == record_number)
     }
 
     // Each recorded range has been found, or is still to come, and none is both.
     invariant every demand in found {
       @recorded(key, demand.span.start, demand.span.end) == demand.count
-        and _rest.rows_left().get((key, record, demand.span.start, demand.span.end)) is none
+        and _rest.rows_left().get((key, record_number, demand.span.start, demand.span.end)) is none
     }
 
     invariant every from: Offset, to: Offset {
       if @recorded(key, from, to) > 0 {
-        _rest.rows_left().get((key, record, from, to)) is not none
+        _rest.rows_left().get((key, record_number, from, to)) is not none
           or found.any(demand => demand.span.start == from and demand.span.end == to)
       }
     }
@@ -172,7 +173,7 @@ pub fn State.demands(self, key: FileKey) -> List<Demand> {
     }
 
     (_, _, start, end) = row.key()
-    prove identical(row.key(), (key, record, start, end))
+    prove identical(row.key(), (key, record_number, start, end))
     found.push(Demand { span: Span { start, end }, count: row.value() })
   }
 

@@ -5,7 +5,6 @@ import server/http { Request, Response }
 import server/jobs
 import server/rules
 import server/saved_state { Tx }
-import server/slots
 import server/verbs { Verbs }
 import ./access { Edge, Operator }
 import ./cost { max_requests, RequestCount }
@@ -47,29 +46,16 @@ fn totals(state: State, key: FileKey) -> Totals {
 
 fn report(edge: Edge, request: Request, sent: Report) -> Response {
   claim before add_report(_, key, ranges, room) {
-    key == edge.key and ranges == sent.ranges and room_for returned room
+    key == edge.key and ranges == sent.ranges and memory.room_for_report returned room
   }
 
-  size = memory.report_size(edge.key, sent.ranges.size)
-  at_once = memory.size_of_reports_at_once()
-  response = slots.run_when_free_by_size("reports", size, at_once, 30s, () => {
-    room = room_for(request, size)
-
+  memory.with_room_for_report(request, edge.key, sent.ranges.size, room => {
     // Refusals come inside the write, since a repeat has to get its first reply in place of them.
     database.write(request, edge.by, (state, _) => {
       add_report(edit state, edge.key, sent.ranges, room)
       http.json_of(200, totals(state, edge.key))
     })
   })
-
-  response else fail error.new(503, "too many reports are waiting", code: "unavailable")
-}
-
-// An idempotency key stays in memory, as a new range does.
-fn room_for(request: Request, size: Size) -> Room {
-  room = memory.room_for_report(size)
-  has_key = request.header("idempotency-key") is not none
-  if has_key and room is :for_counts_only { :for_nothing } else { room }
 }
 
 // How many requests for one range there are in a report.
@@ -77,7 +63,7 @@ spec fn reported(ranges: [ReportedRange], start: Offset, end: Offset) -> Int {
   ranges.sum(range => if range.start == start and range.end == end { range.count } else { 0 })
 }
 
-// If this fails, the change has to be abandoned, since part of the report may have been added.
+// Every refusal comes before any row is added, since even one that's never saved takes memory.
 fn add_report(edit state: State, key: FileKey, ranges: [ReportedRange], room: Room) {
   // A report adds exactly its counts, and leaves every other range and file alone.
   claim if succeeds {
@@ -118,25 +104,30 @@ fn add_report(edit state: State, key: FileKey, ranges: [ReportedRange], room: Ro
   before = totals(state, key)
   total = before.requests + ranges.sum(range => range.count)
   if total > max_requests { fail full() }
-  latest = state.latest_record(key)
 
-  // This comes before any row is added, since even one that's never saved takes memory.
-  if room is not :for_anything {
-    added = count_new(state, key, ranges)
-    if before.distinct_ranges + added > max_ranges { fail full() }
-    if room is :for_nothing or added > 0 { fail no_room() }
+  // Most reports would fit even if all their ranges were new, so they needn't be looked up.
+  if refusal_of_new_ranges(before, ranges.size, room) is not none {
+    if refusal_of_new_ranges(before, count_new(state, key, ranges), room) is some(refusal) {
+      fail refusal
+    }
   }
 
+  latest = state.latest_record(key)
   for range in ranges {
     place = (key, latest, range.start, range.end)
     state.requests.put(place, (state.requests.get(place) else 0) + range.count)
   }
 
-  if state.requests.count_under((key, latest)) > max_ranges { fail full() }
   state.request_totals.put(key, total)
 }
 
-// How many distinct ranges a report would add. Memory is short, and a Set would take much more.
+// Why a report that adds this many distinct ranges to a record doesn't fit, if it doesn't.
+fn refusal_of_new_ranges(before: Totals, added: Size, room: Room) -> error.Error? {
+  if before.distinct_ranges + added > max_ranges { return full() }
+  if room.takes(has_new_ranges: added > 0) { none } else { no_room() }
+}
+
+// How many distinct ranges a report would add. Memory may be short, and a Set would take much more.
 fn count_new(state: State, key: FileKey, ranges: [ReportedRange]) -> Size {
   claim if result == 0 {
     ranges.all(

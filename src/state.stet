@@ -296,9 +296,9 @@ pub State is saved_state.Stored {
 
     tx.guard_rule("only its publisher adds a file", owner_adds)
 
-    edge_records = requests.all_changes(before.requests, (_, _, new_count) => {
-      new_count is none or access.is_by_edge(tx)
-    })
+    // The role comes first, so that a report's rows aren't gone through again.
+    edge_records = access.is_by_edge(tx)
+      or requests.all_changes(before.requests, (_, _, new_count) => new_count is none)
 
     operator_clears = records.all_changes(before.records, (key, _, _) => {
       after.latest_record(key) == before.latest_record(key) or access.is_by_operator(tx)

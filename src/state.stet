@@ -1,4 +1,6 @@
-// The stored data, and the rules that every change to it follows.
+// The stored data. The rules that every change to it follows are in state_rules.stet.
+part state_rules
+
 import error
 import io
 import server/saved_state { Tx }
@@ -178,172 +180,4 @@ pub fn State.demands(self, key: FileKey) -> List<Demand> {
   }
 
   found
-}
-
-pub State is saved_state.Stored {
-  fn rules(before: State, after: State, edit tx: Tx) {
-    // A new table won't compile until it's listed here.
-    State { files, hashes, records, requests, request_totals: _, proposals, ceiling } = after
-
-    same_contents = files.all_changes(before.files, (_, old_file, new_file) => {
-      was = old_file else return true
-      new_file is some(file) and file.content == was.content
-    })
-
-    kept_contents = tx.keeps_rule("a file is never replaced or removed", same_contents)
-    proved require kept_contents
-
-    stay_checked = files.all_changes(before.files, (key, old_file, _) => {
-      old_file is not none or hashes.has(key)
-    })
-      and hashes.all_changes(before.hashes, (key, old_hashes, _) => {
-        old_hashes is none and files.has(key)
-      })
-
-    kept_hashes = tx.keeps_rule("a new file has hashes, and hashes never change", stay_checked)
-    proved require kept_hashes
-
-    promises_stand = files.all_changes(before.files, (_, old_file, new_file) => {
-      (some(was), some(file)) = (old_file, new_file) else return true
-      keeps_promises(was.history, file.history, tx.now)
-    })
-
-    kept_promises = tx.keeps_rule("a layout stays until its announced retirement", promises_stand)
-    proved require kept_promises
-
-    no_dearer = proposals.all_changes(before.proposals, (key, _, new_proposal) => {
-      proposal = new_proposal else return true
-      after.is_no_dearer(key, proposal)
-    })
-
-    kept_proposals =
-      tx.keeps_rule("a new proposal costs no more than the current layout", no_dearer)
-    proved require kept_proposals
-
-    // Such a change may not edit the file's requests too, or it could be judged on stale ones.
-    // A publication uses up its proposal, so it can't pass as a restore.
-    cost_no_more = files.all_changes(before.files, (key, old_file, new_file) => {
-      (some(was), some(file)) = (old_file, new_file) else return true
-      next = file.history.current.layout
-      if next == was.history.current.layout { return true }
-      is_restored =
-        proposals.get(key) == before.proposals.get(key) and before.may_restore(key, next, tx.now)
-      (is_restored or before.may_publish(key, next))
-        and after.latest_record(key) == before.latest_record(key)
-        and requests.all_changes(before.requests, (place, _, _) => place.0 != key)
-    })
-
-    kept_costs =
-      tx.keeps_rule("a new layout is proposed or restored, and costs no more", cost_no_more)
-    proved require kept_costs
-
-    under_ceiling = files.all_changes(before.files, (_, old_file, new_file) => {
-      file = new_file else return true
-      file.history.current.layout.fits(ceiling)
-        or (old_file is some(was) and file.history.current.layout == was.history.current.layout)
-    })
-      and proposals.all_changes(before.proposals, (_, _, new_proposal) => {
-        proposal = new_proposal else return true
-        proposal.layout.fits(ceiling)
-      })
-
-    kept_ceiling = tx.keeps_rule("a new layout or proposal is under the ceiling", under_ceiling)
-    proved require kept_ceiling
-
-    // On no requests, any layout would pass as no dearer.
-    has_evidence = proposals.all_changes(before.proposals, (key, _, new_proposal) => {
-      new_proposal is none or after.has_requests(key)
-    })
-      and records.all_changes(before.records, (key, _, _) => {
-        after.latest_record(key) == before.latest_record(key) or not proposals.has(key)
-      })
-      and files.all_changes(before.files, (key, old_file, new_file) => {
-        (some(was), some(file)) = (old_file, new_file) else return true
-        file.history.current.layout == was.history.current.layout or before.has_requests(key)
-      })
-
-    kept_evidence =
-      tx.keeps_rule("no layout is proposed or published without requests", has_evidence)
-    proved require kept_evidence
-
-    counts_stay = requests.all_changes(before.requests, (place, old_count, new_count) => {
-      (old_count else 0) <= (new_count else 0) or place.1 < after.latest_record(place.0)
-    })
-
-    kept_counts = tx.keeps_rule("requests are dropped only with the whole record", counts_stay)
-    proved require kept_counts
-
-    in_order = records.all_changes(before.records, (key, _, _) => {
-      before.latest_record(key) <= after.latest_record(key)
-    })
-      and requests.all_changes(before.requests, (place, _, new_count) => {
-        new_count is none or place.1 == after.latest_record(place.0)
-      })
-
-    kept_order =
-      tx.keeps_rule("a record starts empty, and never comes back once it's cleared", in_order)
-    proved require kept_order
-    if not tx.skips_proof {
-      proved require if before.is_valid() { after.is_valid() }
-    }
-
-    is_small = (requests.size() - before.requests.size()).abs() <= max_ranges_at_once
-    tx.guard_rule("a change adds or removes only a few ranges", is_small)
-
-    owner_adds = files.all_changes(before.files, (key, old_file, _) => {
-      old_file is not none or access.is_by_owner(tx, key)
-    }) and hashes.all_changes(before.hashes, (key, _, _) => access.is_by_owner(tx, key))
-
-    tx.guard_rule("only its publisher adds a file", owner_adds)
-
-    // The role comes first, so that a report's rows aren't gone through again.
-    edge_records = access.is_by_edge(tx)
-      or requests.all_changes(before.requests, (_, _, new_count) => new_count is none)
-
-    operator_clears = records.all_changes(before.records, (key, _, _) => {
-      after.latest_record(key) == before.latest_record(key) or access.is_by_operator(tx)
-    })
-
-    tx.guard_rule(
-      "only edges record requests, and only operators clear them",
-      edge_records and operator_clears,
-    )
-
-    operator_cuts = files.all_old_rows(before.files, _ => access.is_by_operator(tx))
-      and proposals.all_changes(before.proposals, (_, _, _) => access.is_by_operator(tx))
-    tx.guard_rule("only operators change layouts and proposals", operator_cuts)
-
-    operator_sets = ceiling == before.ceiling or access.is_by_operator(tx)
-    tx.guard_rule("only operators change the ceiling", operator_sets)
-  }
-}
-
-fn State.is_no_dearer(self, key: FileKey, proposal: Proposal) -> Bool {
-  claim result
-    == (@files.row(key) is some(file)
-      and total_cost(proposal.layout, @demands(key), proposal.charge)
-        <= total_cost(file.history.current.layout, @demands(key), proposal.charge))
-
-  file = @files.get(key) else return false
-  demands = @demands(key)
-  cost_of(proposal.layout, demands, proposal.charge).total
-    <= cost_of(file.history.current.layout, demands, proposal.charge).total
-}
-
-fn State.may_publish(self, key: FileKey, next: Layout) -> Bool {
-  @proposals.get(key) is some(proposal) and proposal.layout == next and @is_no_dearer(key, proposal)
-}
-
-// A restore's charge isn't saved, so it's the route that holds it to the one that was asked for.
-fn State.may_restore(self, key: FileKey, next: Layout, now: Moment) -> Bool {
-  file = @files.get(key) else return false
-  file.history.retiring.any(older => now < older.retires_at and older.edition.layout == next)
-    and cost.is_ever_no_dearer(file.history.current.layout, next, @demands(key))
-}
-
-// A layout that's replaced gets a retirement in the future, and until then neither of them changes.
-fn keeps_promises(before: History, after: History, now: Moment) -> Bool {
-  before.retiring.all(older => older.retires_at <= now or after.retiring.has(older))
-    and (after.current == before.current
-      or after.retiring.any(older => older.edition == before.current and now < older.retires_at))
 }

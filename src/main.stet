@@ -14,6 +14,7 @@ import ./ceiling
 import ./contents
 import ./deletes
 import ./files
+import ./journals
 import ./proposals
 import ./reports
 import ./segments
@@ -48,10 +49,10 @@ fn add_routes(edit router: http.Router<Text>) {
 fn refuse_lost_store(data: Path) {
   claim never uses files except [files.read]
   claim if succeeds {
-    contents.has_any_in(data) returned false or state.is_stored_in(data) returned true
+    contents.has_any_in(data) returned false or journals.has_store_in(data) returned true
   }
 
-  if contents.has_any_in(data) and not state.is_stored_in(data) {
+  if contents.has_any_in(data) and not journals.has_store_in(data) {
     fail error.other(
       "{data} has uploaded files but no store. Restore the store, or move {contents.folder_in(data)} aside to start afresh"
     )

@@ -2,7 +2,6 @@
 part state_rules
 
 import error
-import io
 import server/saved_state { Tx }
 import server/store
 import ./access
@@ -64,6 +63,8 @@ pub RecordIndexes is store.Indexes<FileKey, Records> {
 // A file, the number of one of its records, and the start and end of a range in it.
 pub type RangeKey = (FileKey, Size, Offset, Offset)
 
+// Upgrades a key that was saved before records were numbered. The store calls it as it opens such
+// data, and all of a file's ranges then become its record 0.
 fn in_first_record(key: (FileKey, Offset, Offset)) -> RangeKey? { (key.0, 0, key.1, key.2) }
 
 // A file has at most one proposal. Its id tells it from the one that it replaced, and `size_limit`
@@ -88,17 +89,6 @@ pub type State {
 pub State is store.Tables { requests as store.key_version(2, by: in_first_record) }
 
 pub const database = saved_state.Database<State>.new()
-
-// A journal of the store's that's no larger than this is blank.
-const journal_header_size = 64
-
-// Whether a data folder has a store. The library can't be asked, short of opening the store, which
-// makes an empty one if there's none. It keeps the rows in either of two journals.
-pub fn is_stored_in(data: Path) -> Bool {
-  ["state.0", "state.1"].any(name => {
-    io.stat("{data}/{name}") is some(journal) and journal.size > journal_header_size
-  })
-}
 
 // Fails with 404 if there's no such file.
 pub fn State.file(self, key: FileKey) -> File { error.found(@files.get(key)) }

@@ -9,6 +9,7 @@ import sha256
 import system
 import server/http
 import ./blocks { block_size, Hashes }
+import ./digests
 import ./layout { Offset }
 import ./state { database, Content, FileKey, State }
 
@@ -46,9 +47,7 @@ pub fn receive(request: http.Request, edit stream: http.Stream, sha256s: [Text])
 
     // Failing before the save ends leaves no file.
     digest = codec.hex(hash.digest())
-    if sha256s.any(sent => sent != digest) {
-      fail error.bad_request("the bytes don't match the digest that was sent", code: "wrong_digest")
-    }
+    digests.refuse_mismatch(sha256s, digest)
   })
 
   content = Content { id, size: hash.size(), sha256: digest }

@@ -17,6 +17,15 @@ pub fn sent_with(request: Request) -> List<Text> {
     + sha256s_in(request.header_bytes("repr-digest"))
 }
 
+// `sent` is what `sent_with` returned, and `actual` is the SHA-256 of the bytes that arrived.
+pub fn refuse_mismatch(sent: [Text], actual: Str) {
+  claim succeeds == sent.all(digest => digest == actual)
+
+  if sent.any(digest => digest != actual) {
+    fail error.bad_request("the bytes don't match the digest that was sent", code: "wrong_digest")
+  }
+}
+
 fn sha256s_in(header: List<u8>?) -> List<Text> {
   entries = header else return []
   var digests = List<Text>()

@@ -19,6 +19,7 @@ import ./proposals
 import ./reports
 import ./segments
 import ./state { database }
+import ./uploads
 
 // Only these change the files on disk, and only an upload removes or renews one.
 claim never uses files except [
@@ -32,10 +33,11 @@ claim never uses files except [
   contents.renew,
 ]
 
-claim never uses contents.discard except [files.upload]
-claim never uses contents.renew except [files.upload]
+claim never uses contents.discard except [uploads.upload]
+claim never uses contents.renew except [uploads.upload]
 
 fn add_routes(edit router: http.Router<Text>) {
+  uploads.add_routes(edit router)
   files.add_routes(edit router)
   segments.add_routes(edit router)
   reports.add_routes(edit router)

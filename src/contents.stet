@@ -4,14 +4,12 @@ import codec
 import error
 import file_changes
 import io
-import serving
 import sha256
-import system
 import server/http
 import ./blocks { block_size, Hashes }
 import ./digests
 import ./layout { Offset }
-import ./state { database, Content, FileKey, State }
+import ./state { database, Content, FileKey }
 
 const id_size = 16  // in bytes, before it's written in hex
 
@@ -95,86 +93,27 @@ pub fn prepare(known_ids: Set<Text>) {
   }
 }
 
-// Sends the bytes from `start` up to `end` as a resource of their own, in which the client may ask
-// for a range. `content` is that of the file with this key.
-pub fn send(
-  request: http.Request,
-  edit stream: http.Stream,
-  key: FileKey,
-  content: Content,
-  start: Offset,
-  end: Offset,
-) {
-  require start <= end <= content.size
+pub type Damage = wrong_size | wrong_block(start: Int)
 
-  // It reads this content's own file, once, and checks it if the store has hashes for this key.
-  claim never uses files except [io.open, io.File.size, add_stored]
-  claim never uses http.BodyWriter.add except [add_stored]
-  claim before io.open(path) { path_of(content.id) returned path }
-  claim add_stored.calls.size <= 1
-  claim before add_stored(_, _, hashes, _, _) {
-    any State.hashes_of(_, found) returned stored { found == key and hashes == stored }
-  }
-
-  // It reads a copy that has no hashes only if that has the right size.
-  claim before add_stored(_, _, hashes, _, _) {
-    hashes is not none or io.File.size returned content.size
-  }
-
-  // It reads all of the span, or else the range that was asked for, counting from the span's start.
-  claim before add_stored(_, _, _, at, count) {
-    last http.Request.check_preconditions returned wanted and match wanted {
-      :full => at == start and count == end - start
-      :partial(from, to) => at == start + from and count == to - from
-      else => false
-    }
-  }
-
-  // The headers describe what's read, which never runs past the span.
-  claim before http.Request.check_preconditions(_, version) { version?.size == end - start }
-  claim before add_stored(_, _, _, at, count) {
-    start <= at
-      and at + count <= end
-      and (http.BodyWriter.set_length(_, count) called
-        or http.BodyWriter.set_range(_, at - start, at - start + count, end - start) called)
-  }
-
-  size = end - start
-  version = http.Version { tag: "{content.sha256}-{start}-{end}", size }
-  wanted = request.check_preconditions(version)
-  (first, upto) = match wanted {
-    :full => (0, size)
-    :partial(from, to) => (from, to)
-    :not_modified => return stream.send(cacheable(wanted.empty_response(version)))
-    :precondition_failed | :unsatisfiable => return stream.send(wanted.empty_response(version))
-  }
-
-  // A checked copy that's been cut or added to is still good away from its end.
+// Opens a file's stored copy for a read that ends at `end`, and returns it with the hashes to check
+// it by. `content` is that of the file with this key.
+pub fn open(key: FileKey, content: Content, end: Offset) -> (io.File, Hashes?) {
   hashes = database.state().hashes_of(key)
-  needs_right_size = hashes is none or content.size - (start + upto) < block_size
-  head = http.bytes(200, "application/octet-stream", [])
-    .header("etag", version.etag())
-    .header("accept-ranges", "bytes")
+  file = io.open(path_of(content.id))
+  if needs_right_size(content, hashes, end) and file.size() != content.size {
+    fail Damage.wrong_size
+  }
 
-  // The server turns waiting requests away as memory fills, so the rest of a burst is let in before
-  // these take their blocks.
-  if upto - first > block_size { serving.behind(system.no_limit) }
-
-  logging_damage(key, content, () => {
-    file = io.open(path_of(content.id))
-    if needs_right_size and file.size() != content.size { fail Damage.wrong_size }
-
-    stream.send_with(cacheable(head), body => {
-      if wanted is :full { body.set_length(size) } else { body.set_range(first, upto, size) }
-      add_stored(edit body, file, hashes, start + first, upto - first)
-    })
-  })
+  (file, hashes)
 }
 
-type Damage = wrong_size | wrong_block(start: Int)
+// A checked copy that's been cut or added to is still good away from its end.
+fn needs_right_size(content: Content, hashes: Hashes?, read_end: Offset) -> Bool {
+  hashes is none or content.size - read_end < block_size
+}
 
 // Adds `count` of a stored copy's bytes to the body, from `at` on.
-fn add_stored(
+pub fn add_stored(
   edit body: http.BodyWriter,
   file: io.File,
   hashes: Hashes?,
@@ -225,7 +164,7 @@ fn read_block(file: io.File, hashes: Hashes, index: Size) -> List<u8> {
 }
 
 // The server logs only some of the failures that repeat, so each of these gets a line of its own.
-fn logging_damage(
+pub fn logging_damage(
   key: FileKey,
   content: Content,
   read: fn() fails Damage | io.Error | error.Error,
@@ -248,10 +187,4 @@ fn logging_damage(
       error.Error(failure) => fail failure
     }
   }
-}
-
-// An address never has other bytes. It's private because a cache that doesn't check tokens mustn't
-// hand it on.
-fn cacheable(take response: http.Response) -> http.Response {
-  response.header("cache-control", "private, max-age=31536000, immutable")
 }

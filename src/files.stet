@@ -4,7 +4,7 @@ import json { Json }
 import server/http { Request, SignedIn }
 import server/verbs { Verbs }
 import ./access { Reader, ServiceOperator }
-import ./contents
+import ./downloads
 import ./state { database, Content, FileKey, State }
 
 pub fn add_routes(edit router: http.Router<Text>) {
@@ -64,7 +64,7 @@ fn show(reader: Reader, request: Request) -> FileView {
 }
 
 fn download(reader: Reader, edit stream: http.Stream, request: Request) {
-  claim before contents.send(_, _, sent, content, start, end) {
+  claim before downloads.send(_, _, sent, content, start, end) {
     sent == reader.key
       and start == 0
       and end == content.size
@@ -72,5 +72,5 @@ fn download(reader: Reader, edit stream: http.Stream, request: Request) {
   }
 
   content = database.read(request, state => state.file(reader.key).content)
-  contents.send(request, edit stream, reader.key, content, 0, content.size)
+  downloads.send(request, edit stream, reader.key, content, 0, content.size)
 }

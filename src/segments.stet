@@ -4,7 +4,7 @@ import json { Json }
 import server/http { Request }
 import server/verbs { Verbs }
 import ./access { Reader }
-import ./contents
+import ./downloads
 import ./history { Edition, History, Retiring }
 import ./layout { joined, Layout, Offset, Span }
 import ./state { database, Content, FileKey, State }
@@ -165,7 +165,7 @@ fn send_segment(
     key == reader.key and span.start == start and span.end == end and Clock.now returned at
   }
 
-  claim before contents.send(_, _, key, content, from, to) {
+  claim before downloads.send(_, _, key, content, from, to) {
     key == reader.key and from == start and to == end and find_segment returned content
   }
 
@@ -173,7 +173,7 @@ fn send_segment(
   now = Clock.now()
   content =
     database.read(request, state => find_segment(state, reader.key, Span { start, end }, now))
-  contents.send(request, edit stream, reader.key, content, start, end)
+  downloads.send(request, edit stream, reader.key, content, start, end)
 }
 
 // Returns the content that a segment is a part of.

@@ -46,6 +46,12 @@ fn add_routes(edit router: http.Router<Text>) {
   router.health("/healthz", () => true)
 }
 
+// Makes the reply for every failure, whether it's a route's or the server's own.
+fn error_reply(request: http.Request, failure: error.Error) -> http.Response {
+  shown = if deletes.has_large_body(request, failure) { deletes.takes_nothing() } else { failure }
+  http.coded_errors(request, shown)
+}
+
 // An empty store would give the files' names to other bytes, under addresses that edges have
 // cached.
 fn refuse_lost_store(data: Path) {
@@ -89,7 +95,7 @@ fn main() {
         port,
         http_config,
         request => access.sign_in(request, tokens),
-        deletes.errors,
+        error_reply,
         add_routes,
         store: database.upkeep(),
       )

@@ -1,4 +1,5 @@
 // A file's current layout, and the older ones that are still promised to edges.
+import error
 import server/store
 import ./layout { Layout, Span }
 
@@ -32,6 +33,18 @@ pub fn History.new(take first: Layout) -> History {
 
 pub fn History.retiring_after(self, now: Moment) -> List<Retiring> {
   @retiring.filter(older => now < older.retires_at)
+}
+
+// A layout that's being served. Only the current one has no time to retire.
+pub data Served { layout: read Layout, retires_at: Moment? }
+
+// Fails with 404 if no layout has had this number, and with 410 if it has retired.
+pub fn History.numbered(self, number: Int, now: Moment) -> Served {
+  if number == @current.number { return Served { layout: @current.layout, retires_at: none } }
+  if not 1 <= number < @current.number { fail error.not_found() }
+  older = @retiring.first_where(it => it.edition.number == number and now < it.retires_at)
+    else fail error.new(410, "that layout has retired", code: "retired")
+  Served { layout: older.edition.layout, retires_at: older.retires_at }
 }
 
 pub fn History.serves(self, segment: Span, now: Moment) -> Bool {

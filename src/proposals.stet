@@ -9,7 +9,6 @@ import ./cost { is_comparison, total_cost, Comparison, FetchCharge }
 import ./history { max_retiring, History, Retiring }
 import ./layout { Layout, SizeLimit }
 import ./planner { SegmentLimit }
-import ./segments
 import ./state { database, FileKey, Proposal, State }
 
 pub fn add_routes(edit router: http.Router<Text>) {
@@ -333,11 +332,7 @@ fn bring_back(
   }
 
   var file = state.file(key)
-  wanted = if number == file.history.current.number {
-    file.history.current.layout
-  } else {
-    segments.older_layout(file.history, number, now).edition.layout
-  }
+  wanted = copy file.history.numbered(number, now).layout
 
   // This edits only a copy, so that `unchanged` and `too_many_retiring` come ahead of the judging.
   retires_at = replace_layout(edit file.history, wanted, terms.retire_after_seconds, now)

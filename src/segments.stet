@@ -5,8 +5,8 @@ import server/http { Request }
 import server/verbs { Verbs }
 import ./access { Reader }
 import ./downloads
-import ./history { Edition, History, Retiring }
-import ./layout { joined, Layout, Offset, Span }
+import ./history { History }
+import ./layout { joined, segments_join_into_the_file, Layout, Offset, Span }
 import ./state { database, Content, FileKey, State }
 
 pub fn add_routes(edit router: http.Router<Text>) {
@@ -78,42 +78,20 @@ fn view(key: FileKey, history: History, number: Int, now: Moment) -> LayoutView 
   retiring = history.retiring_after(now)
     .map(older => RetiringView { number: older.edition.number, retires_at: older.retires_at })
 
-  if number == history.current.number {
-    return LayoutView {
-      number,
-      retires_at: none,
-      retiring,
-      segments: segment_views(key, history.current),
-    }
-  }
-
-  wanted = older_layout(history, number, now)
-  LayoutView {
-    number,
-    retires_at: wanted.retires_at,
-    retiring,
-    segments: segment_views(key, wanted.edition),
-  }
+  wanted = history.numbered(number, now)
+  segments = segment_views(key, wanted.layout)
+  LayoutView { number, retires_at: wanted.retires_at, retiring, segments }
 }
 
-// Fails with 404 if no older layout has had this number, and with 410 if it has retired.
-pub fn older_layout(history: History, number: Int, now: Moment) -> Retiring {
-  if not 1 <= number < history.current.number { fail error.not_found() }
-  history.retiring.first_where(older => older.edition.number == number and now < older.retires_at)
-    else fail error.new(410, "that layout has retired", code: "retired")
-}
-
-fn segment_views(key: FileKey, edition: Edition) -> List<SegmentView> {
-  claim lists(result, key, edition.layout)
+fn segment_views(key: FileKey, layout: Layout) -> List<SegmentView> {
+  claim lists(result, key, layout)
   claim every file: List<u8> {
-    if file.size == edition.layout.file_size() { joined(file, spans_of(result)) == file }
+    if file.size == layout.file_size() { joined(file, spans_of(result)) == file }
   } by {
-    if file.size == edition.layout.file_size() {
-      layout.segments_join_into_the_file(edition.layout, file)
-    }
+    if file.size == layout.file_size() { segments_join_into_the_file(layout, file) }
   }
 
-  edition.layout.segments().map(span => SegmentView {
+  layout.segments().map(span => SegmentView {
     start: span.start,
     end: span.end,
     url: address(key, span.start, span.end),

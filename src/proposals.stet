@@ -5,7 +5,7 @@ import json { Json }
 import server/http { Request, Response }
 import server/verbs { Verbs }
 import ./access { Operator }
-import ./cost { is_comparison, total_cost, Comparison, FetchCharge }
+import ./cost { is_comparison, total_cost, Comparison, Demand, FetchCharge }
 import ./history { max_retiring, History, Retiring }
 import ./layout { Layout, SizeLimit }
 import ./planner { SegmentLimit }
@@ -51,7 +51,7 @@ spec fn compares(shown: Comparison, state: State, key: FileKey, proposal: Propos
 
 // Every proposal that an operator sees comes from here. It's judged afresh, since edges go on
 // reporting and the ceiling may change, even while the planner runs.
-fn review(state: State, key: FileKey, proposal: Proposal) -> ProposalView {
+fn view_or_refuse(state: State, key: FileKey, proposal: Proposal) -> ProposalView {
   claim if succeeds {
     state.has_requests(key)
       and proposal.layout.fits(state.ceiling)
@@ -63,7 +63,7 @@ fn review(state: State, key: FileKey, proposal: Proposal) -> ProposalView {
       and result.comparison.proposed.total <= result.comparison.current.total
   }
 
-  comparison = judge(state, key, proposal.layout, proposal.charge, "the proposal")
+  comparison = compare_or_refuse(state, key, proposal.layout, proposal.charge, "the proposal")
   ProposalView {
     id: proposal.id,
     fetch_charge: proposal.charge,
@@ -75,7 +75,7 @@ fn review(state: State, key: FileKey, proposal: Proposal) -> ProposalView {
 
 // Compares a layout with the file's current one, and refuses it unless it's fit to replace that.
 // `subject` is what a refusal calls it.
-fn judge(
+fn compare_or_refuse(
   state: State,
   key: FileKey,
   layout: Layout,
@@ -104,6 +104,17 @@ fn size_limit_for(state: State, asked: SizeLimit?) -> SizeLimit? {
   min(asked else ceiling, ceiling)
 }
 
+type Plan = found(Layout) | no_requests | too_few_segments(needed: Int)
+
+fn plan_layout(current: Layout, demands: [Demand], terms: Terms, size_limit: SizeLimit?) -> Plan {
+  if demands.is_empty() { return :no_requests }
+  needed = planner.segments_needed(current.file_size(), size_limit)
+  if needed > terms.max_segments { return :too_few_segments(needed) }
+  :found(
+    planner.cheapest_layout(current, demands, terms.fetch_charge, terms.max_segments, size_limit)
+  )
+}
+
 fn propose(operator: Operator, request: Request, terms: Terms) -> Response {
   // The planner is given this file's layout and requests, and the operator's terms under the
   // ceiling. Its layout is proposed.
@@ -119,7 +130,7 @@ fn propose(operator: Operator, request: Request, terms: Terms) -> Response {
       and any State.demands(_, key) returned found { key == operator.key and found == demands }
   }
 
-  claim before review(_, key, proposal) {
+  claim before view_or_refuse(_, key, proposal) {
     key == operator.key
       and proposal.charge == terms.fetch_charge
       and any planner.cheapest_layout(_, _, _, _, size_limit) returned found {
@@ -138,36 +149,34 @@ fn propose(operator: Operator, request: Request, terms: Terms) -> Response {
     ),
   )
 
-  needed = planner.segments_needed(current.file_size(), size_limit)
-  planned = request.compute(() => {
-    if demands.is_empty() or needed > terms.max_segments { return none }
-    some(
-      planner.cheapest_layout(current, demands, terms.fetch_charge, terms.max_segments, size_limit)
-    )
-  })
+  plan = request.compute(() => plan_layout(current, demands, terms, size_limit))
 
   // Refusals come inside the write, since a repeat has to get its first reply in place of them.
   database.write(request, operator.by, (state, tx) => {
-    if demands.is_empty() { fail no_requests() }
-    layout = planned else fail too_few_segments(needed)
+    layout = match plan {
+      :found(cheapest) => cheapest
+      :no_requests => fail no_requests()
+      :too_few_segments(needed) => fail too_few_segments(needed)
+    }
+
     if state.latest_record(key) != record_number {
       fail error.conflict("the requests were cleared meanwhile", code: "record_cleared")
     }
 
     proposal = Proposal { id: tx.new_id(), layout, charge: terms.fetch_charge, size_limit }
-    shown = review(state, key, proposal)
+    shown = view_or_refuse(state, key, proposal)
     state.proposals.put(key, proposal)
     http.json_of(201, shown)
   })
 }
 
 fn show(operator: Operator, request: Request) -> ProposalView {
-  claim before review(_, key, _) { key == operator.key }
-  claim if succeeds { review returned result }
+  claim before view_or_refuse(_, key, _) { key == operator.key }
+  claim if succeeds { view_or_refuse returned result }
 
   database.read(
     request,
-    state => review(state, operator.key, error.found(state.proposals.get(operator.key))),
+    state => view_or_refuse(state, operator.key, error.found(state.proposals.get(operator.key))),
   )
 }
 
@@ -180,14 +189,14 @@ data Approval is Json { proposal: Text, retire_after_seconds: NoticeSeconds = de
 data Published is Json { number: Int, previous_retires_at: Moment, comparison: Comparison }
 
 fn publish(operator: Operator, request: Request, approval: Approval) -> Response {
-  claim before make_current(_, key, given, _) { key == operator.key and given == approval }
+  claim before publish_proposal(_, key, given, _) { key == operator.key and given == approval }
 
   database.write(request, operator.by, (state, tx) => {
-    http.json_of(201, make_current(edit state, operator.key, approval, tx.now))
+    http.json_of(201, publish_proposal(edit state, operator.key, approval, tx.now))
   })
 }
 
-fn make_current(edit state: State, key: FileKey, approval: Approval, now: Moment) -> Published {
+fn publish_proposal(edit state: State, key: FileKey, approval: Approval, now: Moment) -> Published {
   // What's published is the proposal that the operator named, and it costs no more than the layout
   // that it replaces.
   claim if succeeds {
@@ -240,7 +249,7 @@ fn make_current(edit state: State, key: FileKey, approval: Approval, now: Moment
   var file = state.file(key)
   proposal = state.proposals.get(key) else fail no_such_proposal()
   if proposal.id != approval.proposal { fail no_such_proposal() }
-  comparison = review(state, key, proposal).comparison
+  comparison = view_or_refuse(state, key, proposal).comparison
 
   retires_at =
     replace_layout(edit file.history, proposal.layout, approval.retire_after_seconds, now)
@@ -256,16 +265,16 @@ data RestoreTerms is Json {
 }
 
 fn restore(operator: Operator, request: Request, number: Int, terms: RestoreTerms) -> Response {
-  claim before bring_back(_, key, wanted, given, _) {
+  claim before restore_layout(_, key, wanted, given, _) {
     key == operator.key and wanted == number and given == terms
   }
 
   database.write(request, operator.by, (state, tx) => {
-    http.json_of(201, bring_back(edit state, operator.key, number, terms, tx.now))
+    http.json_of(201, restore_layout(edit state, operator.key, number, terms, tx.now))
   })
 }
 
-fn bring_back(
+fn restore_layout(
   edit state: State,
   key: FileKey,
   number: Int,
@@ -336,7 +345,7 @@ fn bring_back(
 
   // This edits only a copy, so that `unchanged` and `too_many_retiring` come ahead of the judging.
   retires_at = replace_layout(edit file.history, wanted, terms.retire_after_seconds, now)
-  comparison = judge(state, key, wanted, terms.fetch_charge, "that layout")
+  comparison = compare_or_refuse(state, key, wanted, terms.fetch_charge, "that layout")
 
   new_number = file.history.current.number
   state.files.put(key, file)

@@ -16,6 +16,7 @@ import ./deletes
 import ./files
 import ./journals
 import ./proposals
+import ./publications
 import ./reports
 import ./segments
 import ./state { database }
@@ -42,6 +43,7 @@ fn add_routes(edit router: http.Router<Text>) {
   segments.add_routes(edit router)
   reports.add_routes(edit router)
   proposals.add_routes(edit router)
+  publications.add_routes(edit router)
   ceiling.add_routes(edit router)
   router.health("/healthz", () => true)
 }

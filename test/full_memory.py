@@ -4,17 +4,15 @@
 import collections
 import concurrent.futures
 import contextlib
-import http.client
 import itertools
 import json
 import os
-import pathlib
 import random
 import socket
-import subprocess
-import threading
 import time
 import uuid
+
+from server import Server, token_of
 
 MEMORY_MIB = int(os.environ.get("MEMORY_MIB", 128))
 LONG_NAMES = [letter * 200 for letter in "pqrs"]
@@ -35,39 +33,12 @@ REPORTS = [
 ]
 
 
-class Server:
+class FillableServer(Server):
     def __init__(self, port):
-        self.port, self.process, self.log = port, None, pathlib.Path(f"{port}.log")
+        super().__init__(port, ROLES, timeout=120, keeps_connections=True)
 
     def start(self, memory_mib=MEMORY_MIB):
-        """Kills it first, if it's running."""
-        self.kill()
-        settings = {"PORT": str(self.port), "DATA": f"data{self.port}", "STET_MEMORY": f"{memory_mib}M"}
-        for role, names in ROLES.items():
-            settings[f"{role}_TOKENS"] = ",".join(f"{name}:{name}-0123456789abcdef" for name in names)
-        with self.log.open("a") as log:
-            self.process = subprocess.Popen(
-                [os.environ["PROGRAM"]], env=os.environ | settings, stdout=subprocess.PIPE, stderr=log)
-        assert self.process.stdout.readline(), "the server didn't start"
-        self.thread = threading.local()
-
-    def kill(self):
-        if self.process:
-            self.process.kill()
-            self.process.wait()
-
-    def send(self, name, method, path, body=None, key=None):
-        if not hasattr(self.thread, "connection"):
-            self.thread.connection = http.client.HTTPConnection("127.0.0.1", self.port, timeout=120)
-        headers = {"authorization": f"Bearer {name}-0123456789abcdef", "content-type": "application/json"}
-        self.thread.connection.request(method, path, body, headers | ({"idempotency-key": key} if key else {}))
-        reply = self.thread.connection.getresponse()
-        return reply.status, reply.read()
-
-    def expect(self, wanted, name, method, path, body=None, key=None):
-        status, reply = self.send(name, method, path, body, key)
-        assert status == wanted, (method, path, status, reply)
-        return reply
+        super().start(memory_mib)
 
     def upload(self, files, size):
         with concurrent.futures.ThreadPoolExecutor(4) as pool:
@@ -76,14 +47,19 @@ class Server:
     def totals(self, file):
         return json.loads(self.expect(200, "olga", "GET", f"{file}/requests"))
 
+    def report_fits(self, file, report, headers={}):
+        """Sends a report, which may be refused only for memory."""
+        reply = self.send("edge", "POST", f"{file}/requests", report, headers)
+        answer = json.load(reply)
+        assert reply.status == 200 or (reply.status, answer["error"]) == (507, "memory"), (reply.status, answer)
+        return reply.status == 200
+
     def fill(self, files):
         """Fills these files' records in turn, until a report is refused. Returns how many are full."""
         for full, file in enumerate(files):
             for report in REPORTS:
                 before = self.totals(file)
-                status, reply = self.send("edge", "POST", f"{file}/requests", report)
-                if status != 200:
-                    assert status == 507 and json.loads(reply)["error"] == "memory", (status, reply)
+                if not self.report_fits(file, report):
                     assert self.totals(file) == before
                     return full
         return len(files)
@@ -95,7 +71,7 @@ class Server:
 
     @contextlib.contextmanager
     def stalled_downloads(self):
-        request = f"GET {FILM}/content HTTP/1.1\r\nhost: localhost\r\nauthorization: Bearer [REDACTED]\r\n\r\n"
+        request = f"GET {FILM}/content HTTP/1.1\r\nhost: localhost\r\nauthorization: Bearer {token_of('edge')}\r\n\r\n"
         with contextlib.ExitStack() as stack:
             clients = [stack.enter_context(socket.socket()) for _ in range(scaled(1000))]
             for client in clients:
@@ -115,12 +91,12 @@ class Server:
 
     def clear(self, files, with_keys=False):
         for i, file in enumerate(files):
-            key = with_keys and file.split("/")[3]
-            self.expect(204, ROLES["OPERATOR"][i % 2], "DELETE", f"{file}/requests", key=key)
+            headers = {"idempotency-key": file.split("/")[3]} if with_keys else {}
+            self.expect(204, ROLES["OPERATOR"][i % 2], "DELETE", f"{file}/requests", headers=headers)
 
     def expect_memory_back(self):
         deadline = time.monotonic() + 60
-        while self.send("edge", "POST", f"{BIG_FILES[0]}/requests", REPORTS[0])[0] != 200:
+        while not self.report_fits(BIG_FILES[0], REPORTS[0]):
             assert time.monotonic() < deadline, "reports are still refused"
             time.sleep(1)
         self.upload(["/files/bob/another"], 1)
@@ -157,9 +133,10 @@ def clears_after_uploads(server):
         uploaded = []
         for i in itertools.count():
             file = f"/files/{publisher}/{publisher[0]}{i:0199}"
-            status, _ = server.send(publisher, "PUT", file, b"x")
-            if status != 201:
-                assert status == 507, status
+            reply = server.send(publisher, "PUT", file, b"x")
+            text = reply.read()
+            if reply.status != 201:
+                assert reply.status == 507, (reply.status, text)
                 return uploaded
             uploaded.append(file)
 
@@ -193,9 +170,7 @@ def room_after_a_flood(server):
         while True:
             starts = rng.sample(range(599_000), rng.choice([1, 100, 10_000, 10_000]))
             report = json.dumps({"ranges": [{"start": at, "end": at + rng.randint(1, 1000)} for at in starts]})
-            status, reply = server.send("edge", "POST", f"{file}/requests", report, key=str(uuid.uuid4()))
-            if status != 200:
-                assert status == 507 and json.loads(reply)["error"] == "memory", (status, reply)
+            if not server.report_fits(file, report, {"idempotency-key": str(uuid.uuid4())}):
                 assert server.totals(file)["requests"] == recorded
                 return
             recorded += len(starts)
@@ -238,7 +213,7 @@ if MEMORY_MIB >= 512:  # These are slow, and show nothing more when they're scal
 
 
 def run(index):
-    server, began = Server(int(os.environ["PORT"]) + index), time.monotonic()
+    server, began = FillableServer(int(os.environ["PORT"]) + index), time.monotonic()
     try:
         server.start()
         CASES[index](server)

@@ -106,9 +106,11 @@ fn add_report(edit state: State, key: FileKey, ranges: [ReportedRange], room: Ro
   if total > max_requests { fail full() }
 
   // Most reports would fit even if all their ranges were new, so they needn't be looked up.
-  if refusal_of_new_ranges(before, ranges.size, room) is not none {
-    if refusal_of_new_ranges(before, count_new(state, key, ranges), room) is some(refusal) {
-      fail refusal
+  if fit_of(before, ranges.size, room) is not :fits {
+    match fit_of(before, count_new(state, key, ranges), room) {
+      :fits => {}
+      :record_full => fail full()
+      :memory_full => fail no_room()
     }
   }
 
@@ -121,10 +123,12 @@ fn add_report(edit state: State, key: FileKey, ranges: [ReportedRange], room: Ro
   state.request_totals.put(key, total)
 }
 
-// Why a report that adds this many distinct ranges to a record doesn't fit, if it doesn't.
-fn refusal_of_new_ranges(before: Totals, added: Size, room: Room) -> error.Error? {
-  if before.distinct_ranges + added > max_ranges { return full() }
-  if room.takes(has_new_ranges: added > 0) { none } else { no_room() }
+type Fit = fits | record_full | memory_full
+
+// Whether a report fits, if it adds this many distinct ranges to a record.
+fn fit_of(record: Totals, added: Size, room: Room) -> Fit {
+  if record.distinct_ranges + added > max_ranges { return :record_full }
+  if room.takes(has_new_ranges: added > 0) { :fits } else { :memory_full }
 }
 
 // How many distinct ranges a report would add. Memory may be short, and a Set would take much more.
